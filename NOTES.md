@@ -1,0 +1,16 @@
+# Notes
+
+## Open questions
+- **Should the protocol's own lines count against an allowance?** Only pieces do. Describing a record takes 65 bytes a piece, asking for one about 50, and TCP adds its own, so a phone should offer a little less than its owner can spare.
+- **What does a record's short last piece cost?** A whole piece, since the flow calculation needs equal costs. Only its real bytes are sent.
+- **Does an attempt that's cut off count?** Yes, in full, since the server can't know how much left the phone.
+- **Who says which records exist?** Any caller who has signed in. The first description of a name stands for good, even if it's wrong, and another photograph needs another name.
+
+## Rules that must always hold
+1. My phone is never asked for a piece that it lacks.
+2. My phone is never asked for more than I have left to spare, even after it reconnects or the server restarts.
+3. Every attempt counts against my allowance, even a damaged one.
+4. If the phones can cover all the missing pieces between them, the plan covers them all.
+5. When someone disappears, their work goes to the others who can do it.
+6. An assembled record is exactly the photograph that was described, and a piece that was confirmed is never lost.
+7. Every missing piece is either in the plan, or listed with the true reason that it's out of reach.
