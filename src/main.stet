@@ -1,0 +1,58 @@
+// upload --listen HOST:PORT [--data DIR] [--piece-size BYTES]
+//
+// Shares out one upload among the phones that hold its pieces. README.md has the protocol.
+import cli
+import net
+import system
+import tasks
+import server/config
+import server/listener
+import server/rules
+import server/saved_state
+import ./pieces { PieceSize }
+import ./state { database }
+import ./talk
+
+data Options is cli.Cli {
+  listen: net.Address,     // where phones connect
+  data: cli.File?,         // the folder that holds the upload (data by default)
+  piece_size: PieceSize?,  // the bytes in a piece of a new upload (16384 by default)
+}
+
+fn set_piece_size(size: PieceSize) {
+  if database.state().piece_size == size { return }
+  database.change(rules.no_caller(), (state, _) => {
+    if state.records.size() > 0 {
+      fail config.exit_error(
+        2,
+        "this upload is already cut into pieces of {state.piece_size} bytes",
+      )
+    }
+
+    state.piece_size = size
+  })
+}
+
+fn serve(address: net.Address) {
+  has_listened = listener.serve(
+    address.host,
+    address.port,
+    talk.options,
+    port => Console.line("listening on {address.line_with_port(port)}"),
+    connection => talk.handle_connection(edit connection),
+    talk.send_goodbye,
+  )
+  if not has_listened { tasks.quit(1) }
+}
+
+fn main() {
+  system.private_file_modes()  // so that this machine's other users can't read the receipts
+  options = cli.read<Options>("upload")
+  data: Path = options.data?.path() else "data"
+  with saved_state.Store = database.open_in(data) {
+    database.upkeep().run(() => {
+      if options.piece_size is some(size) { set_piece_size(size) }
+      serve(options.listen)
+    })
+  }
+}

@@ -1,0 +1,6 @@
+// Why a request was rejected. The client gets "ERR" and the case's name.
+pub type Rejection =
+  | bad       // The line isn't a command, or an argument is malformed or out of range.
+  | digests   // A record doesn't have one digest for each of its pieces.
+  | conflict  // A different record already has that name.
+  | full      // The upload has no room for that many more pieces.

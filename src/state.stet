@@ -1,0 +1,24 @@
+// The stored data, and the rules that every change to it has to follow.
+import server/saved_state
+import server/store
+import ./pieces { Piece, PieceId, PieceSize, Record, RecordName }
+
+pub type State {
+  pub piece_size: PieceSize = 16 << 10,
+  pub records: store.Table<RecordName, Record> = store.Table(),
+  pub missing: store.Table<PieceId, Piece> = store.Table(),
+}
+
+pub State is store.Tables
+
+pub const database = saved_state.Database<State>.new()
+
+pub State is saved_state.Stored {
+  // This runs after every change, and nothing is saved if a rule is broken.
+  fn rules(before: State, after: State, edit tx: saved_state.Tx) {
+    records_are_fixed = after.records.all_old_rows(before.records, _ => false)
+    tx.guard_rule("a record's description never changes", records_are_fixed)
+  }
+}
+
+pub fn State.piece_count(self) -> Size { @missing.size() }
