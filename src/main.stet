@@ -1,4 +1,4 @@
-// upload --listen HOST:PORT [--data DIR] [--piece-size BYTES]
+// TOKENS=NAME:TOKEN,… upload --listen HOST:PORT [--data DIR] [--piece-size BYTES]
 //
 // Shares out one upload among the phones that hold its pieces. README.md has the protocol.
 import cli
@@ -33,13 +33,25 @@ fn set_piece_size(size: PieceSize) {
   })
 }
 
-fn serve(address: net.Address) {
+fn read_tokens() -> config.Tokens {
+  tokens = config.tokens_from_env("TOKENS")
+  if not tokens.names().all(name => pieces.is_name(name)) {
+    fail config.exit_error(
+      2,
+      "a name in TOKENS has to be 1 to 100 ASCII characters, with no spaces",
+    )
+  }
+
+  tokens
+}
+
+fn serve(address: net.Address, tokens: config.Tokens) {
   has_listened = listener.serve(
     address.host,
     address.port,
     talk.options,
     port => Console.line("listening on {address.line_with_port(port)}"),
-    connection => talk.handle_connection(edit connection),
+    connection => talk.handle_connection(edit connection, tokens),
     talk.send_goodbye,
   )
   if not has_listened { tasks.quit(1) }
@@ -48,11 +60,12 @@ fn serve(address: net.Address) {
 fn main() {
   system.private_file_modes()  // so that this machine's other users can't read the receipts
   options = cli.read<Options>("upload")
+  tokens = read_tokens()
   data: Path = options.data?.path() else "data"
   with saved_state.Store = database.open_in(data) {
     database.upkeep().run(() => {
       if options.piece_size is some(size) { set_piece_size(size) }
-      serve(options.listen)
+      serve(options.listen, tokens)
     })
   }
 }

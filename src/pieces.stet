@@ -6,7 +6,7 @@ pub const max_pieces = 100_000
 pub type PieceId = Int where 0 <= it < max_pieces
 pub type PieceSize = Int where 1 <= it <= 256 << 10
 pub type RecordSize = Int where 1 <= it <= 16 << 20
-pub type RecordName = Text where is_record_name(it)
+pub type RecordName = Text where is_name(it)
 pub type Digest = [u8; 32]  // SHA-256
 
 pub data Record { size: RecordSize, first_piece: PieceId, digests: List<Digest> }
@@ -14,7 +14,8 @@ pub data Record { size: RecordSize, first_piece: PieceId, digests: List<Digest> 
 // Where a piece belongs, and how to recognize it. Only a record's last piece can be short.
 pub data Piece { record: RecordName, offset: Size, size: PieceSize, digest: Digest }
 
-fn is_record_name(text: Str) -> Bool {
+// A name has to be one word of a line.
+pub fn is_name(text: Str) -> Bool {
   1 <= text.size <= 100 and text.bytes.all(c => c is '!'..='~')
 }
 

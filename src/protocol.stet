@@ -6,6 +6,9 @@ import ./rejection { Rejection }
 
 pub type Request = record(name: RecordName, size: RecordSize, digests: List<Digest>) | bye
 
+// Returns the token from a connection's first line.
+pub fn parse_hello(line: [u8]) -> Str? { (try line.utf8()).strip_prefix("HELLO ") }
+
 pub fn parse(line: [u8]) -> Request {
   text = line.utf8() else fail Rejection.bad
   words = text.words().list()

@@ -1,6 +1,8 @@
 // Why a request was rejected. The client gets "ERR" and the case's name.
 pub type Rejection =
   | bad       // The line isn't a command, or an argument is malformed or out of range.
+  | token     // The connection didn't begin with HELLO and a valid token.
+  | busy      // This address has tried too many wrong tokens.
   | digests   // A record doesn't have one digest for each of its pieces.
   | conflict  // A different record already has that name.
   | full      // The upload has no room for that many more pieces.

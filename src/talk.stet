@@ -1,6 +1,8 @@
 // Handles one connection. A request that changes anything gets its reply only once that's on disk.
 import error
 import net
+import server/auth_throttle
+import server/config
 import server/listener
 import server/rules
 import ./pieces
@@ -9,6 +11,7 @@ import ./records
 import ./rejection { Rejection }
 import ./state { database }
 
+const max_hello_size = 1 << 10
 const max_line_size = 256 << 10
 
 pub const options: listener.Options = listener.Options {
@@ -18,8 +21,8 @@ pub const options: listener.Options = listener.Options {
   memory_per_connection: 1 << 20,
 }
 
-pub fn handle_connection(edit connection: listener.Connection) {
-  converse(edit connection) catch e {
+pub fn handle_connection(edit connection: listener.Connection, tokens: config.Tokens) {
+  converse(edit connection, tokens) catch e {
     match e {
       listener.EndReason(reason) => fail reason
       Rejection(reason) => connection.send("ERR {reason.name}\n")
@@ -31,7 +34,21 @@ pub fn handle_connection(edit connection: listener.Connection) {
   }
 }
 
-fn converse(edit connection: listener.Connection) {
+// Returns the caller's name.
+fn sign_in(edit connection: listener.Connection, tokens: config.Tokens) -> Text {
+  connection.mark_idle()
+  line = connection.read_line(max_hello_size)
+  token = protocol.parse_hello(line) else fail Rejection.token
+  match auth_throttle.verify_token_text(connection.socket, token, tokens) {
+    :valid(name) => name
+    :invalid => fail Rejection.token
+    :try_later => fail Rejection.busy
+  }
+}
+
+fn converse(edit connection: listener.Connection, tokens: config.Tokens) {
+  name = sign_in(edit connection, tokens)
+  connection.send("OK {name} {database.state().piece_size}\n")
   loop {
     connection.mark_idle()
 
