@@ -71,3 +71,11 @@ test "a connection has to begin with a valid token" {
     expect reply.bytes() == "ERR token\n" and reply.is_closed()
   })
 }
+
+test "a phone says what it holds and what its owner can spare" {
+  with_server(() => {
+    sign_in("ama")
+    expect send("ama", record_line("a.jpg", "62kg cocoa")) == "OK 0-2"
+    expect send("ama", "HAVE 0-2\nHAVE 3\nLACK 1\nSPARE 10") == "OK\nERR unknown\nOK\nOK 10"
+  })
+}

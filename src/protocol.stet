@@ -1,10 +1,17 @@
 // Parses a line into a request. README.md lists the commands.
 import arrays
+import bitset { BitSet }
 import codec
-import ./pieces { Digest, RecordName, RecordSize }
+import ./allowance { ByteCount }
+import ./pieces { Digest, PieceId, RecordName, RecordSize }
 import ./rejection { Rejection }
 
-pub type Request = record(name: RecordName, size: RecordSize, digests: List<Digest>) | bye
+pub type Request =
+  | record(name: RecordName, size: RecordSize, digests: List<Digest>)
+  | have(BitSet)
+  | lack(BitSet)
+  | spare(ByteCount)
+  | bye
 
 // Returns the token from a connection's first line.
 pub fn parse_hello(line: [u8]) -> Str? { (try line.utf8()).strip_prefix("HELLO ") }
@@ -15,6 +22,9 @@ pub fn parse(line: [u8]) -> Request {
   match words[..] {
     ["RECORD", name, size, ..] =>
       :record(parse_name(name), parse_record_size(size), words[3..].map(parse_digest))
+    ["HAVE", _, ..] => :have(parse_pieces(words[1..]))
+    ["LACK", _, ..] => :lack(parse_pieces(words[1..]))
+    ["SPARE", limit] => :spare(parse_number(limit))
     ["BYE"] => :bye
     else => fail Rejection.bad
   }
@@ -31,4 +41,19 @@ fn parse_digest(word: Str) -> Digest {
   bytes = codec.from_hex(word) else fail Rejection.bad
   if bytes.size != 32 { fail Rejection.bad }
   arrays.filled_by(i => bytes[i])
+}
+
+fn parse_piece(word: Str) -> PieceId { PieceId.of(parse_number(word)) else fail Rejection.bad }
+
+// Each word is a piece, such as "7", or a run of them, such as "7-12".
+fn parse_pieces(words: [Str]) -> BitSet {
+  var found = BitSet()
+  for word in words {
+    (start, end) = word.cut('-')
+    (first, last) = (parse_piece(start), parse_piece(end else start))
+    if last < first { fail Rejection.bad }
+    _ = found.add_range(first, last + 1)
+  }
+
+  found
 }

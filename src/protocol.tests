@@ -9,6 +9,17 @@ test "a malformed line is rejected" {
     "RECORD a 1 abcd",
     "RECORD a 1 xyz",
     "BYE now",
+    "HAVE",
+    "HAVE 3-2",
+    "HAVE 1-",
+    "HAVE -1",
+    "LACK 100000",
+    "SPARE -1",
+    "SPARE 9223372036854775808",
   )
   expect parse(line) fails :bad
+}
+
+test "runs of pieces may overlap, and come in any order" {
+  expect parse("HAVE 7 1-3 2-4 99999") is :have(held) and held.list() == [1, 2, 3, 4, 7, 99_999]
 }

@@ -6,3 +6,4 @@ pub type Rejection =
   | digests   // A record doesn't have one digest for each of its pieces.
   | conflict  // A different record already has that name.
   | full      // The upload has no room for that many more pieces.
+  | unknown   // There's no such piece or record.

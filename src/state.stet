@@ -1,12 +1,18 @@
 // The stored data, and the rules that every change to it has to follow.
+import bitset { BitSet }
 import server/saved_state
 import server/store
+import ./allowance { Allowance }
 import ./pieces { Piece, PieceId, PieceSize, Record, RecordName }
+
+pub data Holdings { held: BitSet = BitSet() }
 
 pub type State {
   pub piece_size: PieceSize = 16 << 10,
   pub records: store.Table<RecordName, Record> = store.Table(),
   pub missing: store.Table<PieceId, Piece> = store.Table(),
+  pub allowances: store.Table<Text, Allowance> = store.Table(),
+  pub holdings: store.Table<Text, Holdings> = store.Table(),
 }
 
 pub State is store.Tables
@@ -22,3 +28,6 @@ pub State is saved_state.Stored {
 }
 
 pub fn State.piece_count(self) -> Size { @missing.size() }
+
+pub fn State.allowance_of(self, phone: Str) -> Allowance { @allowances.get(phone) else Allowance() }
+pub fn State.holdings_of(self, phone: Str) -> Holdings { @holdings.get(phone) else Holdings {} }

@@ -5,11 +5,12 @@ import server/auth_throttle
 import server/config
 import server/listener
 import server/rules
+import ./phones
 import ./pieces
 import ./protocol
 import ./records
 import ./rejection { Rejection }
-import ./state { database }
+import ./state { database, State }
 
 const max_hello_size = 1 << 10
 const max_line_size = 256 << 10
@@ -54,23 +55,34 @@ fn converse(edit connection: listener.Connection, tokens: config.Tokens) {
 
     // A line that can't be parsed ends the connection, since what follows may not be commands.
     request = protocol.parse(connection.read_line(max_line_size))
-    reply = respond(request) catch Rejection(reason) { "ERR {reason.name}" }
+    reply = respond(name, request) catch Rejection(reason) { "ERR {reason.name}" }
     connection.send("{reply}\n")
     if request is :bye { return }
   }
 }
 
-fn respond(request: protocol.Request) -> Text {
+fn respond(phone: Str, request: protocol.Request) -> Text {
   match request {
     :record(name, size, digests) => {
-      record = database.change(
-        rules.no_caller(),
-        (state, _) => records.describe(edit state, name, size, digests),
-      )
+      record = change(state => records.describe(edit state, name, size, digests))
       "OK {pieces.range_text(record.first_piece, record.last_piece())}"
     }
+    :have(held) => {
+      change(state => phones.have(edit state, phone, held))
+      "OK"
+    }
+    :lack(lost) => {
+      change(state => phones.lack(edit state, phone, lost))
+      "OK"
+    }
+    :spare(limit) => "OK {change(state => phones.spare(edit state, phone, limit))}"
     :bye => "OK"
   }
+}
+
+// Runs `apply` on a draft of the State, and waits until its edits are on disk.
+fn change<T: Copy + Owned, E: Copy + Owned>(apply: pure fn(edit State) -> T fails E) -> T {
+  database.change(rules.no_caller(), (state, _) => apply(edit state))
 }
 
 // The protocol has no message for the end of a connection.
