@@ -5,6 +5,7 @@
 // Each round searches outward from the pieces that nobody has taken, to the phones that hold them,
 // to those phones' assigned pieces, and so on. It then passes pieces back along all of those paths
 // at once, so a plan takes a few passes over the holdings and not one for each piece.
+part proofs/flow
 
 // `room` is the number of pieces that its owner can still pay for.
 pub data Phone { room: Int, is_present: Bool } where room >= 0
@@ -22,31 +23,106 @@ data Draft { senders: List<Size?>, loads: List<Int> }
 // it holds an open piece, 2 if it holds a piece that's assigned to such a phone, and so on.
 data Search { pieces: List<Size>, depths: List<Int> }
 
+// No phone is given a piece that it lacks, or more pieces than it has room for.
+pub spec fn is_possible(problem: Problem, senders: [Size?]) -> Bool {
+  senders.size == problem.holders.size
+    and (every piece, sender in senders {
+      if sender is some(phone) { problem.holders[piece].has(phone) }
+    })
+    and (every at, phone in problem.phones { load_of(senders, at) <= phone.room })
+}
+
+pub spec fn load_of(senders: [Size?], phone: Int) -> Int {
+  senders.count(sender => sender is some(chosen) and chosen == phone)
+}
+
+pub spec fn covered(senders: [Size?]) -> Int { senders.count(sender => sender is not none) }
+
+pub spec fn covered_now(problem: Problem, senders: [Size?]) -> Int {
+  senders.count(
+    sender => sender is some(at) and at < problem.phones.size and problem.phones[at].is_present
+  )
+}
+
 // Returns the phone that should send each piece. Earlier pieces get the first choice of phone.
 //
 // Phones that are away count too, so that a present one doesn't spend its allowance on what they
 // could send later, while a piece that only it holds goes without.
 pub fn assign(problem: Problem) -> List<Size?> {
+  claim is_possible(problem, result)
+
+  // If some assignment covers all the pieces, so does this one.
+  claim every other: List<Size?> {
+    if is_possible(problem, other) and other.all(sender => sender is not none) {
+      result.all(sender => sender is not none)
+    }
+  }
+
+  // None covers more pieces, and none gives more to the phones that are present.
+  claim every other: List<Size?> {
+    if is_possible(problem, other) {
+      covered(other) <= covered(result)
+        and covered_now(problem, other) <= covered_now(problem, result)
+    }
+  }
+
   var draft = Draft {
     senders: List.filled(problem.holders.size, none),
     loads: List.filled(problem.phones.size, 0),
   }
 
-  saturate(problem, List.filled(problem.phones.size, true), edit draft)
-  saturate(problem, problem.phones.map(phone => phone.is_present), edit draft)
+  everyone = List.filled(problem.phones.size, true)
+  saturate(problem, everyone, edit draft)
+  prove every other: List<Size?> {
+    if is_possible(problem, other) { covered(other) <= covered(draft.senders) }
+  } by {
+    carried_by_everyone(problem, everyone, other)
+    carried_by_everyone(problem, everyone, draft.senders)
+  }
+
+  here = problem.phones.map(phone => phone.is_present)
+  saturate(problem, here, edit draft)
+  prove every other: List<Size?> {
+    if is_possible(problem, other) {
+      covered_now(problem, other) <= covered_now(problem, draft.senders)
+    }
+  } by {
+    carried_by_present(problem, here, other)
+    carried_by_present(problem, here, draft.senders)
+  }
+
   draft.senders
 }
 
 // Gives the phones in `group` as many pieces as they can take between them. A piece may change
 // hands, but one that has a sender never loses it.
 fn saturate(problem: Problem, group: [Bool], edit draft: Draft) {
+  proved require is_sound(problem, draft) and group.size == problem.phones.size
+  claim is_sound(problem, draft)
+  claim covered(draft.senders) >= covered(old draft.senders)
+  claim every other: List<Size?> {
+    if is_possible(problem, other) { carried(group, other) <= carried(group, draft.senders) }
+  }
+
   loop {
+    invariant is_sound(problem, draft)
+    invariant covered(draft.senders) >= covered(old draft.senders)
+
     found = search(problem, group, draft.senders)
     has_path = any phone in 0..group.size {
       found.depths[phone] > 0 and draft.loads[phone] < problem.phones[phone].room
     }
 
-    if not has_path { return }
+    if not has_path {
+      prove every other: List<Size?> {
+        if is_possible(problem, other) { carried(group, other) <= carried(group, draft.senders) }
+      } by {
+        cut_limits_flow(problem, group, found.depths, draft.senders, other)
+      }
+
+      return
+    }
+
     pass_back(problem, found, edit draft)
   }
 }
@@ -60,6 +136,15 @@ fn depth_of(depths: [Int], sender: Size?) -> Int {
 
 // Returns the pieces that each phone is to send, in order.
 pub fn shares_of(senders: [Size?], phone_count: Size) -> List<List<Size>> {
+  claim result.size == phone_count
+  claim every share in result {
+    every piece in share { piece < senders.size }
+  }
+
+  claim every piece, sender in senders {
+    if sender is some(phone) { phone < phone_count and result[phone].has(piece) }
+  }
+
   var shares = List.filled(phone_count, List<Size>())
   for piece, sender in senders {
     if sender is some(phone) { shares[phone].push(piece) }
@@ -70,16 +155,36 @@ pub fn shares_of(senders: [Size?], phone_count: Size) -> List<List<Size>> {
 
 // A breadth-first search from the open pieces, through the phones in `group`.
 fn search(problem: Problem, group: [Bool], senders: [Size?]) -> Search {
+  proved require senders.size == problem.holders.size and group.size == problem.phones.size
+  claim is_cut(problem, group, result.depths, senders)
+
   shares = shares_of(senders, group.size)
   var pieces = List<Size>(), depths = List.filled(group.size, 0), done: Size = 0
   for piece, sender in reverse senders {
+    invariant every later in piece..senders.size {
+      is_in(group, senders[later]) or pieces.has(later)
+    }
+
     if is_open(group, sender) { pieces.push(piece) }
   }
 
   while done < pieces.size {
+    invariant depths.size == group.size and depths.all(depth => depth >= 0)
+    invariant every at, sender in senders { is_unreached(group, depths, sender) or pieces.has(at) }
+    invariant every at in 0..done { is_explored(problem, group, depths, pieces[at]) }
+
     piece = pieces[done]
     depth = depth_of(depths, senders[piece]) + 1
-    for phone in problem.holders[piece] {
+    for seen, phone in problem.holders[piece] {
+      invariant done < pieces.size and pieces[done] == piece
+      invariant depths.size == group.size and depths.all(other => other >= 0)
+      invariant every at, sender in senders {
+        is_unreached(group, depths, sender) or pieces.has(at)
+      }
+
+      invariant every at in 0..done { is_explored(problem, group, depths, pieces[at]) }
+      invariant every at in 0..seen { not is_unreached(group, depths, problem.holders[piece][at]) }
+
       if group[phone] and depths[phone] == 0 {
         depths[phone] = depth
         pieces.extend(shares[phone])
@@ -95,7 +200,14 @@ fn search(problem: Problem, group: [Bool], senders: [Size?]) -> Search {
 // Moves each piece that was reached to a deeper phone, if one has room. The deepest go first, so
 // the room that they leave is there for the next, and in the end for an open piece.
 fn pass_back(problem: Problem, found: Search, edit draft: Draft) {
+  proved require is_sound(problem, draft)
+  claim is_sound(problem, draft)
+  claim covered(draft.senders) >= covered(old draft.senders)
+
   for piece in reverse found.pieces {
+    invariant is_sound(problem, draft)
+    invariant covered(draft.senders) >= covered(old draft.senders)
+
     depth = depth_of(found.depths, draft.senders[piece])
     taker =
       least_loaded(problem, draft.loads, piece, phone => found.depths[phone] > depth) else continue
@@ -112,6 +224,10 @@ fn least_loaded(
   piece: Size,
   is_eligible: fn(Size) -> Bool,
 ) -> Size? {
+  claim if result is some(phone) {
+    problem.holders[piece].has(phone) and loads[phone] < problem.phones[phone].room
+  }
+
   var best: Size? = none
   for phone in problem.holders[piece] {
     if not is_eligible(phone) or loads[phone] >= problem.phones[phone].room { continue }
