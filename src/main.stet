@@ -9,6 +9,7 @@ import server/config
 import server/listener
 import server/rules
 import server/saved_state
+import server/saved_state_disk
 import ./pieces { PieceSize }
 import ./state { database }
 import ./talk
@@ -62,7 +63,7 @@ fn main() {
   options = cli.read<Options>("upload")
   tokens = read_tokens()
   data: Path = options.data?.path() else "data"
-  with saved_state.Store = database.open_in(data) {
+  with saved_state.Store = saved_state_disk.open_in(database, data) {
     database.upkeep().run(() => {
       if options.piece_size is some(size) { set_piece_size(size) }
       serve(options.listen, tokens)

@@ -25,10 +25,29 @@ fn send(connection: Str, request: Str) -> Text {
 // Opens a new connection, which is named after its caller.
 fn sign_in(name: Str) { expect send(name, "HELLO {token_of(name)}") == "OK {name} 4" }
 
-fn record_line(name: Str, photo: Str) -> Text {
-  digests = photo.bytes.chunks(4).map(piece => codec.hex(sha256.sha256(piece)))
-  "RECORD {name} {photo.size} {digests.join(" ")}"
+fn record_line(name: Str, contents: Str) -> Text {
+  digests = contents.bytes.chunks(4).map(piece => codec.hex(sha256.sha256(piece)))
+  "RECORD {name} {contents.size} {digests.join(" ")}"
 }
+
+// Pieces 0 to 2 of most tests.
+const photo = "62kg cocoa"
+
+// Signs a phone in, with these pieces of the photograph and this allowance.
+fn offer(name: Str, held: Str, limit: Int) {
+  sign_in(name)
+  expect send(name, record_line("a.jpg", photo)) == "OK 0-2"
+  expect send(name, "HAVE {held}") == "OK"
+  expect send(name, "SPARE {limit}").starts_with("OK ")
+}
+
+// Sends the piece that a SEND line asks for, and returns the reply.
+fn deliver(name: Str, request: Str) -> Text {
+  ["SEND", _, "a.jpg", offset, _] = request.words().list() else panic("not a SEND: {request}")
+  send(name, "PIECE\n{photo[offset.to_int() else panic("not an offset")..].first_bytes(4)}")
+}
+
+fn upload_one(name: Str) -> Text { deliver(name, send(name, "NEXT")) }
 
 test "a record keeps its pieces' numbers, and its name can't be given to another" {
   with_server(() => {
@@ -77,5 +96,53 @@ test "a phone says what it holds and what its owner can spare" {
     sign_in("ama")
     expect send("ama", record_line("a.jpg", "62kg cocoa")) == "OK 0-2"
     expect send("ama", "HAVE 0-2\nHAVE 3\nLACK 1\nSPARE 10") == "OK\nERR unknown\nOK\nOK 10"
+  })
+}
+
+test "a sole holder's allowance goes to the piece that only it has" {
+  with_server(() => {
+    offer("ama", "0-2", 4)
+    offer("kofi", "0-1", 8)
+    expect send("ama", "NEXT") == "SEND 2 a.jpg 8 2"
+    expect send("ama", "NEXT") == "ERR owed"
+    expect send("ama", "PIECE\noa") == "OK 0"
+    expect upload_one("kofi") == "OK 4" and upload_one("kofi") == "OK 0"
+    expect send("ama", "NEXT") == "DONE"
+  })
+}
+
+test "a damaged attempt is paid for, and its piece goes to another holder" {
+  with_server(() => {
+    offer("ama", "0-1", 9)
+    offer("kofi", "0-1", 4)
+    expect send("ama", "NEXT") == "SEND 0 a.jpg 0 4"
+    expect send("ama", "PIECE\n92kg") == "DAMAGED 5"
+    expect send("ama", "NEXT") == "SEND 1 a.jpg 4 4"
+    expect send("kofi", "NEXT") == "SEND 0 a.jpg 0 4"
+  })
+}
+
+test "a damaged copy is asked for again once its phone offers it again" {
+  with_server(() => {
+    offer("ama", "0", 8)
+    expect send("ama", "NEXT\nPIECE\n92kg\nHAVE 0") == "SEND 0 a.jpg 0 4\nDAMAGED 4\nOK"
+    expect upload_one("ama") == "OK 0"
+  })
+}
+
+test "the bytes of a piece that wasn't asked for aren't run as commands" {
+  with_server(() => {
+    sign_in("ama")
+    reply = write_bytes("ama", "PIECE\nSPARE 99\n", 1s)
+    expect reply.bytes() == "ERR unasked\n" and reply.is_closed()
+  })
+}
+
+test "phones that ask at once are given different pieces" {
+  with_server(() => {
+    names = ["ama", "kofi", "esi"]
+    for name in names { offer(name, "0-2", 4) }
+    requests = simulate(only: [], () => tasks.map(names, name => send(name, "NEXT")))
+    expect requests.sorted() == ["SEND 0 a.jpg 0 4", "SEND 1 a.jpg 4 4", "SEND 2 a.jpg 8 2"]
   })
 }

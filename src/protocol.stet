@@ -11,6 +11,8 @@ pub type Request =
   | have(BitSet)
   | lack(BitSet)
   | spare(ByteCount)
+  | next
+  | piece
   | bye
 
 // Returns the token from a connection's first line.
@@ -25,6 +27,8 @@ pub fn parse(line: [u8]) -> Request {
     ["HAVE", _, ..] => :have(parse_pieces(words[1..]))
     ["LACK", _, ..] => :lack(parse_pieces(words[1..]))
     ["SPARE", limit] => :spare(parse_number(limit))
+    ["NEXT"] => :next
+    ["PIECE"] => :piece
     ["BYE"] => :bye
     else => fail Rejection.bad
   }

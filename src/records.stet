@@ -17,7 +17,7 @@ pub fn describe(
     return known
   }
 
-  first_piece = state.piece_count()
+  first_piece = state.piece_count
   if first_piece + digests.size > pieces.max_pieces { fail Rejection.full }
   for index, digest in digests {
     offset = index * state.piece_size
@@ -25,6 +25,7 @@ pub fn describe(
     state.missing.insert(first_piece + index, piece)
   }
 
+  state.piece_count += digests.size
   record = Record { size, first_piece, digests }
   state.records.insert(name, record)
   record

@@ -7,3 +7,5 @@ pub type Rejection =
   | conflict  // A different record already has that name.
   | full      // The upload has no room for that many more pieces.
   | unknown   // There's no such piece or record.
+  | owed      // The phone hasn't yet sent the piece that it was last asked for.
+  | unasked   // The phone began to send a piece when none was asked for.

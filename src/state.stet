@@ -5,14 +5,24 @@ import server/store
 import ./allowance { Allowance }
 import ./pieces { Piece, PieceId, PieceSize, Record, RecordName }
 
-pub data Holdings { held: BitSet = BitSet() }
+// `damaged` has the pieces of which this phone has ever sent a damaged copy.
+pub data Holdings { held: BitSet = BitSet(), damaged: BitSet = BitSet() }
+
+// A phone is present while it's asking for work.
+pub data Presence { sending: PieceId? }
 
 pub type State {
   pub piece_size: PieceSize = 16 << 10,
+  pub piece_count: Size = 0,
   pub records: store.Table<RecordName, Record> = store.Table(),
   pub missing: store.Table<PieceId, Piece> = store.Table(),
+  pub received: store.Table<PieceId, List<u8>, store.OnDisk> = store.Table(),
+
+  // The rest are by the phone's name.
   pub allowances: store.Table<Text, Allowance> = store.Table(),
   pub holdings: store.Table<Text, Holdings> = store.Table(),
+  pub present: store.Table<Text, Presence, store.Unsaved> = store.Table(),
+  pub shares: store.Table<Text, List<PieceId>, store.Unsaved> = store.Table(),  // The next is last.
 }
 
 pub State is store.Tables
@@ -27,7 +37,8 @@ pub State is saved_state.Stored {
   }
 }
 
-pub fn State.piece_count(self) -> Size { @missing.size() }
-
 pub fn State.allowance_of(self, phone: Str) -> Allowance { @allowances.get(phone) else Allowance() }
 pub fn State.holdings_of(self, phone: Str) -> Holdings { @holdings.get(phone) else Holdings {} }
+pub fn State.room_of(self, phone: Str) -> Int { @allowance_of(phone).room(@piece_size) }
+
+pub fn State.is_complete(self) -> Bool { @missing.size() == 0 }

@@ -5,6 +5,7 @@ import server/auth_throttle
 import server/config
 import server/listener
 import server/rules
+import ./attempts { Attempt }
 import ./phones
 import ./pieces
 import ./protocol
@@ -16,11 +17,15 @@ const max_hello_size = 1 << 10
 const max_line_size = 256 << 10
 
 pub const options: listener.Options = listener.Options {
-  request_read_timeout: 2m,
+  // A piece that's cut off still costs its owner, so allow for a poor signal.
+  request_read_timeout: 10m,
   shutdown_timeout: 4s,
   files_per_connection: 0,
   memory_per_connection: 1 << 20,
 }
+
+// `attempt` is the piece that this connection has been asked for, and hasn't sent yet.
+type Session { name: Text, attempt: Attempt? = none }
 
 pub fn handle_connection(edit connection: listener.Connection, tokens: config.Tokens) {
   converse(edit connection, tokens) catch e {
@@ -48,40 +53,72 @@ fn sign_in(edit connection: listener.Connection, tokens: config.Tokens) -> Text 
 }
 
 fn converse(edit connection: listener.Connection, tokens: config.Tokens) {
-  name = sign_in(edit connection, tokens)
-  connection.send("OK {name} {database.state().piece_size}\n")
+  var session = Session { name: sign_in(edit connection, tokens) }
+  connection.send("OK {session.name} {database.state().piece_size}\n")
   loop {
     connection.mark_idle()
+    line = connection.read_line(max_line_size)
+    if line.is_empty() { continue }
 
-    // A line that can't be parsed ends the connection, since what follows may not be commands.
-    request = protocol.parse(connection.read_line(max_line_size))
-    reply = respond(name, request) catch Rejection(reason) { "ERR {reason.name}" }
+    // A bad line or an unexpected piece ends the connection, since what follows may not be
+    // commands.
+    request = protocol.parse(line)
+    reply = session.respond(edit connection, request) catch Rejection(reason) {
+      if reason is :unasked { fail reason }
+      "ERR {reason.name}"
+    }
+
     connection.send("{reply}\n")
     if request is :bye { return }
   }
 }
 
-fn respond(phone: Str, request: protocol.Request) -> Text {
+fn Session.respond(
+  edit self,
+  edit connection: listener.Connection,
+  request: protocol.Request,
+) -> Text {
   match request {
     :record(name, size, digests) => {
       record = change(state => records.describe(edit state, name, size, digests))
       "OK {pieces.range_text(record.first_piece, record.last_piece())}"
     }
     :have(held) => {
-      change(state => phones.have(edit state, phone, held))
+      change(state => phones.have(edit state, @name, held))
       "OK"
     }
     :lack(lost) => {
-      change(state => phones.lack(edit state, phone, lost))
+      change(state => phones.lack(edit state, @name, lost))
       "OK"
     }
-    :spare(limit) => "OK {change(state => phones.spare(edit state, phone, limit))}"
+    :spare(limit) => "OK {change(state => phones.spare(edit state, @name, limit))}"
+    :next => @ask()
+    :piece => @receive(edit connection)
     :bye => "OK"
   }
 }
 
+fn Session.ask(edit self) -> Text {
+  if @attempt is not none { fail Rejection.owed }
+  if database.state().is_complete() { return "DONE" }
+  @attempt = change(state => attempts.begin(edit state, @name))
+  Attempt { id, piece } = @attempt else return "AGAIN"
+  "SEND {id} {piece.record} {piece.offset} {piece.size}"
+}
+
+fn Session.receive(edit self, edit connection: listener.Connection) -> Text {
+  attempt = @attempt.take() else fail Rejection.unasked
+  bytes = connection.read_exact(attempt.piece.size)
+  verdict = change(state => attempts.finish(edit state, @name, attempt, bytes))
+  remaining = database.state().allowance_of(@name).remaining()
+  match verdict {
+    :intact => "OK {remaining}"
+    :damaged => "DAMAGED {remaining}"
+  }
+}
+
 // Runs `apply` on a draft of the State, and waits until its edits are on disk.
-fn change<T: Copy + Owned, E: Copy + Owned>(apply: pure fn(edit State) -> T fails E) -> T {
+fn change<T: Copy + Owned, E: Copy + Owned>(apply: fn(edit State) -> T fails E) -> T {
   database.change(rules.no_caller(), (state, _) => apply(edit state))
 }
 

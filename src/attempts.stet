@@ -1,0 +1,58 @@
+// Asks phones for pieces, and takes in what they send. An attempt is paid for before the phone
+// hears of it, so nothing that goes wrong afterward can take an owner past their limit.
+import sha256
+import ./pieces { Piece, PieceId }
+import ./plan
+import ./state { Presence, State }
+
+pub data Attempt { id: PieceId, piece: Piece }
+pub type Verdict = intact | damaged
+
+// Picks the next piece for a phone to send, and charges its owner for it.
+pub fn begin(edit state: State, phone: Str) -> Attempt? {
+  if not state.present.has(phone) { plan.discard(edit state) }
+  state.present.put(phone, Presence { sending: none })
+
+  id = try plan.take_next(edit state, phone)
+  attempt = pay_for(edit state, phone, id)
+  state.present.put(phone, Presence { sending: id })
+
+  // A phone that gets through its share with room to spare takes over part of the slower ones'.
+  if not plan.has_work(state, phone) and state.room_of(phone) > 0 { plan.discard(edit state) }
+  attempt
+}
+
+// This doesn't trust the plan, which would be out of date if some change forgot to discard it.
+fn pay_for(edit state: State, phone: Str, id: PieceId) -> Attempt {
+  piece = state.missing.get(id) else panic("the plan has a piece that has already arrived")
+  if not state.holdings_of(phone).held.has(id) {
+    panic("the plan has a piece that its phone lacks")
+  }
+
+  var allowance = state.allowance_of(phone)
+  if not allowance.charge(state.piece_size) { panic("the plan goes over an allowance") }
+  state.allowances.put(phone, allowance)
+  Attempt { id, piece }
+}
+
+// Keeps the bytes if they're the piece that was asked for. Either way, the charge stands.
+pub fn finish(edit state: State, phone: Str, attempt: Attempt, bytes: [u8]) -> Verdict {
+  state.present.put(phone, Presence { sending: none })
+  if sha256.sha256(bytes) != attempt.piece.digest {
+    set_copy_aside(edit state, phone, attempt.id)
+    return :damaged
+  }
+
+  state.missing.remove(attempt.id)
+  state.received.insert(attempt.id, bytes)
+  :intact
+}
+
+// Asking for a bad copy again and again would use up its owner's whole allowance.
+fn set_copy_aside(edit state: State, phone: Str, id: PieceId) {
+  var holdings = state.holdings_of(phone)
+  holdings.held.remove(id)
+  holdings.damaged.add(id)
+  state.holdings.put(phone, holdings)
+  plan.discard(edit state)
+}
