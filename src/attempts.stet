@@ -3,19 +3,18 @@
 import sha256
 import ./pieces { Piece, PieceId }
 import ./plan
-import ./state { Presence, State }
+import ./presence { Caller }
+import ./state { State }
 
 pub data Attempt { id: PieceId, piece: Piece }
 pub type Verdict = intact | damaged
 
 // Picks the next piece for a phone to send, and charges its owner for it.
-pub fn begin(edit state: State, phone: Str) -> Attempt? {
-  if not state.present.has(phone) { plan.discard(edit state) }
-  state.present.put(phone, Presence { sending: none })
-
+pub fn begin(edit state: State, phone: Str, now: MonotonicTime) -> Attempt? {
+  presence.renew(edit state, phone, none, now)
   id = try plan.take_next(edit state, phone)
   attempt = pay_for(edit state, phone, id)
-  state.present.put(phone, Presence { sending: id })
+  presence.renew(edit state, phone, id, now)
 
   // A phone that gets through its share with room to spare takes over part of the slower ones'.
   if not plan.has_work(state, phone) and state.room_of(phone) > 0 { plan.discard(edit state) }
@@ -35,17 +34,36 @@ fn pay_for(edit state: State, phone: Str, id: PieceId) -> Attempt {
   Attempt { id, piece }
 }
 
-// Keeps the bytes if they're the piece that was asked for. Either way, the charge stands.
-pub fn finish(edit state: State, phone: Str, attempt: Attempt, bytes: [u8]) -> Verdict {
-  state.present.put(phone, Presence { sending: none })
+// Keeps the bytes if they're the piece that was asked for, however late they come. Either way, the
+// charge stands.
+pub fn finish(
+  edit state: State,
+  caller: Caller,
+  attempt: Attempt,
+  bytes: [u8],
+  now: MonotonicTime,
+) -> Verdict {
+  stop_sending(edit state, caller, now)
   if sha256.sha256(bytes) != attempt.piece.digest {
-    set_copy_aside(edit state, phone, attempt.id)
+    set_copy_aside(edit state, caller.name, attempt.id)
     return :damaged
   }
 
-  state.missing.remove(attempt.id)
-  state.received.insert(attempt.id, bytes)
+  if state.missing.has(attempt.id) {
+    state.missing.remove(attempt.id)
+    state.received.insert(attempt.id, bytes)
+  }
+
   :intact
+}
+
+fn stop_sending(edit state: State, caller: Caller, now: MonotonicTime) {
+  if presence.is_latest(state, caller) and state.present.has(caller.name) {
+    presence.renew(edit state, caller.name, none, now)
+  } else {
+    // The server had given up on it, so the piece may be in another share.
+    plan.discard(edit state)
+  }
 }
 
 // Asking for a bad copy again and again would use up its owner's whole allowance.

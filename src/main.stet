@@ -12,6 +12,7 @@ import server/saved_state
 import server/saved_state_disk
 import ./pieces { PieceSize }
 import ./state { database }
+import ./sweep
 import ./talk
 
 data Options is cli.Cli {
@@ -54,6 +55,7 @@ fn serve(address: net.Address, tokens: config.Tokens) {
     port => Console.line("listening on {address.line_with_port(port)}"),
     connection => talk.handle_connection(edit connection, tokens),
     talk.send_goodbye,
+    background: sweep.run,
   )
   if not has_listened { tasks.quit(1) }
 }

@@ -1,7 +1,7 @@
 // These tests run the real main on a simulated network, disk and clock. A piece is four bytes.
 import codec
 import sha256
-import server/scenarios { checkpoint, power_loss, send_sigterm, start, write_bytes }
+import server/scenarios { checkpoint, close, power_loss, send_sigterm, start, wait, write_bytes }
 
 with scenarios
 
@@ -144,5 +144,51 @@ test "phones that ask at once are given different pieces" {
     for name in names { offer(name, "0-2", 4) }
     requests = simulate(only: [], () => tasks.map(names, name => send(name, "NEXT")))
     expect requests.sorted() == ["SEND 0 a.jpg 0 4", "SEND 1 a.jpg 4 4", "SEND 2 a.jpg 8 2"]
+  })
+}
+
+test "a phone that disappears partway through a piece pays for it, and another takes over" {
+  is_silent = each(false, true)
+  with_server(() => {
+    offer("ama", "0-2", 12)
+    expect send("ama", "NEXT") == "SEND 0 a.jpg 0 4"
+    _ = write_bytes("ama", "PIECE\n62", 1s)
+    if is_silent { wait(1m) } else { close("ama") }
+
+    offer("kofi", "0-2", 12)
+    for left in [8, 4, 0] { expect upload_one("kofi") == "OK {left}" }
+    expect send("kofi", "NEXT") == "DONE"
+    expect send("ama again", "HELLO {token_of("ama")}\nSPARE 12") == "OK ama 4\nOK 8"
+  })
+}
+
+test "a phone that chats without sending loses its piece, but may still deliver it" {
+  is_first = each(false, true)
+  with_server(() => {
+    offer("ama", "0", 4)
+    request = send("ama", "NEXT")
+    for _ in 0..3 {
+      wait(41s)
+      expect send("ama", "HAVE 0") == "OK"
+    }
+
+    offer("kofi", "0", 4)
+    expect send("kofi", "NEXT") == request
+    order = if is_first { ["ama", "kofi"] } else { ["kofi", "ama"] }
+    for name in order { expect deliver(name, request) == "OK 0" }
+  })
+}
+
+test "a phone's new connection replaces its old one" {
+  with_server(() => {
+    offer("ama", "0", 8)
+    offer("kofi", "0-1", 8)
+    expect send("ama", "NEXT") == "SEND 0 a.jpg 0 4"
+    expect send("ama again", "HELLO {token_of("ama")}\nNEXT") == "OK ama 4\nSEND 0 a.jpg 0 4"
+    expect send("ama", "SPARE 999") == "ERR replaced"
+
+    // The end of the old connection doesn't free the new one's piece.
+    expect send("kofi", "NEXT") == "SEND 1 a.jpg 4 4"
+    expect send("ama again", "PIECE\n62kg") == "OK 0"
   })
 }

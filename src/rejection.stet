@@ -3,9 +3,15 @@ pub type Rejection =
   | bad       // The line isn't a command, or an argument is malformed or out of range.
   | token     // The connection didn't begin with HELLO and a valid token.
   | busy      // This address has tried too many wrong tokens.
+  | replaced  // The phone has signed in again on another connection.
   | digests   // A record doesn't have one digest for each of its pieces.
   | conflict  // A different record already has that name.
   | full      // The upload has no room for that many more pieces.
   | unknown   // There's no such piece or record.
   | owed      // The phone hasn't yet sent the piece that it was last asked for.
   | unasked   // The phone began to send a piece when none was asked for.
+
+// After one of these, the lines that follow can't be trusted, or may not be commands at all.
+pub fn Rejection.ends_connection(self) -> Bool {
+  self is :bad | :token | :busy | :replaced | :unasked
+}

@@ -1,5 +1,6 @@
 // The stored data, and the rules that every change to it has to follow.
 import bitset { BitSet }
+import uuid
 import server/saved_state
 import server/store
 import ./allowance { Allowance }
@@ -9,7 +10,7 @@ import ./pieces { Piece, PieceId, PieceSize, Record, RecordName }
 pub data Holdings { held: BitSet = BitSet(), damaged: BitSet = BitSet() }
 
 // A phone is present while it's asking for work.
-pub data Presence { sending: PieceId? }
+pub data Presence { sending: PieceId?, until: MonotonicTime }
 
 pub type State {
   pub piece_size: PieceSize = 16 << 10,
@@ -21,6 +22,7 @@ pub type State {
   // The rest are by the phone's name.
   pub allowances: store.Table<Text, Allowance> = store.Table(),
   pub holdings: store.Table<Text, Holdings> = store.Table(),
+  pub sessions: store.Table<Text, uuid.Uuid, store.Unsaved> = store.Table(),  // The latest.
   pub present: store.Table<Text, Presence, store.Unsaved> = store.Table(),
   pub shares: store.Table<Text, List<PieceId>, store.Unsaved> = store.Table(),  // The next is last.
 }

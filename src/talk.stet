@@ -1,6 +1,7 @@
 // Handles one connection. A request that changes anything gets its reply only once that's on disk.
 import error
 import net
+import uuid
 import server/auth_throttle
 import server/config
 import server/listener
@@ -8,6 +9,7 @@ import server/rules
 import ./attempts { Attempt }
 import ./phones
 import ./pieces
+import ./presence { Caller }
 import ./protocol
 import ./records
 import ./rejection { Rejection }
@@ -25,7 +27,14 @@ pub const options: listener.Options = listener.Options {
 }
 
 // `attempt` is the piece that this connection has been asked for, and hasn't sent yet.
-type Session { name: Text, attempt: Attempt? = none }
+unique type Session { caller: Caller, attempt: Attempt? = none } cleanup sign_out(caller)
+
+fn sign_out(caller: Caller) {
+  // If this fails, the sweep withdraws the phone once it's late.
+  change(state => presence.sign_out(edit state, caller)) catch e {
+    Log.line("can't sign {caller.name} out: {e}")
+  }
+}
 
 pub fn handle_connection(edit connection: listener.Connection, tokens: config.Tokens) {
   converse(edit connection, tokens) catch e {
@@ -41,7 +50,7 @@ pub fn handle_connection(edit connection: listener.Connection, tokens: config.To
 }
 
 // Returns the caller's name.
-fn sign_in(edit connection: listener.Connection, tokens: config.Tokens) -> Text {
+fn identify(edit connection: listener.Connection, tokens: config.Tokens) -> Text {
   connection.mark_idle()
   line = connection.read_line(max_hello_size)
   token = protocol.parse_hello(line) else fail Rejection.token
@@ -53,18 +62,18 @@ fn sign_in(edit connection: listener.Connection, tokens: config.Tokens) -> Text 
 }
 
 fn converse(edit connection: listener.Connection, tokens: config.Tokens) {
-  var session = Session { name: sign_in(edit connection, tokens) }
-  connection.send("OK {session.name} {database.state().piece_size}\n")
+  caller = Caller { name: identify(edit connection, tokens), session: uuid.v4(Random.bytes(16)) }
+  var session = Session { caller }
+  change(state => presence.sign_in(edit state, caller))
+  connection.send("OK {caller.name} {database.state().piece_size}\n")
   loop {
     connection.mark_idle()
     line = connection.read_line(max_line_size)
     if line.is_empty() { continue }
 
-    // A bad line or an unexpected piece ends the connection, since what follows may not be
-    // commands.
     request = protocol.parse(line)
     reply = session.respond(edit connection, request) catch Rejection(reason) {
-      if reason is :unasked { fail reason }
+      if reason.ends_connection() { fail reason }
       "ERR {reason.name}"
     }
 
@@ -84,14 +93,15 @@ fn Session.respond(
       "OK {pieces.range_text(record.first_piece, record.last_piece())}"
     }
     :have(held) => {
-      change(state => phones.have(edit state, @name, held))
+      @change_if_latest(state => phones.have(edit state, @caller.name, held))
       "OK"
     }
     :lack(lost) => {
-      change(state => phones.lack(edit state, @name, lost))
+      @change_if_latest(state => phones.lack(edit state, @caller.name, lost))
       "OK"
     }
-    :spare(limit) => "OK {change(state => phones.spare(edit state, @name, limit))}"
+    :spare(limit) =>
+      "OK {@change_if_latest(state => phones.spare(edit state, @caller.name, limit))}"
     :next => @ask()
     :piece => @receive(edit connection)
     :bye => "OK"
@@ -101,7 +111,7 @@ fn Session.respond(
 fn Session.ask(edit self) -> Text {
   if @attempt is not none { fail Rejection.owed }
   if database.state().is_complete() { return "DONE" }
-  @attempt = change(state => attempts.begin(edit state, @name))
+  @attempt = @change_if_latest(state => attempts.begin(edit state, @caller.name, Clock.monotonic()))
   Attempt { id, piece } = @attempt else return "AGAIN"
   "SEND {id} {piece.record} {piece.offset} {piece.size}"
 }
@@ -109,12 +119,22 @@ fn Session.ask(edit self) -> Text {
 fn Session.receive(edit self, edit connection: listener.Connection) -> Text {
   attempt = @attempt.take() else fail Rejection.unasked
   bytes = connection.read_exact(attempt.piece.size)
-  verdict = change(state => attempts.finish(edit state, @name, attempt, bytes))
-  remaining = database.state().allowance_of(@name).remaining()
+  verdict = change(state => attempts.finish(edit state, @caller, attempt, bytes, Clock.monotonic()))
+  remaining = database.state().allowance_of(@caller.name).remaining()
   match verdict {
     :intact => "OK {remaining}"
     :damaged => "DAMAGED {remaining}"
   }
+}
+
+fn Session.change_if_latest<T: Copy + Owned, E: Copy + Owned>(
+  self,
+  apply: fn(edit State) -> T fails E,
+) -> T {
+  change(state => {
+    presence.check_latest(state, @caller)
+    apply(edit state)
+  })
 }
 
 // Runs `apply` on a draft of the State, and waits until its edits are on disk.

@@ -1,0 +1,52 @@
+// Which phones are there to do their shares. A phone is present from when it asks for work, until
+// its connection ends or is replaced, or it falls behind.
+import uuid
+import ./pieces { PieceId }
+import ./plan
+import ./rejection { Rejection }
+import ./state { Presence, State }
+
+// How long a phone may take to send a piece, or to ask for the next. Other commands don't count, so
+// a phone can't keep its share by chatting.
+const patience = 2m
+
+// One connection of a phone's. After a lost signal, the server may have the old one open too.
+pub data Caller { name: Text, session: uuid.Uuid }
+
+pub fn sign_in(edit state: State, caller: Caller) {
+  state.sessions.put(caller.name, caller.session)
+  withdraw(edit state, caller.name)
+}
+
+pub fn sign_out(edit state: State, caller: Caller) {
+  if is_latest(state, caller) { withdraw(edit state, caller.name) }
+}
+
+pub fn is_latest(state: State, caller: Caller) -> Bool {
+  state.sessions.get(caller.name) == caller.session
+}
+
+// A line that was held up on an old connection mustn't undo what the phone has said since.
+pub fn check_latest(state: State, caller: Caller) {
+  if not is_latest(state, caller) { fail Rejection.replaced }
+}
+
+pub fn renew(edit state: State, phone: Str, sending: PieceId?, now: MonotonicTime) {
+  if not state.present.has(phone) { plan.discard(edit state) }
+  state.present.put(phone, Presence { sending, until: now + patience })
+}
+
+pub fn late_phones(state: State, now: MonotonicTime) -> List<Text> {
+  state.present.all().to_map().filter((_, presence) => presence.until <= now).keys()
+}
+
+pub fn withdraw_late(edit state: State, now: MonotonicTime) {
+  for phone in late_phones(state, now) { withdraw(edit state, phone) }
+}
+
+// Puts the phone's share, and any piece that it was sending, back to be planned again.
+fn withdraw(edit state: State, phone: Str) {
+  if not state.present.has(phone) { return }
+  state.present.remove(phone)
+  plan.discard(edit state)
+}
