@@ -22,6 +22,10 @@ fn send(connection: Str, request: Str) -> Text {
   write_bytes(connection, "{request}\n", 5s).bytes().utf8_lossy().trim_end()
 }
 
+fn receive(connection: Str, timeout: Duration) -> Text {
+  write_bytes(connection, "", timeout).bytes().utf8_lossy().trim_end()
+}
+
 // Opens a new connection, which is named after its caller.
 fn sign_in(name: Str) { expect send(name, "HELLO {token_of(name)}") == "OK {name} 4" }
 
@@ -190,5 +194,43 @@ test "a phone's new connection replaces its old one" {
     // The end of the old connection doesn't free the new one's piece.
     expect send("kofi", "NEXT") == "SEND 1 a.jpg 4 4"
     expect send("ama again", "PIECE\n62kg") == "OK 0"
+  })
+}
+
+test "an idle phone waits, and hears at once when another's work comes free" {
+  with_server(() => {
+    offer("ama", "0", 8)
+    offer("kofi", "0", 4)
+    expect send("ama", "NEXT") == "SEND 0 a.jpg 0 4"
+    expect send("kofi", "NEXT") == ""
+    expect receive("kofi", 26s) == "AGAIN"
+
+    expect send("kofi", "NEXT") == ""
+    close("ama")
+    expect receive("kofi", 2s) == "AGAIN"
+    expect send("kofi", "SPARE 4") == "OK 4"
+    expect upload_one("kofi") == "OK 0"
+  })
+}
+
+test "an idle phone hears at once when the upload is complete" {
+  with_server(() => {
+    offer("ama", "0-2", 12)
+    offer("kofi", "0-2", 3)
+    expect send("kofi", "NEXT") == ""
+    for left in [8, 4, 0] { expect upload_one("ama") == "OK {left}" }
+    expect receive("kofi", 200ms) == "AGAIN"
+    expect send("kofi", "NEXT") == "DONE"
+  })
+}
+
+test "a shutdown doesn't wait for an idle phone" {
+  with_server(() => {
+    offer("ama", "0", 0)
+    expect send("ama", "NEXT") == ""
+    since = checkpoint()
+    send_sigterm()
+    expect since.exit_codes() == [0]
+    expect receive("ama", 1s) == "AGAIN"
   })
 }

@@ -9,6 +9,7 @@ import server/rules
 import ./attempts { Attempt }
 import ./phones
 import ./pieces
+import ./plan
 import ./presence { Caller }
 import ./protocol
 import ./records
@@ -17,6 +18,7 @@ import ./state { database, State }
 
 const max_hello_size = 1 << 10
 const max_line_size = 256 << 10
+const max_wait_for_work = 30s
 
 pub const options: listener.Options = listener.Options {
   // A piece that's cut off still costs its owner, so allow for a poor signal.
@@ -102,19 +104,39 @@ fn Session.respond(
     }
     :spare(limit) =>
       "OK {@change_if_latest(state => phones.spare(edit state, @caller.name, limit))}"
-    :next => @ask()
+    :next => @ask(edit connection)
     :piece => @receive(edit connection)
     :bye => "OK"
   }
 }
 
-fn Session.ask(edit self) -> Text {
+fn Session.ask(edit self, edit connection: listener.Connection) -> Text {
   if @attempt is not none { fail Rejection.owed }
   if database.state().is_complete() { return "DONE" }
   @attempt = @change_if_latest(state => attempts.begin(edit state, @caller.name, Clock.monotonic()))
-  Attempt { id, piece } = @attempt else return "AGAIN"
-  "SEND {id} {piece.record} {piece.offset} {piece.size}"
+  if @attempt is some(Attempt { id, piece }) {
+    return "SEND {id} {piece.record} {piece.offset} {piece.size}"
+  }
+
+  // Even if work turns up, the phone has to ask again, so one that has vanished meanwhile isn't
+  // charged.
+  wait_for_work(edit connection, @caller.name)
+  "AGAIN"
 }
+
+// Holding the reply back saves an idle phone from spending its data on asking.
+fn wait_for_work(edit connection: listener.Connection, phone: Str) {
+  deadline = Clock.monotonic() + max_wait_for_work
+  while not has_news(database.state(), phone) {
+    if listener.is_draining() or Clock.monotonic() >= deadline { return }
+    news = database.watch(state => has_news(state, phone))
+    if connection.wait_for(news.key, 1s, () => news.is_due()) is :peer_closed {
+      fail listener.EndReason.closed
+    }
+  }
+}
+
+fn has_news(state: State, phone: Str) -> Bool { state.is_complete() or plan.has_work(state, phone) }
 
 fn Session.receive(edit self, edit connection: listener.Connection) -> Text {
   attempt = @attempt.take() else fail Rejection.unasked
