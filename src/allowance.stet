@@ -33,3 +33,10 @@ pub fn Allowance.charge(edit self, cost: PieceSize) -> Bool {
   @spent += cost
   true
 }
+
+// Undoes the charge for an attempt of which nothing was sent.
+pub fn Allowance.refund(edit self, cost: PieceSize) {
+  require cost <= @spent
+
+  @spent -= cost
+}

@@ -57,6 +57,16 @@ pub fn finish(
   :intact
 }
 
+// Ends an attempt whose piece the phone turns out not to have. Nothing was sent, so nothing is
+// owed.
+pub fn cancel(edit state: State, caller: Caller, now: MonotonicTime) {
+  stop_sending(edit state, caller, now)
+  var allowance = state.allowance_of(caller.name)
+  allowance.refund(state.piece_size)
+  state.allowances.put(caller.name, allowance)
+  plan.discard(edit state)
+}
+
 fn stop_sending(edit state: State, caller: Caller, now: MonotonicTime) {
   if presence.is_latest(state, caller) and state.present.has(caller.name) {
     presence.renew(edit state, caller.name, none, now)

@@ -234,3 +234,13 @@ test "a shutdown doesn't wait for an idle phone" {
     expect receive("ama", 1s) == "AGAIN"
   })
 }
+
+test "a phone that has lost the piece it's asked for gets its charge back, once" {
+  with_server(() => {
+    offer("ama", "0-2", 4)
+    expect send("ama", "NEXT") == "SEND 0 a.jpg 0 4"
+    expect send("ama", "LACK 2\nLACK 0 7\nSPARE 4\nNEXT") == "OK\nERR unknown\nOK 0\nERR owed"
+    expect send("ama", "LACK 0\nLACK 0\nSPARE 4") == "OK\nOK\nOK 4"
+    expect send("ama", "NEXT") == "SEND 1 a.jpg 4 4"
+  })
+}

@@ -1,4 +1,5 @@
 // Handles one connection. A request that changes anything gets its reply only once that's on disk.
+import bitset { BitSet }
 import error
 import net
 import uuid
@@ -98,16 +99,24 @@ fn Session.respond(
       @change_if_latest(state => phones.have(edit state, @caller.name, held))
       "OK"
     }
-    :lack(lost) => {
-      @change_if_latest(state => phones.lack(edit state, @caller.name, lost))
-      "OK"
-    }
+    :lack(lost) => @lack(lost)
     :spare(limit) =>
       "OK {@change_if_latest(state => phones.spare(edit state, @caller.name, limit))}"
     :next => @ask(edit connection)
     :piece => @receive(edit connection)
     :bye => "OK"
   }
+}
+
+fn Session.lack(edit self, lost: BitSet) -> Text {
+  ends_attempt = @attempt is some(attempt) and lost.has(attempt.id)
+  @change_if_latest(state => {
+    phones.lack(edit state, @caller.name, lost)
+    if ends_attempt { attempts.cancel(edit state, @caller, Clock.monotonic()) }
+  })
+
+  if ends_attempt { @attempt = none }
+  "OK"
 }
 
 fn Session.ask(edit self, edit connection: listener.Connection) -> Text {
