@@ -244,3 +244,18 @@ test "a phone that has lost the piece it's asked for gets its charge back, once"
     expect send("ama", "NEXT") == "SEND 1 a.jpg 4 4"
   })
 }
+
+test "the office gets a record once it's whole, whatever order its pieces came in" {
+  with_server(() => {
+    sign_in("office")
+    offer("ama", "2", 4)
+    expect upload_one("ama") == "OK 0"
+    expect send("office", "LIST\nGET a.jpg\nGET b.jpg")
+      == "OK 1\na.jpg 10 2\nERR partial\nERR unknown"
+
+    offer("kofi", "0-2", 12)
+    expect upload_one("kofi") == "OK 8" and upload_one("kofi") == "OK 4"
+    expect send("office", "GET a.jpg\nLIST") == "OK 10\n{photo}\nOK 1\na.jpg 10 0"
+    expect send("kofi", "GET a.jpg") == "ERR denied"
+  })
+}

@@ -13,6 +13,8 @@ pub type Request =
   | spare(ByteCount)
   | next
   | piece
+  | list(after: RecordName?)
+  | get(RecordName)
   | bye
 
 // Returns the token from a connection's first line.
@@ -29,6 +31,9 @@ pub fn parse(line: [u8]) -> Request {
     ["SPARE", limit] => :spare(parse_number(limit))
     ["NEXT"] => :next
     ["PIECE"] => :piece
+    ["LIST"] => :list(none)
+    ["LIST", after] => :list(parse_name(after))
+    ["GET", name] => :get(parse_name(name))
     ["BYE"] => :bye
     else => fail Rejection.bad
   }

@@ -30,3 +30,27 @@ pub fn describe(
   state.records.insert(name, record)
   record
 }
+
+// Returns a line for each of the first records whose names come after `after`.
+pub fn list(state: State, after: RecordName?, max_lines: Size) -> List<Text> {
+  state.records.all()
+    .after(after)
+    .limit(max_lines)
+    .to_list()
+    .map(((name, record)) => "{name} {record.size} {missing_count(state, record)}")
+}
+
+fn missing_count(state: State, record: Record) -> Size {
+  state.missing.all().from(record.first_piece).through(record.last_piece()).count()
+}
+
+pub fn assemble(state: State, name: RecordName) -> List<u8> {
+  record = state.records.get(name) else fail Rejection.unknown
+  if missing_count(state, record) > 0 { fail Rejection.partial }
+  var contents = List<u8>()
+  for id in record.first_piece..=record.last_piece() {
+    contents.append(state.received.get(id) else panic("a piece is neither missing nor received"))
+  }
+
+  contents
+}

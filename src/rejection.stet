@@ -10,6 +10,8 @@ pub type Rejection =
   | unknown   // There's no such piece or record.
   | owed      // The phone hasn't yet sent the piece that it was last asked for.
   | unasked   // The phone began to send a piece when none was asked for.
+  | denied    // Only the office may read a record.
+  | partial   // Some of the record's pieces are still missing.
 
 // After one of these, the lines that follow can't be trusted, or may not be commands at all.
 pub fn Rejection.ends_connection(self) -> Bool {

@@ -7,6 +7,7 @@ import server/auth_throttle
 import server/config
 import server/listener
 import server/rules
+import server/store
 import ./attempts { Attempt }
 import ./phones
 import ./pieces
@@ -20,6 +21,8 @@ import ./state { database, State }
 const max_hello_size = 1 << 10
 const max_line_size = 256 << 10
 const max_wait_for_work = 30s
+const max_listing_lines = 1_000
+const office = "office"  // The one caller who may read the receipts.
 
 pub const options: listener.Options = listener.Options {
   // A piece that's cut off still costs its owner, so allow for a poor signal.
@@ -104,6 +107,11 @@ fn Session.respond(
       "OK {@change_if_latest(state => phones.spare(edit state, @caller.name, limit))}"
     :next => @ask(edit connection)
     :piece => @receive(edit connection)
+    :list(after) => listing(records.list(database.state(), after, max_listing_lines))
+    :get(name) => {
+      @send_record(edit connection, name)
+      ""  // A newline follows the record's bytes.
+    }
     :bye => "OK"
   }
 }
@@ -157,6 +165,15 @@ fn Session.receive(edit self, edit connection: listener.Connection) -> Text {
     :damaged => "DAMAGED {remaining}"
   }
 }
+
+fn Session.send_record(self, edit connection: listener.Connection, name: pieces.RecordName) {
+  if @caller.name != office { fail Rejection.denied }
+  contents = store.read_state(database.state(), state => records.assemble(state, name))
+  connection.send("OK {contents.size}\n")
+  connection.send(contents)
+}
+
+fn listing(lines: [Text]) -> Text { "OK {lines.size}" + lines.map(line => "\n{line}").join("") }
 
 fn Session.change_if_latest<T: Copy + Owned, E: Copy + Owned>(
   self,
