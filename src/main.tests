@@ -259,3 +259,24 @@ test "the office gets a record once it's whole, whatever order its pieces came i
     expect send("kofi", "GET a.jpg") == "ERR denied"
   })
 }
+
+test "the report follows an assignment as it moves, and explains what's out of reach" {
+  with_server(() => {
+    sign_in("office")
+    offer("ama", "0", 4)
+    offer("kofi", "0", 4)
+    expect send("office", "MISSING") == "OK 2\n0 a.jpg away ama\n1-2 a.jpg unheld"
+
+    expect send("ama", "HAVE 1-2") == "OK"
+    expect send("office", "MISSING")
+      == "OK 3\n0 a.jpg away kofi\n1 a.jpg away ama\n2 a.jpg short ama"
+
+    expect send("kofi", "NEXT\nPIECE\n92kg") == "SEND 0 a.jpg 0 4\nDAMAGED 0"
+    expect send("ama", "LACK 0\nSPARE 8\nNEXT") == "OK\nOK 8\nSEND 1 a.jpg 4 4"
+    expect send("office", "MISSING")
+      == "OK 3\n0 a.jpg damaged kofi\n1 a.jpg sending ama\n2 a.jpg planned ama"
+    expect send("office", "MISSING 2") == "OK 1\n2 a.jpg planned ama"
+    expect send("office", "STATUS")
+      == "OK received=0 sending=1 planned=1 away=0 short=0 damaged=1 unheld=0"
+  })
+}

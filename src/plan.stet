@@ -12,14 +12,25 @@ pub fn is_current(state: State) -> Bool { state.shares.size() == state.holdings.
 
 pub fn refresh(edit state: State) {
   if is_current(state) { return }
+  for (phone, share) in work_out(state) { state.shares.put(phone, share) }
+}
+
+// Returns the plan for a reader, who can't refresh it.
+pub fn shares(state: State) -> List<(Text, List<PieceId>)> {
+  if is_current(state) { state.shares.all().to_list() } else { work_out(state) }
+}
+
+fn work_out(state: State) -> List<(Text, List<PieceId>)> {
   names = state.holdings.all().keys()
   phones =
     names.map(name => flow.Phone { room: state.room_of(name), is_present: state.present.has(name) })
   (ids, holders) = rarest_first(state)
   senders = flow.assign(flow.Problem { phones, holders })
-  for phone, share in flow.shares_of(senders, names.size) {
-    state.shares.put(names[phone], share.reversed().map(position => ids[position]))
-  }
+  positions = flow.shares_of(senders, names.size)
+  List.filled_by(
+    names.size,
+    phone => (names[phone], positions[phone].reversed().map(at => ids[at])),
+  )
 }
 
 // Removes the next piece from a phone's share. What's left is still a best plan, once the phone has

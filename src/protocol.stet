@@ -13,6 +13,8 @@ pub type Request =
   | spare(ByteCount)
   | next
   | piece
+  | status
+  | missing(from: PieceId)
   | list(after: RecordName?)
   | get(RecordName)
   | bye
@@ -31,6 +33,9 @@ pub fn parse(line: [u8]) -> Request {
     ["SPARE", limit] => :spare(parse_number(limit))
     ["NEXT"] => :next
     ["PIECE"] => :piece
+    ["STATUS"] => :status
+    ["MISSING"] => :missing(0)
+    ["MISSING", from] => :missing(parse_piece(from))
     ["LIST"] => :list(none)
     ["LIST", after] => :list(parse_name(after))
     ["GET", name] => :get(parse_name(name))

@@ -17,6 +17,7 @@ import ./protocol
 import ./records
 import ./rejection { Rejection }
 import ./state { database, State }
+import ./report
 
 const max_hello_size = 1 << 10
 const max_line_size = 256 << 10
@@ -107,7 +108,9 @@ fn Session.respond(
       "OK {@change_if_latest(state => phones.spare(edit state, @caller.name, limit))}"
     :next => @ask(edit connection)
     :piece => @receive(edit connection)
-    :list(after) => listing(records.list(database.state(), after, max_listing_lines))
+    :status => "OK {read(report.status)}"
+    :missing(from) => listing(read(state => report.missing(state, from, max_listing_lines)))
+    :list(after) => listing(read(state => records.list(state, after, max_listing_lines)))
     :get(name) => {
       @send_record(edit connection, name)
       ""  // A newline follows the record's bytes.
@@ -168,7 +171,7 @@ fn Session.receive(edit self, edit connection: listener.Connection) -> Text {
 
 fn Session.send_record(self, edit connection: listener.Connection, name: pieces.RecordName) {
   if @caller.name != office { fail Rejection.denied }
-  contents = store.read_state(database.state(), state => records.assemble(state, name))
+  contents = read(state => records.assemble(state, name))
   connection.send("OK {contents.size}\n")
   connection.send(contents)
 }
@@ -183,6 +186,10 @@ fn Session.change_if_latest<T: Copy + Owned, E: Copy + Owned>(
     presence.check_latest(state, @caller)
     apply(edit state)
   })
+}
+
+fn read<T: Copy + Owned, E: Copy>(query: fn(State) -> T fails E) -> T {
+  store.read_state(database.state(), query)
 }
 
 // Runs `apply` on a draft of the State, and waits until its edits are on disk.
