@@ -1,7 +1,9 @@
 // These tests run the real main on a simulated network, disk and clock. A piece is four bytes.
 import codec
 import sha256
-import server/scenarios { checkpoint, close, power_loss, send_sigterm, start, wait, write_bytes }
+import server/scenarios {
+  checkpoint, close, power_loss, send_sigterm, set_disk_fault, start, wait, write_bytes,
+}
 
 with scenarios
 
@@ -278,5 +280,56 @@ test "the report follows an assignment as it moves, and explains what's out of r
     expect send("office", "MISSING 2") == "OK 1\n2 a.jpg planned ama"
     expect send("office", "STATUS")
       == "OK received=0 sending=1 planned=1 away=0 short=0 damaged=1 unheld=0"
+  })
+}
+
+// Connects again, and uploads until there's nothing left. Returns what remains of the allowance.
+fn finish_upload(name: Str, limit: Int) -> Int {
+  connection = "{name} again"
+  expect send(connection, "HELLO {token_of(name)}") == "OK {name} 4"
+  loop {
+    request = send(connection, "NEXT")
+    if request == "DONE" { break }
+    expect deliver(connection, request).starts_with("OK ")
+  }
+
+  send(connection, "SPARE {limit}").trim_prefix("OK ").to_int() else panic("no allowance")
+}
+
+// This runs many times, with a crash, a power loss, a full disk or a failed sync at each write.
+test "whatever fails, a piece that was asked for stays paid for, and a confirmed one is kept" {
+  with_server(() => {
+    offer("ama", "0-2", 16)
+    (request, reply) = simulate(() => {
+      asked = send("ama", "NEXT")
+      (asked, if asked.starts_with("SEND") { deliver("ama", asked) } else { "" })
+    })
+
+    sign_in("office")
+    was_kept = send("office", "STATUS").starts_with("OK received=1 ")
+    expect was_kept or reply != "OK 12"
+
+    remaining = finish_upload("ama", 16)
+    if was_kept {
+      expect remaining == 4
+    } else if request.starts_with("SEND") {
+      expect remaining == 0
+    }
+
+    expect send("office", "GET a.jpg") == "OK 10\n{photo}"
+  })
+}
+
+test "a full disk doesn't use up an allowance on pieces that can't be saved" {
+  with_server(() => {
+    offer("ama", "0-2", 40)
+    set_disk_fault(:full)
+    for attempt in 0..5 {
+      expect send("try {attempt}", "HELLO {token_of("ama")}\nNEXT") == "OK ama 4\nERR down"
+    }
+
+    set_disk_fault(:ok)
+    wait(1m)
+    expect finish_upload("ama", 40) == 28
   })
 }
