@@ -1,0 +1,133 @@
+#!/usr/bin/env python3
+"""Runs the built server on real sockets, with many phones at once and at its largest sizes."""
+import asyncio
+import contextlib
+import hashlib
+import os
+import random
+import subprocess
+import tempfile
+import time
+
+PORT = int(os.environ["PORT"])
+CLERKS = [f"clerk-{number}" for number in range(200)]
+
+
+def token_of(name):
+    return f"the-secret-token-of-{name}"
+
+
+@contextlib.contextmanager
+def server(piece_size):
+    tokens = ",".join(f"{name}:{token_of(name)}" for name in ["office", *CLERKS])
+    with tempfile.TemporaryDirectory(dir=".") as data:
+        flags = ["--listen", f"127.0.0.1:{PORT}", "--data", data, "--piece-size", str(piece_size)]
+        process = subprocess.Popen(
+            [os.environ["PROGRAM"], *flags], env={**os.environ, "TOKENS": tokens}, stdout=subprocess.PIPE
+        )
+        try:
+            assert process.stdout.readline().startswith(b"listening")
+            yield process
+        finally:
+            process.terminate()
+            code = process.wait()
+        assert code == 0
+
+
+class Phone:
+    @classmethod
+    async def sign_in(cls, name):
+        phone = cls()
+        phone.reader, phone.writer = await asyncio.open_connection("127.0.0.1", PORT)
+        phone.piece_size = int((await phone.ok(f"HELLO {token_of(name)}"))[1])
+        return phone
+
+    async def send(self, line, body=b""):
+        self.writer.write(line.encode() + b"\n" + body)
+        return (await self.reader.readline()).decode().split()
+
+    async def ok(self, line, body=b""):
+        reply = await self.send(line, body)
+        assert reply[:1] == ["OK"], (line[:40], reply)
+        return reply[1:]
+
+    async def describe(self, name, photo):
+        pieces = (photo[at : at + self.piece_size] for at in range(0, len(photo), self.piece_size))
+        digests = " ".join(hashlib.sha256(piece).hexdigest() for piece in pieces)
+        return (await self.ok(f"RECORD {name} {len(photo)} {digests}"))[0]
+
+    async def offer(self, photos, limit):
+        self.photos, self.remaining = photos, limit
+        await self.ok("HAVE " + " ".join([await self.describe(*item) for item in photos.items()]))
+        await self.ok(f"SPARE {limit}")
+
+    async def upload(self, fault=None):
+        """Sends what it's asked for until the upload is complete. A fault hits its first piece."""
+        while (reply := await self.send("NEXT")) != ["DONE"]:
+            if reply == ["AGAIN"]:
+                continue
+            _, _, name, offset, size = reply
+            self.remaining -= self.piece_size
+            assert name in self.photos and self.remaining >= 0, reply
+            piece = self.photos[name][int(offset) : int(offset) + int(size)]
+            if fault == "vanish":
+                self.writer.write(b"PIECE\n" + piece[:-1])
+                break
+            if fault == "damage":
+                piece = bytes([piece[0] ^ 1]) + piece[1:]
+            verdict = await self.send("PIECE", piece)
+            assert verdict == ["DAMAGED" if fault else "OK", str(self.remaining)], verdict
+            fault = None
+        self.writer.close()
+
+
+async def check_assembled(photos):
+    office = await Phone.sign_in("office")
+    for name, photo in photos.items():
+        assert await office.ok(f"GET {name}") == [str(len(photo))]
+        assert await office.reader.readexactly(len(photo) + 1) == photo + b"\n"
+
+
+async def district(photo_count=300):
+    """Each photograph is on three neighbors' phones, of which one vanishes and one damages a piece."""
+    rng = random.Random(1)
+    photos = {f"{n}.jpg": rng.randbytes(rng.randrange(1, 300_000)) for n in range(photo_count)}
+    with server(16 << 10):
+        phones = [await Phone.sign_in(name) for name in CLERKS[:60]]
+        for who, phone in enumerate(phones):
+            held = {name: photos[name] for n, name in enumerate(photos) if (n - who) % 60 < 3}
+            await phone.offer(held, sum(len(photo) + (16 << 10) for photo in held.values()))
+        faults = [None, "damage", "vanish"]
+        await asyncio.gather(*(phone.upload(faults[who % 3]) for who, phone in enumerate(phones)))
+        await check_assembled(photos)
+
+
+async def largest_record():
+    photos = {"large.jpg": random.Random(2).randbytes(16 << 20)}
+    with server(256 << 10):
+        phone = await Phone.sign_in(CLERKS[0])
+        await phone.offer(photos, 16 << 20)
+        await phone.upload()
+        await check_assembled(photos)
+
+
+async def largest_plan():
+    """Each of 200 phones holds 500 pieces more than the last, and has room for just 500."""
+    with server(1):
+        phones = [await Phone.sign_in(name) for name in CLERKS]
+        for n in range(25):
+            await phones[0].describe(f"{n}.jpg", bytes(4_000))
+        assert await phones[0].send(f"RECORD more.jpg 1 {'0' * 64}") == ["ERR", "full"]
+        for who, phone in enumerate(phones):
+            await phone.ok(f"HAVE 0-{500 * who + 499}")
+            await phone.ok("SPARE 500")
+        await phones[-1].ok("HAVE" + " 0-99999" * 32_767)  # the longest line
+        assert "away=100000" in await phones[-1].ok("STATUS")
+        assert (await phones[-1].send("NEXT"))[:2] == ["SEND", "99500"]
+
+
+if __name__ == "__main__":
+    for check in [district, largest_record, largest_plan]:
+        started = time.monotonic()
+        asyncio.run(asyncio.wait_for(check(), 120))
+        print(f"{check.__name__}: {time.monotonic() - started:.1f} s")
