@@ -9,8 +9,21 @@ import ./state { State }
 pub data Attempt { id: PieceId, piece: Piece }
 pub type Verdict = intact | damaged
 
+spec fn spent_by(state: State, phone: Str) -> Int { state.allowances.row(phone)?.spent else 0 }
+
 // Picks the next piece for a phone to send, and charges its owner for it.
 pub fn begin(edit state: State, phone: Str, now: MonotonicTime) -> Attempt? {
+  // A phone is only asked for a missing piece that it holds, and that its owner can still spare.
+  claim if result is some(attempt) {
+    (old state).missing.has(attempt.id)
+      and (old state).holdings_of(phone).held.has(attempt.id)
+      and spent_by(old state, phone) + old state.piece_size <= (old state).allowance_of(phone).limit
+  }
+
+  // Being asked costs exactly one piece.
+  claim spent_by(state, phone)
+    == spent_by(old state, phone) + if result is none { 0 } else { old state.piece_size }
+
   presence.renew(edit state, phone, none, now)
   id = try plan.take_next(edit state, phone)
   attempt = pay_for(edit state, phone, id)
@@ -43,6 +56,11 @@ pub fn finish(
   bytes: [u8],
   now: MonotonicTime,
 ) -> Verdict {
+  claim (result is :intact) == (sha256.sha256(bytes) == attempt.piece.digest)
+
+  // A damaged attempt counts against the allowance too.
+  claim spent_by(state, caller.name) == spent_by(old state, caller.name)
+
   stop_sending(edit state, caller, now)
   if sha256.sha256(bytes) != attempt.piece.digest {
     set_copy_aside(edit state, caller.name, attempt.id)

@@ -35,7 +35,21 @@ pub State is saved_state.Stored {
   // This runs after every change, and nothing is saved if a rule is broken.
   fn rules(before: State, after: State, edit tx: saved_state.Tx) {
     records_are_fixed = after.records.all_old_rows(before.records, _ => false)
-    tx.guard_rule("a record's description never changes", records_are_fixed)
+    kept_records_are_fixed =
+      tx.keeps_rule("a record's description never changes", records_are_fixed)
+    proved require kept_records_are_fixed
+
+    pieces_are_fixed = after.received.all_old_rows(before.received, _ => false)
+    kept_pieces_are_fixed =
+      tx.keeps_rule("a piece that has arrived is never changed or removed", pieces_are_fixed)
+    proved require kept_pieces_are_fixed
+
+    within_limits = after.allowances.all_changes(before.allowances, (_, was, now) => {
+      now is some(allowance) and allowance.spent <= max(allowance.limit, was?.spent else 0)
+    })
+
+    kept_within_limits = tx.keeps_rule("no charge takes an owner past their limit", within_limits)
+    proved require kept_within_limits
   }
 }
 

@@ -16,8 +16,8 @@ import ./presence { Caller }
 import ./protocol
 import ./records
 import ./rejection { Rejection }
-import ./state { database, State }
 import ./report
+import ./state { database, State }
 
 const max_hello_size = 1 << 10
 const max_line_size = 256 << 10
