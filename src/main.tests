@@ -333,3 +333,20 @@ test "a full disk doesn't use up an allowance on pieces that can't be saved" {
     expect finish_upload("ama", 40) == 28
   })
 }
+
+test "a piece that's paid for waits for room on the disk, and no other is asked for meanwhile" {
+  with_server(() => {
+    for name in ["ama", "kofi"] { offer(name, "0-2", 8) }
+    request = send("ama", "NEXT")
+    set_disk_fault(:full)
+    expect deliver("ama", request) == ""
+
+    // From here a charge could be saved, so only the waiting piece holds Kofi back.
+    set_disk_fault(:ok)
+    expect send("kofi", "NEXT") == "ERR down"
+    expect receive("ama", 30s) == "OK 4"
+    expect send("ama", "BYE") == "OK"
+    wait(5s)
+    expect finish_upload("kofi", 8) == 0
+  })
+}

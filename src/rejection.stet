@@ -12,8 +12,9 @@ pub type Rejection =
   | unasked   // The phone began to send a piece when none was asked for.
   | denied    // Only the office may read a record.
   | partial   // Some of the record's pieces are still missing.
+  | down      // The server can't save or read its data just now.
 
 // After one of these, the lines that follow can't be trusted, or may not be commands at all.
 pub fn Rejection.ends_connection(self) -> Bool {
-  self is :bad | :token | :busy | :replaced | :unasked
+  self is :bad | :token | :busy | :replaced | :unasked | :down
 }

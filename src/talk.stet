@@ -17,6 +17,7 @@ import ./protocol
 import ./records
 import ./rejection { Rejection }
 import ./report
+import ./saving { Saving }
 import ./state { database, State }
 
 const max_hello_size = 1 << 10
@@ -133,6 +134,7 @@ fn Session.lack(edit self, lost: BitSet) -> Text {
 fn Session.ask(edit self, edit connection: listener.Connection) -> Text {
   if @attempt is not none { fail Rejection.owed }
   if database.state().is_complete() { return "DONE" }
+  if Saving.is_stalled(Clock.monotonic()) { fail Rejection.down }
   @attempt = @change_if_latest(state => attempts.begin(edit state, @caller.name, Clock.monotonic()))
   if @attempt is some(Attempt { id, piece }) {
     return "SEND {id} {piece.record} {piece.offset} {piece.size}"
@@ -161,7 +163,9 @@ fn has_news(state: State, phone: Str) -> Bool { state.is_complete() or plan.has_
 fn Session.receive(edit self, edit connection: listener.Connection) -> Text {
   attempt = @attempt.take() else fail Rejection.unasked
   bytes = connection.read_exact(attempt.piece.size)
-  verdict = change(state => attempts.finish(edit state, @caller, attempt, bytes, Clock.monotonic()))
+  verdict = saving.when_there_is_room(
+    () => change(state => attempts.finish(edit state, @caller, attempt, bytes, Clock.monotonic()))
+  )
   remaining = database.state().allowance_of(@caller.name).remaining()
   match verdict {
     :intact => "OK {remaining}"
