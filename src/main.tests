@@ -350,3 +350,16 @@ test "a piece that's paid for waits for room on the disk, and no other is asked 
     expect finish_upload("kofi", 8) == 0
   })
 }
+
+test "a phone that finishes its share takes over part of a slower one's" {
+  with_server(() => {
+    for name in ["ama", "kofi"] {
+      sign_in(name)
+      expect send(name, record_line("b.jpg", "62kg".repeat(8))) == "OK 0-7"
+      expect send(name, "HAVE 0-7\nSPARE 99\nNEXT").starts_with("OK\nOK 99\nSEND")
+    }
+
+    // Kofi is still on his first piece.
+    for _ in 0..5 { expect send("ama", "PIECE\n62kg\nNEXT").contains("\nSEND") }
+  })
+}

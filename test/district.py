@@ -125,6 +125,16 @@ async def largest_plan():
         assert "away=100000" in await phones[-1].ok("STATUS")
         assert (await phones[-1].send("NEXT"))[:2] == ["SEND", "99500"]
 
+        # The longest report has every phone holding every other piece, with nothing to spare.
+        for phone in phones:
+            await phone.ok("HAVE 0-99999")
+            await phone.ok("LACK " + " ".join(map(str, range(1, 2_000, 2))))
+            await phone.ok("SPARE 0")
+        assert "short=98999" in await phones[0].ok("STATUS")
+        assert await phones[0].ok("MISSING") == ["1000"]
+        lines = [(await phones[0].reader.readline()).decode().split() for _ in range(1_000)]
+        assert lines[-2:] == [["998", "0.jpg", "short", *sorted(CLERKS)], ["999", "0.jpg", "unheld"]]
+
 
 if __name__ == "__main__":
     for check in [district, largest_record, largest_plan]:
