@@ -363,3 +363,9 @@ test "a phone that finishes its share takes over part of a slower one's" {
     for _ in 0..5 { expect send("ama", "PIECE\n62kg\nNEXT").contains("\nSEND") }
   })
 }
+
+test "a line that's too long is rejected" {
+  with_server(() => {
+    expect send("stranger", "HELLO {"x".repeat(2_000)}") == "ERR bad"
+  })
+}

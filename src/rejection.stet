@@ -2,7 +2,7 @@
 pub type Rejection =
   | bad       // The line isn't a command, or an argument is malformed or out of range.
   | token     // The connection didn't begin with HELLO and a valid token.
-  | busy      // This address has tried too many wrong tokens.
+  | busy      // The server has no room for the connection, or has had too many wrong tokens.
   | replaced  // The phone has signed in again on another connection.
   | digests   // A record doesn't have one digest for each of its pieces.
   | conflict  // A different record already has that name.

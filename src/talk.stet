@@ -201,5 +201,10 @@ fn change<T: Copy + Owned, E: Copy + Owned>(apply: fn(edit State) -> T fails E) 
   database.change(rules.no_caller(), (state, _) => apply(edit state))
 }
 
-// The protocol has no message for the end of a connection.
-pub fn send_goodbye(_socket: net.Conn, _reason: listener.EndReason) {}
+pub fn send_goodbye(socket: net.Conn, reason: listener.EndReason) {
+  match reason {
+    :full => _ = Net.write(socket, "ERR busy\n")
+    :too_long => _ = Net.write(socket, "ERR bad\n")
+    :draining | :idle | :stopped(_) | :closed | :aborted => {}
+  }
+}
