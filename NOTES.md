@@ -14,3 +14,13 @@
 5. When someone disappears, their work goes to the others who can do it.
 6. An assembled record is exactly the photograph that was described, and a piece that was confirmed is never lost.
 7. Every missing piece is either in the plan, or listed with the true reason that it's out of reach.
+
+## Other rules
+- What a phone holds and what its owner has spent are kept while it's away, and through a restart.
+- The plan counts on phones that are away, but only for what the present ones can't do. It can't count on one that has never called, so a piece that's already paid for may turn out to have been a poor choice.
+- A phone is present from its first `NEXT`. It stops being so when its connection ends, or when two minutes pass without a `NEXT` or an answer to its `SEND`. A minute of silence closes the connection, and so does a piece that takes over ten.
+- A late piece is still accepted, even if another phone has been asked for it meanwhile. Both pay.
+- A phone isn't asked again for a piece that it sent damaged, until it offers that piece in a new `HAVE`.
+- Each phone sends its rarest pieces first. Shared pieces are divided about evenly, and a phone that finishes early takes over part of the slower ones' shares.
+- Lowering an allowance stops new requests at once, but doesn't undo a `SEND`.
+- If the store is full, the reply to a `PIECE` waits until there's room, and meanwhile `NEXT` gets `ERR down`.
