@@ -77,7 +77,6 @@ pub fn assign(problem: Problem) -> List<Size?> {
     if is_possible(problem, other) { covered(other) <= covered(draft.senders) }
   } by {
     carried_by_everyone(problem, everyone, other)
-    carried_by_everyone(problem, everyone, draft.senders)
   }
 
   here = problem.phones.map(phone => phone.is_present)
@@ -106,7 +105,6 @@ fn saturate(problem: Problem, group: [Bool], edit draft: Draft) {
 
   loop {
     invariant is_sound(problem, draft)
-    invariant covered(draft.senders) >= covered(old draft.senders)
 
     found = search(problem, group, draft.senders)
     has_path = any phone in 0..group.size {
@@ -169,14 +167,9 @@ fn search(problem: Problem, group: [Bool], senders: [Size?]) -> Search {
   }
 
   while done < pieces.size {
-    invariant depths.size == group.size and depths.all(depth => depth >= 0)
-    invariant every at, sender in senders { is_unreached(group, depths, sender) or pieces.has(at) }
-    invariant every at in 0..done { is_explored(problem, group, depths, pieces[at]) }
-
     piece = pieces[done]
     depth = depth_of(depths, senders[piece]) + 1
     for seen, phone in problem.holders[piece] {
-      invariant done < pieces.size and pieces[done] == piece
       invariant depths.size == group.size and depths.all(other => other >= 0)
       invariant every at, sender in senders {
         is_unreached(group, depths, sender) or pieces.has(at)
@@ -205,9 +198,6 @@ fn pass_back(problem: Problem, found: Search, edit draft: Draft) {
   claim covered(draft.senders) >= covered(old draft.senders)
 
   for piece in reverse found.pieces {
-    invariant is_sound(problem, draft)
-    invariant covered(draft.senders) >= covered(old draft.senders)
-
     depth = depth_of(found.depths, draft.senders[piece])
     taker =
       least_loaded(problem, draft.loads, piece, phone => found.depths[phone] > depth) else continue

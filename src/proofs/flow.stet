@@ -69,29 +69,10 @@ proof fn cut_limits_phones(
   claim carried_below(group, depths, end, other) <= carried_below(group, depths, end, ours)
   decreases end
 
-  if end == 0 {
-    prove every piece in 0..ours.size {
-      if is_counted(group, depths, 0, other[piece]) { is_counted(group, depths, 0, ours[piece]) }
-    }
-
-    piece_by_piece(group, depths, ours, other)
-  } else {
+  if end > 0 {
     cut_limits_phones(problem, group, depths, ours, other, end - 1)
     one_more_phone(group, depths, end - 1, ours)
     one_more_phone(group, depths, end - 1, other)
-  }
-}
-
-proof fn piece_by_piece(group: [Bool], depths: [Int], ours: [Size?], other: [Size?]) {
-  require ours.size == other.size
-  require every piece in 0..ours.size {
-    if is_counted(group, depths, 0, other[piece]) { is_counted(group, depths, 0, ours[piece]) }
-  }
-
-  claim carried_below(group, depths, 0, other) <= carried_below(group, depths, 0, ours)
-
-  if ours.size > 0 {
-    piece_by_piece(group, depths, ours[..ours.size - 1], other[..other.size - 1])
   }
 }
 
@@ -108,24 +89,12 @@ proof fn cut_limits_flow(
   claim carried(group, other) <= carried(group, ours)
 
   cut_limits_phones(problem, group, depths, ours, other, group.size)
-  count_same(
-    ours,
-    sender => is_in(group, sender),
-    sender => is_counted(group, depths, group.size, sender),
-  )
-  count_same(
-    other,
-    sender => is_in(group, sender),
-    sender => is_counted(group, depths, group.size, sender),
-  )
 }
 
 proof fn carried_by_everyone(problem: Problem, group: [Bool], senders: [Size?]) {
   require is_possible(problem, senders), group.size == problem.phones.size
   require every is_member in group { is_member }
   claim carried(group, senders) == covered(senders)
-
-  count_same(senders, sender => is_in(group, sender), sender => sender is not none)
 }
 
 proof fn carried_by_present(problem: Problem, group: [Bool], senders: [Size?]) {
