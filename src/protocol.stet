@@ -1,5 +1,4 @@
 // Parses a line into a request. README.md lists the commands.
-import arrays
 import bitset { BitSet }
 import codec
 import ./allowance { ByteCount }
@@ -54,7 +53,9 @@ fn parse_record_size(word: Str) -> RecordSize {
 fn parse_digest(word: Str) -> Digest {
   bytes = codec.from_hex(word) else fail Rejection.bad
   if bytes.size != 32 { fail Rejection.bad }
-  arrays.filled_by(i => bytes[i])
+  var digest: Digest = [0; 32]
+  for at, byte in bytes { digest[at] = byte }
+  digest
 }
 
 fn parse_piece(word: Str) -> PieceId { PieceId.of(parse_number(word)) else fail Rejection.bad }
