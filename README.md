@@ -52,9 +52,11 @@ A request is a line of words, and gets one reply. Blank lines are skipped. `piec
 | `sending` | It's on its way. | Its sender |
 | `planned` | It's in the share of a phone that's asking for work. | That phone |
 | `away` | It's in the share of a phone that isn't, and no phone that's here can take it on. | That phone |
-| `short` | Its holders have spent their allowances, or need the rest for other pieces. | Its holders, any of whom could spare one piece more |
+| `short` | Its holders have spent their allowances, or need the rest for other pieces. | Its holders |
 | `damaged` | Nobody offers it now, and a copy came damaged. | Those that sent one |
 | `unheld` | Nobody offers it. | |
+
+If any holder of a `short` piece makes room for one piece more, the plan covers one more, though perhaps another that's `short`. It's enough for them to `SPARE` one piece more than their limit, or than what they've spent if that's higher.
 
 A rejection is `ERR word`, and src/rejection.stet explains each word. The connection closes after `bad`, `token`, `busy`, `replaced`, `unasked` or `down`. After `down` or no reply, the request may or may not have taken effect, so connect again and carry on.
 

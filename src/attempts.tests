@@ -117,6 +117,7 @@ fn World.check_report(self) {
   expect lines.size == @is_missing.count(is_missing => is_missing)
 
   var wanted = List<Int>(), promised = List.filled(names.size, 0), planned = 0, away = 0
+  var short_holders = Set<Int>()
   for line in lines {
     words = line.words().list()
     (id, standing, named) = (words[0].to_int() else panic("not a piece"), words[2], words[3..])
@@ -133,7 +134,12 @@ fn World.check_report(self) {
         expect @phones[who].spent + promised[who] <= @phones[who].limit
         if standing == "planned" { planned += 1 } else { away += 1 }
       }
-      "short" => expect named == holders and holders.size > 0
+      "short" => {
+        expect named == holders and holders.size > 0
+        for name in named {
+          short_holders.add(names.find(name) else panic("not a phone"))
+        }
+      }
       else => {
         expect holders.is_empty() and named == @names_where(phone => phone.damaged.has(id))
         expect standing == if named.is_empty() { "unheld" } else { "damaged" }
@@ -145,6 +151,19 @@ fn World.check_report(self) {
   expect planned + away == @best_by_trial(wanted, edit budgets)
   budgets = @phones.map(phone => if phone.is_present { phone.limit - phone.spent } else { 0 })
   expect planned == @best_by_trial(wanted, edit budgets)
+  for who in short_holders { @check_one_piece_more(who) }
+}
+
+fn short_count(state: State) -> Int {
+  counts = report.status(state)
+  (counts.cut_text("short=").1 else "").cut(' ').0.to_int() else panic("no count in {counts}")
+}
+
+// This is what README.md promises of each phone that's named beside a short piece.
+fn World.check_one_piece_more(self, who: Size) {
+  var state = copy @state
+  _ = phones.spare(edit state, names[who], max(@phones[who].limit, @phones[who].spent) + cost)
+  expect short_count(state) == short_count(@state) - 1
 }
 
 test "after any steps, the charges are right, the plan is the best and the report is true" (

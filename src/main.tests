@@ -283,6 +283,18 @@ test "the report follows an assignment as it moves, and explains what's out of r
   })
 }
 
+test "a short piece comes within reach once its holder's limit is a piece above what's spent" {
+  with_server(() => {
+    offer("ama", "0-2", 8)
+    expect upload_one("ama") == "OK 4" and upload_one("ama") == "OK 0"
+    for limit in [0, 4, 11] {
+      expect send("ama", "SPARE {limit}\nMISSING").ends_with("\nOK 1\n2 a.jpg short ama")
+    }
+
+    expect send("ama", "SPARE 12\nMISSING") == "OK 4\nOK 1\n2 a.jpg planned ama"
+  })
+}
+
 // Connects again, and uploads until there's nothing left. Returns what remains of the allowance.
 fn finish_upload(name: Str, limit: Int) -> Int {
   connection = "{name} again"
