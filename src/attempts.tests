@@ -10,7 +10,23 @@ import ./report
 const cost = 2
 const names: [Str] = ["ama", "esi", "kofi"]
 
-type Step = describe | have | lack | spare | next | deliver | damage | leave | reconnect | stall
+type Step =
+  | describe
+  | have
+  | lack
+  | spare
+  | next
+  | deliver
+  | damage
+  | deliver_late  // These three happen on a connection that has been replaced.
+  | damage_late
+  | leave_late
+  | leave
+  | reconnect
+  | stall
+  | restart
+
+type ModelPiece { record: Text, offset: Size, bytes: List<u8>, is_missing: Bool = true }
 
 type ModelPhone {
   held: Set<Int> = Set(),
@@ -20,33 +36,86 @@ type ModelPhone {
   is_present: Bool = false,
   attempt: Attempt? = none,
   connections: u8 = 0,
+  replaced: List<(Caller, Attempt)> = [],  // The old connections that still owe a piece.
 }
 
-type World { state: State, phones: List<ModelPhone>, is_missing: List<Bool> = [] }
-
-fn contents_of(id: Int) -> List<u8> { List.filled(cost, u8(id)) }
+type World {
+  state: State,
+  phones: List<ModelPhone>,
+  photos: Map<Text, List<u8>> = Map(),
+  pieces: List<ModelPiece> = [],
+}
 
 fn World.caller(self, who: Size) -> Caller {
   Caller { name: names[who], session: uuid.v4([@phones[who].connections; 16]) }
 }
 
 fn World.connect(edit self, who: Size) {
+  earlier = @caller(who)
   edit phone = @phones[who]
-  (phone.is_present, phone.attempt) = (false, none)
+  if phone.attempt.take() is some(attempt) { phone.replaced.push((earlier, attempt)) }
+  phone.is_present = false
   phone.connections += 1
   presence.sign_in(edit @state, @caller(who))
 }
 
-fn World.describe(edit self) {
-  id = @is_missing.size
-  _ = records.describe(edit @state, "r{id}", cost, [sha256.sha256(contents_of(id))])
-  @is_missing.push(true)
+// No two bytes of the upload are the same, and the names don't sort in the order that they came.
+fn World.describe(edit self, size: pieces.RecordSize) {
+  name = "r{9 - @photos.size}"
+  photo = List.filled_by(size, at => u8(@pieces.size * cost + at))
+  record = records.describe(edit @state, name, size, photo.chunks(cost).map(sha256.sha256))
+  expect record.first_piece == @pieces.size
+  for index, bytes in photo.chunks(cost).list() {
+    @pieces.push(ModelPiece { record: name, offset: index * cost, bytes })
+  }
+
+  @photos[name] = photo
+}
+
+fn World.ask(edit self, who: Size) {
+  if @phones[who].attempt is not none { return }
+  edit phone = @phones[who]
+  (phone.is_present, phone.attempt) = (true, begin(edit @state, names[who], Clock.monotonic()))
+  Attempt { id, piece } = phone.attempt else {
+    // It's only turned away if the report has nothing for it.
+    expect not report.missing(@state, 0, 100).any(line => line.ends_with("planned {names[who]}"))
+    return
+  }
+
+  phone.spent += cost
+  expect @pieces[id].is_missing and phone.held.has(id) and phone.spent <= phone.limit
+  expect piece.record == @pieces[id].record and piece.offset == @pieces[id].offset
+  expect piece.size == @pieces[id].bytes.size
+}
+
+fn World.send(edit self, who: Size, caller: Caller, attempt: Attempt, verdict: Verdict) {
+  var bytes = copy @pieces[attempt.id].bytes
+  if verdict is :damaged { bytes[bytes.size - 1] += 1 }
+  expect finish(edit @state, caller, attempt, bytes, Clock.monotonic()) == verdict
+  match verdict {
+    :intact => @pieces[attempt.id].is_missing = false
+    :damaged => {
+      @phones[who].held.swap_remove(attempt.id)
+      @phones[who].damaged.add(attempt.id)
+    }
+  }
+}
+
+// Loses the connections and the tables that aren't saved.
+fn World.restart(edit self) {
+  @state.sessions.clear()
+  @state.present.clear()
+  @state.shares.clear()
+  for who in 0..names.size {
+    @connect(who)
+    @phones[who].replaced.clear()
+  }
 }
 
 fn World.take_step(edit self, step: Step, who: Size, number: Size) {
-  (caller, id, now) = (@caller(who), number % @is_missing.size, Clock.monotonic())
+  (caller, id, now) = (@caller(who), number % @pieces.size, Clock.monotonic())
   match step {
-    :describe => if @is_missing.size < 7 { @describe() }
+    :describe => if @pieces.size < 6 { @describe(1 + number % 6) }
     :have => {
       phones.have(edit @state, caller.name, BitSet.of([id]))
       @phones[who].held.add(id)
@@ -63,27 +132,23 @@ fn World.take_step(edit self, step: Step, who: Size, number: Size) {
       _ = phones.spare(edit @state, caller.name, number)
       @phones[who].limit = number
     }
-    :next => {
-      edit phone = @phones[who]
-      if phone.attempt is not none { return }
-      (phone.is_present, phone.attempt) = (true, begin(edit @state, caller.name, now))
-      attempt = phone.attempt else return
-      phone.spent += cost
-      expect @is_missing[attempt.id] and phone.held.has(attempt.id) and phone.spent <= phone.limit
-    }
-    :deliver => {
+    :next => @ask(who)
+    :deliver | :damage => {
       attempt = @phones[who].attempt.take() else return
-      expect finish(edit @state, caller, attempt, contents_of(attempt.id), now) is :intact
-      @is_missing[attempt.id] = false
+      @send(who, caller, attempt, if step is :deliver { :intact } else { :damaged })
     }
-    :damage => {
-      attempt = @phones[who].attempt.take() else return
-      expect finish(edit @state, caller, attempt, contents_of(attempt.id + 1), now) is :damaged
-      @phones[who].held.swap_remove(attempt.id)
-      @phones[who].damaged.add(attempt.id)
+    :deliver_late | :damage_late => {
+      (earlier, attempt) = @phones[who].replaced.pop() else return
+      @send(who, earlier, attempt, if step is :deliver_late { :intact } else { :damaged })
+    }
+    :leave_late => {
+      (earlier, _) = @phones[who].replaced.pop() else return
+      presence.sign_out(edit @state, earlier)
     }
     :leave => {
       presence.sign_out(edit @state, caller)
+      @phones[who].attempt = none
+      expect not @state.present.has(caller.name)
       @connect(who)
     }
     :reconnect => @connect(who)
@@ -91,6 +156,7 @@ fn World.take_step(edit self, step: Step, who: Size, number: Size) {
       presence.withdraw_late(edit @state, now + 2m)
       for edit phone in @phones { phone.is_present = false }
     }
+    :restart => @restart()
   }
 }
 
@@ -111,19 +177,30 @@ fn World.names_where(self, applies: fn(ModelPhone) -> Bool) -> List<Str> {
   [0, 1, 2].filter(who => applies(@phones[who])).map(who => names[who])
 }
 
-// Each record is one piece, so the report has a line for each missing one.
+// Returns the report with a line for each piece, in place of each run.
+fn World.report_by_piece(self) -> List<(Int, Text)> {
+  var lines = List<(Int, Text)>()
+  for line in report.missing(@state, 0, 100) {
+    ends = line.cut(' ').0.split('-').map(end => end.to_int() else panic("not a piece"))
+    for id in ends[0]..=ends[ends.size - 1] { lines.push((id, line)) }
+  }
+
+  lines
+}
+
 fn World.check_report(self) {
-  lines = report.missing(@state, 0, 100)
-  expect lines.size == @is_missing.count(is_missing => is_missing)
+  lines = @report_by_piece()
+  expect lines.map(line => line.0)
+    == List.filled_by(@pieces.size, id => id).filter(id => @pieces[id].is_missing)
 
   var wanted = List<Int>(), promised = List.filled(names.size, 0), planned = 0, away = 0
   var short_holders = Set<Int>()
-  for line in lines {
+  for (id, line) in lines {
     words = line.words().list()
-    (id, standing, named) = (words[0].to_int() else panic("not a piece"), words[2], words[3..])
+    (standing, named) = (words[2], words[3..])
     holders = @names_where(phone => phone.held.has(id))
     senders = @names_where(phone => phone.is_present and phone.attempt?.id == id)
-    expect @is_missing[id] and (standing == "sending") == (senders.size > 0)
+    expect words[1] == @pieces[id].record and (standing == "sending") == (senders.size > 0)
     if standing != "sending" { wanted.push(id) }
     match standing {
       "sending" => expect named == senders
@@ -166,22 +243,35 @@ fn World.check_one_piece_more(self, who: Size) {
   expect short_count(state) == short_count(@state) - 1
 }
 
-test "after any steps, the charges are right, the plan is the best and the report is true" (
-  seed: u64,
-) {
+fn World.check_records(self) {
+  listing = records.list(@state, none, 100)
+  for name, photo in @photos {
+    missing = @pieces.count(piece => piece.record == name and piece.is_missing)
+    expect listing.has("{name} {photo.size} {missing}")
+    if missing == 0 {
+      expect records.assemble(@state, name) == photo
+    } else {
+      expect records.assemble(@state, name) fails :partial
+    }
+  }
+}
+
+test "after any steps, the charges, the plan, the report and the records are right" (seed: u64) {
   var rng = random.new(seed)
   var world = World { state: State { piece_size: cost }, phones: List.filled(3, ModelPhone {}) }
   for who in 0..3 { world.connect(who) }
-  for _ in 0..4 { world.describe() }
+  while world.pieces.size < 4 { world.describe(1 + rng.below(6)) }
 
   // The repeats make it likely that pieces overlap, and that several phones are busy.
-  repeats: List<Step> = [:have, :have, :have, :have, :next, :next, :spare]
+  repeats: List<Step> = [:have, :have, :have, :have, :have, :next, :next, :next, :spare]
   steps = repeats + Step.all
-  for _ in 0..100 {
+  for _ in 0..150 {
     world.take_step(steps[rng.below(steps.size)], rng.below(3), rng.below(14))
     world.check_report()
+    world.check_records()
     for who, phone in world.phones {
-      expect world.state.allowance_of(names[who]).spent == phone.spent
+      allowance = world.state.allowance_of(names[who])
+      expect allowance.spent == phone.spent and allowance.limit == phone.limit
     }
 
     if rng.below(2) == 0 { plan.refresh(edit world.state) }

@@ -199,6 +199,43 @@ test "a phone's new connection replaces its old one" {
   })
 }
 
+test "a piece may arrive on a replaced connection, while the new one is sending it too" {
+  (bytes, verdict, missing) = each(("62kg", "OK", ""), ("92kg", "DAMAGED", "0 a.jpg sending ama\n"))
+  with_server(() => {
+    offer("ama", "0", 12)
+    expect send("ama", "NEXT") == "SEND 0 a.jpg 0 4"
+    expect send("ama again", "HELLO {token_of("ama")}\nNEXT") == "OK ama 4\nSEND 0 a.jpg 0 4"
+    expect send("ama", "PIECE\n{bytes}") == "{verdict} 4"
+    expect send("ama again", "MISSING").cut('\n').1 == "{missing}1-2 a.jpg unheld"
+    expect send("ama again", "PIECE\n62kg\nMISSING") == "OK 4\nOK 1\n1-2 a.jpg unheld"
+  })
+}
+
+test "a replaced connection can't get its charge back" {
+  with_server(() => {
+    offer("ama", "0", 8)
+    expect send("ama", "NEXT") == "SEND 0 a.jpg 0 4"
+    expect send("ama again", "HELLO {token_of("ama")}") == "OK ama 4"
+    expect send("ama", "LACK 0") == "ERR replaced"
+    expect send("ama again", "LACK 0\nSPARE 8") == "OK\nOK 4"
+  })
+}
+
+test "a restart keeps the holdings, the charges and the damage, and frees a piece on its way" {
+  with_server(() => {
+    offer("ama", "0-2", 12)
+    expect send("ama", "NEXT\nPIECE\n92kg\nNEXT") == "SEND 0 a.jpg 0 4\nDAMAGED 8\nSEND 1 a.jpg 4 4"
+
+    power_loss()
+    start([])
+    sign_in("office")
+    expect send("office", "MISSING")
+      == "OK 3\n0 a.jpg damaged ama\n1 a.jpg away ama\n2 a.jpg short ama"
+    expect send("ama again", "HELLO {token_of("ama")}") == "OK ama 4"
+    expect upload_one("ama again") == "OK 0"
+  })
+}
+
 test "an idle phone waits, and hears at once when another's work comes free" {
   with_server(() => {
     offer("ama", "0", 8)
