@@ -11,7 +11,11 @@ pub Allowance is store.Row
 pub fn Allowance.new() -> Allowance { Allowance {} }
 
 // An owner may lower the limit below what's already spent.
-pub fn Allowance.remaining(self) -> ByteCount { max(@limit - @spent, 0) }
+pub fn Allowance.remaining(self) -> ByteCount {
+  claim result == if @spent < @limit { @limit - @spent } else { 0 }
+
+  max(@limit - @spent, 0)
+}
 
 // How many more pieces the owner can pay for.
 pub fn Allowance.room(self, cost: PieceSize) -> Int {
@@ -37,6 +41,7 @@ pub fn Allowance.charge(edit self, cost: PieceSize) -> Bool {
 // Undoes the charge for an attempt of which nothing was sent.
 pub fn Allowance.refund(edit self, cost: PieceSize) {
   require cost <= @spent
+  claim @spent == old @spent - cost and @limit == old @limit
 
   @spent -= cost
 }

@@ -9,20 +9,17 @@ import ./state { State }
 pub data Attempt { id: PieceId, piece: Piece }
 pub type Verdict = intact | damaged
 
-spec fn spent_by(state: State, phone: Str) -> Int { state.allowances.row(phone)?.spent else 0 }
-
 // Picks the next piece for a phone to send, and charges its owner for it.
 pub fn begin(edit state: State, phone: Str, now: MonotonicTime) -> Attempt? {
   // A phone is only asked for a missing piece that it holds, and that its owner can still spare.
   claim if result is some(attempt) {
     (old state).missing.has(attempt.id)
-      and (old state).holdings_of(phone).held.has(attempt.id)
-      and spent_by(old state, phone) + old state.piece_size <= (old state).allowance_of(phone).limit
+      and (old state).holds(phone, attempt.id)
+      and (old state).spent_by(phone) + old state.piece_size <= (old state).limit_of(phone)
   }
 
-  // Being asked costs exactly one piece.
-  claim spent_by(state, phone)
-    == spent_by(old state, phone) + if result is none { 0 } else { old state.piece_size }
+  // Being asked costs its owner exactly one piece, and nobody else anything.
+  claim state.has_charged(old state, phone, if result is none { 0 } else { old state.piece_size })
 
   presence.renew(edit state, phone, none, now)
   id = try plan.take_next(edit state, phone)
@@ -59,7 +56,7 @@ pub fn finish(
   claim (result is :intact) == (sha256.sha256(bytes) == attempt.piece.digest)
 
   // A damaged attempt counts against the allowance too.
-  claim spent_by(state, caller.name) == spent_by(old state, caller.name)
+  claim identical(state.allowances, old state.allowances)
 
   stop_sending(edit state, caller, now)
   if sha256.sha256(bytes) != attempt.piece.digest {
@@ -78,6 +75,8 @@ pub fn finish(
 // Ends an attempt whose piece the phone turns out not to have. Nothing was sent, so nothing is
 // owed.
 pub fn cancel(edit state: State, caller: Caller, now: MonotonicTime) {
+  claim state.has_charged(old state, caller.name, -old state.piece_size)
+
   stop_sending(edit state, caller, now)
   var allowance = state.allowance_of(caller.name)
   allowance.refund(state.piece_size)

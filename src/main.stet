@@ -10,10 +10,16 @@ import server/listener
 import server/rules
 import server/saved_state
 import server/saved_state_disk
+import ./allowance
+import ./attempts
 import ./pieces { PieceSize }
 import ./state { database }
 import ./sweep
 import ./talk
+
+// The claims on these two functions cover every refund.
+claim never uses allowance.Allowance.refund except [attempts.cancel]
+claim never uses attempts.cancel except [talk.Session.lack]
 
 data Options is cli.Cli {
   listen: net.Address,     // where phones connect

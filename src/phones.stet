@@ -7,6 +7,11 @@ import ./state { State }
 
 // Returns what remains of the new limit.
 pub fn spare(edit state: State, phone: Str, limit: ByteCount) -> ByteCount {
+  // A new limit forgives nothing that's spent, and is only this owner's.
+  claim state.limit_of(phone) == limit and state.spent_by(phone) == (old state).spent_by(phone)
+  claim state.allowances.differs_only_at(old state.allowances, phone)
+  claim result == max(limit - state.spent_by(phone), 0)
+
   var allowance = state.allowance_of(phone)
   if limit != allowance.limit { plan.discard(edit state) }
   allowance.limit = limit
@@ -15,6 +20,15 @@ pub fn spare(edit state: State, phone: Str, limit: ByteCount) -> ByteCount {
 }
 
 pub fn have(edit state: State, phone: Str, pieces: BitSet) {
+  claim every name: Text {
+    every id: Int {
+      state.holds(name, id)
+        == ((old state).holds(name, id) or (succeeds and name == phone and pieces.has(id)))
+    }
+  }
+
+  claim identical(state.allowances, old state.allowances)
+
   check_known(state, pieces)
   var holdings = state.holdings_of(phone)
   if holdings.held.has_all(pieces) { return }
@@ -24,6 +38,15 @@ pub fn have(edit state: State, phone: Str, pieces: BitSet) {
 }
 
 pub fn lack(edit state: State, phone: Str, pieces: BitSet) {
+  claim every name: Text {
+    every id: Int {
+      state.holds(name, id)
+        == ((old state).holds(name, id) and not (succeeds and name == phone and pieces.has(id)))
+    }
+  }
+
+  claim identical(state.allowances, old state.allowances)
+
   check_known(state, pieces)
   var holdings = state.holdings_of(phone)
   if not holdings.held.has_any(pieces) { return }

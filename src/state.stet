@@ -50,6 +50,20 @@ pub State is saved_state.Stored {
 
     kept_within_limits = tx.keeps_rule("no charge takes an owner past their limit", within_limits)
     proved require kept_within_limits
+
+    by_single_pieces = after.allowances.all_changes(before.allowances, (_, was, now) => {
+      step = (now?.spent else 0) - (was?.spent else 0)
+      step == 0 or step == before.piece_size or step == -before.piece_size
+    })
+
+    kept_by_single_pieces =
+      tx.keeps_rule("what an owner has spent moves by one piece at a time", by_single_pieces)
+    proved require kept_by_single_pieces
+
+    size_is_fixed = after.piece_size == before.piece_size or before.records.size() == 0
+    kept_size_is_fixed =
+      tx.keeps_rule("the size of a piece is fixed once there's a record", size_is_fixed)
+    proved require kept_size_is_fixed
   }
 }
 
@@ -58,3 +72,19 @@ pub fn State.holdings_of(self, phone: Str) -> Holdings { @holdings.get(phone) el
 pub fn State.room_of(self, phone: Str) -> Int { @allowance_of(phone).room(@piece_size) }
 
 pub fn State.is_complete(self) -> Bool { @missing.size() == 0 }
+
+// Claims read the rows through these, and not through the code's helpers above.
+pub spec fn State.spent_by(self, phone: Str) -> Int { @allowances.row(phone)?.spent else 0 }
+pub spec fn State.limit_of(self, phone: Str) -> Int { @allowances.row(phone)?.limit else 0 }
+
+pub spec fn State.holds(self, phone: Str, id: Int) -> Bool {
+  @holdings.row(phone) is some(holdings) and holdings.held.has(id)
+}
+
+// This phone's owner has spent `bytes` more than in `was`. No other allowance, and no limit,
+// differs.
+pub spec fn State.has_charged(self, was: State, phone: Str, bytes: Int) -> Bool {
+  @spent_by(phone) == was.spent_by(phone) + bytes
+    and @limit_of(phone) == was.limit_of(phone)
+    and @allowances.differs_only_at(was.allowances, phone)
+}

@@ -70,6 +70,15 @@ fn identify(edit connection: listener.Connection, tokens: config.Tokens) -> Text
 }
 
 fn converse(edit connection: listener.Connection, tokens: config.Tokens) {
+  // A connection only changes the allowance and the holdings of the phone that signed in on it.
+  claim before phones.spare(_, phone, _) { identify returned phone }
+  claim before phones.have(_, phone, _) { identify returned phone }
+  claim before phones.lack(_, phone, _) { identify returned phone }
+  claim before attempts.begin(_, phone, _) { identify returned phone }
+  claim before attempts.cancel(_, payer, _) {
+    any identify(_, _) returned name { name == payer.name }
+  }
+
   caller = Caller { name: identify(edit connection, tokens), session: uuid.v4(Random.bytes(16)) }
   var session = Session { caller }
   change(state => presence.sign_in(edit state, caller))
@@ -121,6 +130,13 @@ fn Session.respond(
 }
 
 fn Session.lack(edit self, lost: BitSet) -> Text {
+  // A charge is only given back for the piece that's still owed, and then it's no longer owed.
+  claim before attempts.cancel(_, payer, _) {
+    payer.name == old @caller.name and old @attempt is some(attempt) and lost.has(attempt.id)
+  }
+
+  claim if succeeds and old @attempt is some(attempt) and lost.has(attempt.id) { @attempt is none }
+
   ends_attempt = @attempt is some(attempt) and lost.has(attempt.id)
   @change_if_latest(state => {
     phones.lack(edit state, @caller.name, lost)
