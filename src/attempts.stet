@@ -1,9 +1,9 @@
 // Asks phones for pieces, and takes in what they send. An attempt is paid for before the phone
 // hears of it, so nothing that goes wrong afterward can take an owner past their limit.
-import sha256
 import ./pieces { Piece, PieceId }
 import ./plan
 import ./presence { Caller }
+import ./records
 import ./state { State }
 
 pub data Attempt { id: PieceId, piece: Piece }
@@ -13,7 +13,7 @@ pub type Verdict = intact | damaged
 pub fn begin(edit state: State, phone: Str, now: MonotonicTime) -> Attempt? {
   // A phone is only asked for a missing piece that it holds, and that its owner can still spare.
   claim if result is some(attempt) {
-    (old state).missing.has(attempt.id)
+    (old state).missing.row(attempt.id) == attempt.piece
       and (old state).holds(phone, attempt.id)
       and (old state).spent_by(phone) + old state.piece_size <= (old state).limit_of(phone)
   }
@@ -53,13 +53,28 @@ pub fn finish(
   bytes: [u8],
   now: MonotonicTime,
 ) -> Verdict {
-  claim (result is :intact) == (sha256.sha256(bytes) == attempt.piece.digest)
+  spec asked = (old state).missing.row(attempt.id) else attempt.piece
+  claim (result is :intact) == pieces.is_copy(bytes, asked.size, asked.digest)
+
+  // Intact bytes become the piece if it was missing. Nothing else is saved, or stops being missing.
+  claim if result is :intact and (old state).missing.row(attempt.id) is not none {
+    state.received.row(attempt.id) is some(saved)
+      and saved == bytes
+      and state.missing.row(attempt.id) is none
+      and state.received.differs_only_at(old state.received, attempt.id)
+      and state.missing.differs_only_at(old state.missing, attempt.id)
+  } else {
+    identical(state.received, old state.received) and identical(state.missing, old state.missing)
+  }
+
+  claim if records.is_sound(old state) { records.is_sound(state) }
 
   // A damaged attempt counts against the allowance too.
   claim identical(state.allowances, old state.allowances)
 
   stop_sending(edit state, caller, now)
-  if sha256.sha256(bytes) != attempt.piece.digest {
+  piece = state.missing.get(attempt.id) else attempt.piece
+  if not piece.matches(bytes) {
     set_copy_aside(edit state, caller.name, attempt.id)
     return :damaged
   }

@@ -2,9 +2,9 @@
 // model finds the best plan by trying everything, so this catches a plan that's kept for too long.
 import bitset { BitSet }
 import random
+import sha256
 import uuid
 import ./phones
-import ./records
 import ./report
 
 const cost = 2

@@ -1,4 +1,5 @@
 // Records, and the equal pieces that they're cut into.
+import sha256
 
 pub const max_pieces = 100_000
 
@@ -20,6 +21,16 @@ pub fn is_name(text: Str) -> Bool {
 }
 
 pub fn Record.last_piece(self) -> PieceId { @first_piece + @digests.size - 1 }
+
+pub fn Piece.matches(self, bytes: [u8]) -> Bool {
+  claim result == is_copy(bytes, @size, @digest)
+
+  bytes.size == @size and sha256.sha256(bytes) == @digest
+}
+
+pub spec fn is_copy(bytes: [u8], size: Int, digest: Digest) -> Bool {
+  bytes.size == size and sha256.sha256_of(bytes) == digest[..]
+}
 
 // Writes a run of pieces as the protocol does.
 pub fn range_text(first: PieceId, last: PieceId) -> Text {

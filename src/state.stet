@@ -5,6 +5,7 @@ import server/saved_state
 import server/store
 import ./allowance { Allowance }
 import ./pieces { Piece, PieceId, PieceSize, Record, RecordName }
+import ./records
 
 // `damaged` has the pieces of which this phone has ever sent a damaged copy.
 pub data Holdings { held: BitSet = BitSet(), damaged: BitSet = BitSet() }
@@ -64,6 +65,11 @@ pub State is saved_state.Stored {
     kept_size_is_fixed =
       tx.keeps_rule("the size of a piece is fixed once there's a record", size_is_fixed)
     proved require kept_size_is_fixed
+
+    // These are about all of the rows, so they're proved for every change but never run.
+    if not tx.skips_proof {
+      proved require if records.is_sound(before) { records.is_sound(after) }
+    }
   }
 }
 

@@ -1,5 +1,4 @@
 // These tests break each rule in `State.rules` on purpose, which the commands never do.
-import ./records
 
 fn allowance_with(limit: Size, spent: PieceSize) -> Allowance {
   var allowance = Allowance()
