@@ -5,7 +5,7 @@
 // Each round searches outward from the pieces that nobody has taken, to the phones that hold them,
 // to those phones' assigned pieces, and so on. It then passes pieces back along all of those paths
 // at once, so a plan takes a few passes over the holdings and not one for each piece.
-part proofs/flow
+part proofs/flow, proofs/progress
 
 // `room` is the number of pieces that its owner can still pay for.
 pub data Phone { room: Int, is_present: Bool } where room >= 0
@@ -21,7 +21,8 @@ data Draft { senders: List<Size?>, loads: List<Int> }
 
 // `pieces` is in the order that they were reached. A phone's depth is 0 if it wasn't reached, 1 if
 // it holds an open piece, 2 if it holds a piece that's assigned to such a phone, and so on.
-data Search { pieces: List<Size>, depths: List<Int> }
+// `parents[phone]` is the position in `pieces` of the one that it was reached through.
+data Search { pieces: List<Size>, depths: List<Int>, parents: ProofOnly<List<Int>> }
 
 // No phone is given a piece that it lacks, or more pieces than it has room for.
 pub spec fn is_possible(problem: Problem, senders: [Size?]) -> Bool {
@@ -44,11 +45,19 @@ pub spec fn covered_now(problem: Problem, senders: [Size?]) -> Int {
   )
 }
 
+pub spec fn has_no_repeats<T: Exact + Equal>(items: [T]) -> Bool {
+  every j in 0..items.size {
+    every i in 0..j { items[i] != items[j] }
+  }
+}
+
 // Returns the phone that should send each piece. Earlier pieces get the first choice of phone.
 //
 // Phones that are away count too, so that a present one doesn't spend its allowance on what they
 // could send later, while a piece that only it holds goes without.
 pub fn assign(problem: Problem) -> List<Size?> {
+  claim terminates
+  claim never panics
   claim is_possible(problem, result)
 
   // If some assignment covers all the pieces, so does this one.
@@ -105,6 +114,7 @@ fn saturate(problem: Problem, group: [Bool], edit draft: Draft) {
 
   loop {
     invariant is_sound(problem, draft)
+    decreases draft.senders.size - carried(group, draft.senders)
 
     found = search(problem, group, draft.senders)
     has_path = any phone in 0..group.size {
@@ -121,7 +131,7 @@ fn saturate(problem: Problem, group: [Bool], edit draft: Draft) {
       return
     }
 
-    pass_back(problem, found, edit draft)
+    pass_back(problem, proof_only(group), found, edit draft)
   }
 }
 
@@ -135,8 +145,10 @@ fn depth_of(depths: [Int], sender: Size?) -> Int {
 // Returns the pieces that each phone is to send, in order.
 pub fn shares_of(senders: [Size?], phone_count: Size) -> List<List<Size>> {
   claim result.size == phone_count
-  claim every share in result {
-    every piece in share { piece < senders.size }
+  claim every phone, share in result {
+    share.size == load_of(senders, phone) and has_no_repeats(share) and every piece in share {
+      piece < senders.size and senders[piece] is some(sender) and sender == phone
+    }
   }
 
   claim every piece, sender in senders {
@@ -145,6 +157,15 @@ pub fn shares_of(senders: [Size?], phone_count: Size) -> List<List<Size>> {
 
   var shares = List.filled(phone_count, List<Size>())
   for piece, sender in senders {
+    invariant shares.size == phone_count
+    invariant every phone, share in shares { share.size == load_of(senders[..piece], phone) }
+    invariant every share in shares { has_no_repeats(share) }
+    invariant every phone, share in shares {
+      every at in share {
+        at < piece and senders[at] is some(chosen) and chosen == phone
+      }
+    }
+
     if sender is some(phone) { shares[phone].push(piece) }
   }
 
@@ -153,24 +174,43 @@ pub fn shares_of(senders: [Size?], phone_count: Size) -> List<List<Size>> {
 
 // A breadth-first search from the open pieces, through the phones in `group`.
 fn search(problem: Problem, group: [Bool], senders: [Size?]) -> Search {
-  proved require senders.size == problem.holders.size and group.size == problem.phones.size
+  proved require is_possible(problem, senders) and group.size == problem.phones.size
   claim is_cut(problem, group, result.depths, senders)
+  claim is_walk(group, senders, result.pieces, result.depths)
+  claim has_parents(problem, group, senders, result.pieces, result.depths, result.parents)
 
   shares = shares_of(senders, group.size)
   var pieces = List<Size>(), depths = List.filled(group.size, 0), done: Size = 0
+  spec var parents = List.filled(group.size, 0)
   for piece, sender in reverse senders {
     invariant every later in piece..senders.size {
       is_in(group, senders[later]) or pieces.has(later)
+    }
+
+    invariant has_no_repeats(pieces)
+    invariant every later in pieces {
+      piece <= later < senders.size and not is_in(group, senders[later])
     }
 
     if is_open(group, sender) { pieces.push(piece) }
   }
 
   while done < pieces.size {
+    invariant is_walk(group, senders, pieces, depths)
+    invariant has_parents(problem, group, senders, pieces, depths, parents)
+    invariant depths.all(other => 0 <= other <= done)
+    decreases senders.size - done
+
+    proof few_pieces(pieces, senders.size)
     piece = pieces[done]
     depth = depth_of(depths, senders[piece]) + 1
     for seen, phone in problem.holders[piece] {
-      invariant depths.size == group.size and depths.all(other => other >= 0)
+      invariant depths.size == group.size and depths.all(other => 0 <= other <= done + 1)
+      invariant done < pieces.size
+        and pieces[done] == piece
+        and depth_at(depths, senders[piece]) < depth
+      invariant is_walk(group, senders, pieces, depths)
+      invariant has_parents(problem, group, senders, pieces, depths, parents)
       invariant every at, sender in senders {
         is_unreached(group, depths, sender) or pieces.has(at)
       }
@@ -180,6 +220,7 @@ fn search(problem: Problem, group: [Bool], senders: [Size?]) -> Search {
 
       if group[phone] and depths[phone] == 0 {
         depths[phone] = depth
+        spec parents[phone] = done
         pieces.extend(shares[phone])
       }
     }
@@ -187,17 +228,32 @@ fn search(problem: Problem, group: [Bool], senders: [Size?]) -> Search {
     done += 1
   }
 
-  Search { pieces, depths }
+  Search { pieces, depths, parents: proof_only(parents) }
 }
 
 // Moves each piece that was reached to a deeper phone, if one has room. The deepest go first, so
 // the room that they leave is there for the next, and in the end for an open piece.
-fn pass_back(problem: Problem, found: Search, edit draft: Draft) {
-  proved require is_sound(problem, draft)
+fn pass_back(problem: Problem, group: ProofOnly<List<Bool>>, found: Search, edit draft: Draft) {
+  proved require is_sound(problem, draft) and group.size == problem.phones.size
+  proved require is_walk(group, draft.senders, found.pieces, found.depths)
+  proved require has_parents(
+    problem, group, draft.senders, found.pieces, found.depths, found.parents,
+  )
+  proved require has_room_before(problem, found, draft.loads, found.pieces.size)
+  claim carried(group, draft.senders) > carried(group, old draft.senders)
   claim is_sound(problem, draft)
   claim covered(draft.senders) >= covered(old draft.senders)
 
-  for piece in reverse found.pieces {
+  for at, piece in reverse found.pieces {
+    invariant is_sound(problem, draft)
+    invariant every earlier in 0..at {
+      draft.senders[found.pieces[earlier]] == (old draft.senders)[found.pieces[earlier]]
+    }
+
+    invariant carried(group, draft.senders) >= carried(group, old draft.senders)
+    invariant carried(group, draft.senders) > carried(group, old draft.senders)
+      or has_room_before(problem, found, draft.loads, at)
+
     depth = depth_of(found.depths, draft.senders[piece])
     taker =
       least_loaded(problem, draft.loads, piece, phone => found.depths[phone] > depth) else continue
@@ -215,7 +271,13 @@ fn least_loaded(
   is_eligible: fn(Size) -> Bool,
 ) -> Size? {
   claim if result is some(phone) {
-    problem.holders[piece].has(phone) and loads[phone] < problem.phones[phone].room
+    problem.holders[piece].has(phone)
+      and loads[phone] < problem.phones[phone].room
+      and is_eligible(phone)
+  } else {
+    every phone in problem.holders[piece] {
+      not is_eligible(phone) or loads[phone] >= problem.phones[phone].room
+    }
   }
 
   var best: Size? = none
