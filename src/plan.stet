@@ -1,9 +1,86 @@
 // The current plan, which is a share of the missing pieces for each phone. Anything that could
 // change it discards it, and it's worked out again when it's next needed.
+part proofs/plan
+
 import bitset { BitSet }
 import ./flow
 import ./pieces { PieceId }
-import ./state { State }
+import ./state { Holdings, State }
+
+pub type Plan = SpecMap<Text, List<PieceId>>
+
+pub spec fn share_of(plan: Plan, phone: Str) -> [PieceId] { plan.get(phone) else [] }
+
+// Each phone's share has only wanted pieces that it holds, and no more than its owner can pay for.
+pub spec fn fits(state: State, plan: Plan) -> Bool {
+  every phone: Text {
+    share = share_of(plan, phone)
+    share.size <= state.room_left(phone)
+      and flow.has_no_repeats(share)
+      and every id in share { state.is_wanted(id) and state.holds(phone, id) }
+  }
+}
+
+pub type Group = everyone | those_present
+
+spec fn is_member(state: State, group: Group, phone: Str) -> Bool {
+  group is :everyone or state.is_present(phone)
+}
+
+// The plan gives this piece to a phone in the group.
+pub spec fn gives(state: State, plan: Plan, group: Group, id: PieceId) -> Bool {
+  any phone: Text {
+    is_member(state, group, phone) and share_of(plan, phone).has(id)
+  }
+}
+
+// `plan` gives the group every piece that `other` does.
+pub spec fn includes(state: State, group: Group, plan: Plan, other: Plan) -> Bool {
+  every id: PieceId {
+    if gives(state, other, group, id) { gives(state, plan, group, id) }
+  }
+}
+
+// However the shares were rearranged, the group couldn't take on another piece without dropping
+// one.
+pub spec fn is_full(state: State, plan: Plan, group: Group) -> Bool {
+  opaque
+  every other: Plan {
+    if fits(state, other) and includes(state, group, other, plan) {
+      includes(state, group, plan, other)
+    }
+  }
+}
+
+spec fn has_no_overlap(plan: Plan) -> Bool {
+  every phone: Text {
+    every other: Text {
+      every id in share_of(plan, phone) { other == phone or not share_of(plan, other).has(id) }
+    }
+  }
+}
+
+pub spec fn is_best(state: State, plan: Plan) -> Bool {
+  opaque
+  fits(state, plan)
+    and has_no_overlap(plan)
+    and is_full(state, plan, :everyone)
+    and is_full(state, plan, :those_present)
+}
+
+// If the phones can cover all the wanted pieces between them, a best plan covers them all.
+pub proof fn covers_all_if_any_does(state: State, plan: Plan, other: Plan) {
+  require is_best(state, plan), fits(state, other)
+  require every id: PieceId {
+    if state.is_wanted(id) { gives(state, other, :everyone, id) }
+  }
+
+  claim every id: PieceId {
+    if state.is_wanted(id) { gives(state, plan, :everyone, id) }
+  }
+
+  prove includes(state, :everyone, other, plan)
+}
 
 pub fn discard(edit state: State) { state.shares.clear() }
 
@@ -12,25 +89,54 @@ pub fn is_current(state: State) -> Bool { state.shares.size() == state.holdings.
 
 pub fn refresh(edit state: State) {
   if is_current(state) { return }
-  for (phone, share) in work_out(state) { state.shares.put(phone, share) }
+  for phone, share in work_out(state) { state.shares.put(phone, share) }
 }
 
 // Returns the plan for a reader, who can't refresh it.
-pub fn shares(state: State) -> List<(Text, List<PieceId>)> {
-  if is_current(state) { state.shares.all().to_list() } else { work_out(state) }
+pub fn shares(state: State) -> Map<Text, List<PieceId>> {
+  if is_current(state) { state.shares.all().to_map() } else { work_out(state) }
 }
 
-fn work_out(state: State) -> List<(Text, List<PieceId>)> {
+fn work_out(state: State) -> Map<Text, List<PieceId>> {
+  claim is_best(state, SpecMap.of(result))
+
   names = state.holdings.all().keys()
   phones =
     names.map(name => flow.Phone { room: state.room_of(name), is_present: state.present.has(name) })
   (ids, holders) = rarest_first(state)
-  senders = flow.assign(flow.Problem { phones, holders })
+  problem = flow.Problem { phones, holders }
+  prove lists_phones(state, names, problem.phones)
+  prove lists_holders(state, names, ids, problem.holders)
+  senders = flow.assign(problem)
+  plan = shares_by_name(names, ids, senders)
+  proof best_flow_is_best_plan(state, names, ids, problem, senders, SpecMap.of(plan))
+  plan
+}
+
+// Turns the flow's positions back into phones and pieces. Each share has its next piece last.
+fn shares_by_name(names: [Text], ids: [PieceId], senders: [Size?]) -> Map<Text, List<PieceId>> {
+  proved require flow.has_no_repeats(names)
+    and flow.has_no_repeats(ids)
+    and senders.size == ids.size
+  claim is_named(names, ids, senders, SpecMap.of(result))
+
   positions = flow.shares_of(senders, names.size)
-  List.filled_by(
-    names.size,
-    phone => (names[phone], positions[phone].reversed().map(at => ids[at])),
-  )
+  var plan = Map<Text, List<PieceId>>()
+  for phone, name in names {
+    invariant every other: Text {
+      if plan.has(other) { names.has(other) }
+    }
+
+    invariant every at in 0..phone {
+      plan.get(names[at]) is some(share) and is_share(ids, senders, at, share)
+    }
+
+    share = positions[phone].reversed().map(at => ids[at])
+    prove is_share(ids, senders, phone, share)
+    plan[name] = share
+  }
+
+  plan
 }
 
 // Removes the next piece from a phone's share. What's left is still a best plan, once the phone has
@@ -48,20 +154,27 @@ pub fn has_work(state: State, phone: Str) -> Bool {
 // Returns the missing pieces that nobody is sending, and each one's holders, as positions in
 // `state.holdings`. The rarest come first, since they're the likeliest to go out of reach.
 fn rarest_first(state: State) -> (List<PieceId>, List<List<Size>>) {
-  holdings = state.holdings.all().values()
-  var on_the_way = BitSet(), wanted = List<(PieceId, List<Size>)>()
-  for presence in state.present.all().values() {
-    if presence.sending is some(id) { on_the_way.add(id) }
-  }
+  claim lists_wanted(state, result.0) and result.1.size == result.0.size
+  claim every at, found in result.1 { are_holders(state, result.0[at], found) }
 
-  for id in state.missing.all().keys() {
-    if on_the_way.has(id) { continue }
-    var found = List<Size>()
-    for phone, holding in holdings {
-      if holding.held.has(id) { found.push(phone) }
+  holdings = state.holdings.all().values()
+  on_the_way = pieces_on_the_way(state)
+  missing = state.missing.all().keys()
+  var wanted = List<(PieceId, List<Size>)>()
+  for at, id in missing {
+    invariant every (other, found) in wanted {
+      state.is_wanted(other) and missing[..at].has(other) and are_holders(state, other, found)
     }
 
-    wanted.push((id, found))
+    invariant every other in missing[..at] {
+      on_the_way.has(other) or any (listed, _) in wanted { listed == other }
+    }
+
+    invariant every j in 0..wanted.size {
+      every i in 0..j { wanted[i].0 != wanted[j].0 }
+    }
+
+    if not on_the_way.has(id) { wanted.push((id, holders_of(holdings, id))) }
   }
 
   wanted.sort_by_int(((_, found)) => found.size)
@@ -72,4 +185,41 @@ fn rarest_first(state: State) -> (List<PieceId>, List<List<Size>>) {
   }
 
   (ids, holders)
+}
+
+fn pieces_on_the_way(state: State) -> BitSet {
+  claim every id: PieceId {
+    result.has(id) == any phone: Text { state.is_sending(phone, id) }
+  }
+
+  var ids = BitSet()
+  present = state.present.all().to_list()
+  for at, (phone, presence) in present {
+    invariant every id: PieceId {
+      ids.has(id) == any i in 0..at { state.is_sending(present[i].0, id) }
+    }
+
+    prove state.present.row(phone) == presence
+    if presence.sending is some(id) { ids.add(id) }
+  }
+
+  prove every phone: Text {
+    if state.is_present(phone) {
+      any entry in present { entry.0 == phone }
+    }
+  }
+
+  ids
+}
+
+fn holders_of(holdings: [Holdings], id: PieceId) -> List<Size> {
+  claim every phone in result { phone < holdings.size }
+  claim every phone, holding in holdings { result.has(phone) == holding.held.has(id) }
+
+  var found = List<Size>()
+  for phone, holding in holdings {
+    if holding.held.has(id) { found.push(phone) }
+  }
+
+  found
 }

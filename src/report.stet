@@ -21,7 +21,7 @@ type Survey { assigned: Map<PieceId, Reason>, holdings: List<(Text, Holdings)> }
 
 fn Survey.new(state: State) -> Survey {
   var assigned = Map<PieceId, Reason>()
-  for (phone, share) in plan.shares(state) {
+  for phone, share in plan.shares(state) {
     standing: Standing = if state.present.has(phone) { :planned } else { :away }
     for id in share { assigned[id] = Reason { standing, phones: [phone] } }
   }

@@ -75,7 +75,12 @@ pub State is saved_state.Stored {
 
 pub fn State.allowance_of(self, phone: Str) -> Allowance { @allowances.get(phone) else Allowance() }
 pub fn State.holdings_of(self, phone: Str) -> Holdings { @holdings.get(phone) else Holdings {} }
-pub fn State.room_of(self, phone: Str) -> Int { @allowance_of(phone).room(@piece_size) }
+
+pub fn State.room_of(self, phone: Str) -> Int {
+  claim result == @room_left(phone)
+
+  @allowance_of(phone).room(@piece_size)
+}
 
 pub fn State.is_complete(self) -> Bool { @missing.size() == 0 }
 
@@ -93,4 +98,20 @@ pub spec fn State.has_charged(self, was: State, phone: Str, bytes: Int) -> Bool 
   @spent_by(phone) == was.spent_by(phone) + bytes
     and @limit_of(phone) == was.limit_of(phone)
     and @allowances.differs_only_at(was.allowances, phone)
+}
+
+// How many more pieces this phone's owner can pay for.
+pub spec fn State.room_left(self, phone: Str) -> Int {
+  max(@limit_of(phone) - @spent_by(phone), 0) / @piece_size
+}
+
+pub spec fn State.is_present(self, phone: Str) -> Bool { @present.row(phone) is not none }
+
+pub spec fn State.is_sending(self, phone: Str, id: Int) -> Bool {
+  @present.row(phone) is some(presence) and presence.sending is some(sending) and sending == id
+}
+
+// The piece is missing, and nobody is sending it.
+pub spec fn State.is_wanted(self, id: PieceId) -> Bool {
+  @missing.row(id) is not none and every phone: Text { not @is_sending(phone, id) }
 }

@@ -1,0 +1,174 @@
+// Why the best flow is a best plan: the problem lists the true phones, pieces and holders, so any
+// plan that fits is one of the flows that it was compared with.
+part of plan
+
+spec fn lists_phones(state: State, names: [Text], phones: [flow.Phone]) -> Bool {
+  flow.has_no_repeats(names)
+    and phones.size == names.size
+    and (every name: Text { state.holdings.row(name) is none or names.has(name) })
+    and every at, phone in phones {
+      phone.room == state.room_left(names[at]) and phone.is_present == state.is_present(names[at])
+    }
+}
+
+spec fn lists_wanted(state: State, ids: [PieceId]) -> Bool {
+  flow.has_no_repeats(ids) and every id: PieceId { ids.has(id) == state.is_wanted(id) }
+}
+
+spec fn are_holders(state: State, id: PieceId, found: [Size]) -> Bool {
+  (every phone in found { phone < state.holdings.entries().size })
+    and every phone, entry in state.holdings.entries() { found.has(phone) == entry.1.held.has(id) }
+}
+
+spec fn lists_holders(state: State, names: [Text], ids: [PieceId], holders: [List<Size>]) -> Bool {
+  lists_wanted(state, ids) and holders.size == ids.size and every at, found in holders {
+    every phone, name in names { found.has(phone) == state.holds(name, ids[at]) }
+  }
+}
+
+// `share` has just the pieces whose sender is `phone`.
+spec fn is_share(ids: [PieceId], senders: [Size?], phone: Int, share: [PieceId]) -> Bool {
+  senders.size == ids.size
+    and share.size == flow.load_of(senders, phone)
+    and flow.has_no_repeats(share)
+    and (every id in share { ids.has(id) })
+    and every at, id in ids {
+      share.has(id) == (senders[at] is some(sender) and sender == phone)
+    }
+}
+
+spec fn is_named(names: [Text], ids: [PieceId], senders: [Size?], plan: Plan) -> Bool {
+  (every name: Text {
+    if plan.has(name) { names.has(name) }
+  }) and every phone, name in names { is_share(ids, senders, phone, share_of(plan, name)) }
+}
+
+spec fn is_sent_in(state: State, group: Group, names: [Text], sender: Size?) -> Bool {
+  sender is some(phone) and phone < names.size and is_member(state, group, names[phone])
+}
+
+// The phone in the group to which a plan gives this piece.
+spec fn sender_in(state: State, group: Group, names: [Text], plan: Plan, id: PieceId) -> Size? {
+  Size.of(
+    try names.find_where(name => is_member(state, group, name) and share_of(plan, name).has(id))
+  )
+}
+
+proof fn load_is_within_share(ids: [PieceId], senders: [Size?], phone: Int, share: [PieceId]) {
+  require flow.has_no_repeats(ids), senders.size == ids.size
+  require every at, sender in senders {
+    if sender is some(chosen) and chosen == phone { share.has(ids[at]) }
+  }
+
+  claim flow.load_of(senders, phone) <= share.size
+  decreases ids.size
+
+  if ids.size > 0 {
+    last = ids.size - 1
+    if senders[last] is some(chosen) and chosen == phone and share.find(ids[last]) is some(at) {
+      load_is_within_share(ids[..last], senders[..last], phone, share.without(at))
+    } else {
+      load_is_within_share(ids[..last], senders[..last], phone, share)
+    }
+  }
+}
+
+// A flow that sends all that ours does sends at least as many, and more if it sends another too.
+proof fn more_is_larger(state: State, group: Group, names: [Text], ours: [Size?], theirs: [Size?]) {
+  require ours.size == theirs.size
+  require every at, sender in ours {
+    if is_sent_in(state, group, names, sender) { is_sent_in(state, group, names, theirs[at]) }
+  }
+
+  claim sent_in(state, group, names, ours) <= sent_in(state, group, names, theirs)
+  claim every at, sender in theirs {
+    if is_sent_in(state, group, names, sender) and not is_sent_in(state, group, names, ours[at]) {
+      sent_in(state, group, names, ours) < sent_in(state, group, names, theirs)
+    }
+  }
+
+  if ours.size > 0 {
+    more_is_larger(state, group, names, ours[..ours.size - 1], theirs[..ours.size - 1])
+  }
+}
+
+spec fn sent_in(state: State, group: Group, names: [Text], senders: [Size?]) -> Int {
+  senders.count(sender => is_sent_in(state, group, names, sender))
+}
+
+proof fn sent_is_covered(state: State, names: [Text], problem: flow.Problem, senders: [Size?]) {
+  require lists_phones(state, names, problem.phones), flow.is_possible(problem, senders)
+  claim sent_in(state, :everyone, names, senders) == flow.covered(senders)
+  claim sent_in(state, :those_present, names, senders) == flow.covered_now(problem, senders)
+}
+
+spec fn is_best_flow(problem: flow.Problem, senders: [Size?]) -> Bool {
+  flow.is_possible(problem, senders) and every other: List<Size?> {
+    if flow.is_possible(problem, other) {
+      flow.covered(other) <= flow.covered(senders)
+        and flow.covered_now(problem, other) <= flow.covered_now(problem, senders)
+    }
+  }
+}
+
+proof fn no_plan_adds_to_flow(
+  state: State,
+  group: Group,
+  names: [Text],
+  ids: [PieceId],
+  problem: flow.Problem,
+  senders: [Size?],
+  plan: Plan,
+  other: Plan,
+) {
+  require lists_phones(state, names, problem.phones),
+    lists_holders(state, names, ids, problem.holders)
+  require is_best_flow(problem, senders), is_named(names, ids, senders, plan)
+  require fits(state, other), includes(state, group, other, plan)
+  claim includes(state, group, plan, other)
+
+  theirs = ids.map(id => sender_in(state, group, names, other, id))
+  prove every at, id in ids {
+    gives(state, other, group, id) == is_sent_in(state, group, names, theirs[at])
+  }
+
+  prove every at, id in ids {
+    gives(state, plan, group, id) == is_sent_in(state, group, names, senders[at])
+  }
+
+  prove every phone, name in names { flow.load_of(theirs, phone) <= state.room_left(name) } by {
+    load_is_within_share(ids, theirs, phone, share_of(other, name))
+  }
+
+  prove flow.is_possible(problem, theirs)
+  sent_is_covered(state, names, problem, senders)
+  sent_is_covered(state, names, problem, theirs)
+  prove sent_in(state, group, names, theirs) <= sent_in(state, group, names, senders)
+  more_is_larger(state, group, names, senders, theirs)
+}
+
+proof fn best_flow_is_best_plan(
+  state: State,
+  names: [Text],
+  ids: [PieceId],
+  problem: flow.Problem,
+  senders: [Size?],
+  plan: Plan,
+) {
+  require lists_phones(state, names, problem.phones),
+    lists_holders(state, names, ids, problem.holders)
+  require is_best_flow(problem, senders), is_named(names, ids, senders, plan)
+  claim is_best(state, plan)
+
+  prove fits(state, plan)
+  prove has_no_overlap(plan)
+  prove every group: Group { is_full(state, plan, group) } by {
+    prove every other: Plan {
+      if fits(state, other) and includes(state, group, other, plan) {
+        includes(state, group, plan, other)
+      }
+    } by {
+      no_plan_adds_to_flow(state, group, names, ids, problem, senders, plan, other)
+    }
+  }
+}
