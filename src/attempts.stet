@@ -21,17 +21,45 @@ pub fn begin(edit state: State, phone: Str, now: MonotonicTime) -> Attempt? {
   // Being asked costs its owner exactly one piece, and nobody else anything.
   claim state.has_charged(old state, phone, if result is none { 0 } else { old state.piece_size })
 
+  // A phone that can pay for a wanted piece that it holds is only turned away if the plan has that
+  // piece for another phone that's present.
+  claim if result is none and plan.is_never_stale(old state) and state.room_left(phone) > 0 {
+    plan.is_left_to_others(state, plan.kept(state), phone)
+  }
+
+  claim if plan.is_never_stale(old state) { plan.is_never_stale(state) }
+
+  // Any piece that it hadn't finished is free again.
+  if state.present.get(phone)?.sending is not none { plan.discard(edit state) }
   presence.renew(edit state, phone, none, now)
-  id = try plan.take_next(edit state, phone)
+  proof plan.is_undisturbed(old state, state)
+  plan.refresh(edit state)
+  spec planned = state
+  id = plan.take_next(edit state, phone) else {
+    proof plan.stays_best(planned, plan.kept(planned), state, plan.kept(state))
+    proof plan.empty_share_is_fair(state, plan.kept(state), phone)
+    return none
+  }
+
+  // So the checks in pay_for never fail.
+  prove if plan.is_never_stale(old state) {
+    state.is_wanted(id) and state.holds(phone, id) and state.room_left(phone) > 0
+  }
+
   attempt = pay_for(edit state, phone, id)
   presence.renew(edit state, phone, id, now)
+  prove if plan.is_never_stale(old state) { plan.is_best(state, plan.kept(state)) } by {
+    prove state.room_left(phone) == planned.room_left(phone) - 1
+    prove state.is_sending(phone, id)
+    plan.rest_is_best(planned, plan.kept(planned), state, plan.kept(state), phone, id)
+  }
 
   // A phone that gets through its share with room to spare takes over part of the slower ones'.
   if not plan.has_work(state, phone) and state.room_of(phone) > 0 { plan.discard(edit state) }
   attempt
 }
 
-// This doesn't trust the plan, which would be out of date if some change forgot to discard it.
+// This doesn't trust the plan, even though it's proved never to be out of date.
 fn pay_for(edit state: State, phone: Str, id: PieceId) -> Attempt {
   piece = state.missing.get(id) else panic("the plan has a piece that has already arrived")
   if not state.holdings_of(phone).held.has(id) {
@@ -68,10 +96,13 @@ pub fn finish(
   }
 
   claim if records.is_sound(old state) { records.is_sound(state) }
+  claim if plan.is_never_stale(old state) { plan.is_never_stale(state) }
 
   // A damaged attempt counts against the allowance too.
   claim identical(state.allowances, old state.allowances)
 
+  // If the server had given up on it, the piece may be in another share.
+  if state.present.get(caller.name)?.sending != attempt.id { plan.discard(edit state) }
   stop_sending(edit state, caller, now)
   piece = state.missing.get(attempt.id) else attempt.piece
   if not piece.matches(bytes) {
@@ -84,6 +115,8 @@ pub fn finish(
     state.received.insert(attempt.id, bytes)
   }
 
+  prove plan.kept(state).size() == 0 or (old state).is_sending(caller.name, attempt.id)
+  proof plan.is_undisturbed(old state, state)
   :intact
 }
 
@@ -102,9 +135,6 @@ pub fn cancel(edit state: State, caller: Caller, now: MonotonicTime) {
 fn stop_sending(edit state: State, caller: Caller, now: MonotonicTime) {
   if presence.is_latest(state, caller) and state.present.has(caller.name) {
     presence.renew(edit state, caller.name, none, now)
-  } else {
-    // The server had given up on it, so the piece may be in another share.
-    plan.discard(edit state)
   }
 }
 

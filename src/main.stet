@@ -13,6 +13,7 @@ import server/saved_state_disk
 import ./allowance
 import ./attempts
 import ./pieces { PieceSize }
+import ./plan
 import ./state { database }
 import ./sweep
 import ./talk
@@ -38,6 +39,7 @@ fn set_piece_size(size: PieceSize) {
     }
 
     state.piece_size = size
+    plan.discard(edit state)
   })
 }
 

@@ -5,17 +5,30 @@ import ./plan
 import ./rejection { Rejection }
 import ./state { State }
 
+// No phone is taken to hold a piece that hasn't been described yet. Every change keeps this true.
+pub spec fn hold_known_pieces(state: State) -> Bool {
+  every phone: Text {
+    every id: Int {
+      if state.holds(phone, id) { id < state.piece_count }
+    }
+  }
+}
+
+pub proof fn new_phones_hold_nothing() { claim hold_known_pieces(State {}) }
+
 // Returns what remains of the new limit.
 pub fn spare(edit state: State, phone: Str, limit: ByteCount) -> ByteCount {
   // A new limit forgives nothing that's spent, and is only this owner's.
   claim state.limit_of(phone) == limit and state.spent_by(phone) == (old state).spent_by(phone)
   claim state.allowances.differs_only_at(old state.allowances, phone)
   claim result == max(limit - state.spent_by(phone), 0)
+  claim if plan.is_never_stale(old state) { plan.is_never_stale(state) }
 
   var allowance = state.allowance_of(phone)
   if limit != allowance.limit { plan.discard(edit state) }
   allowance.limit = limit
   state.allowances.put(phone, allowance)
+  proof plan.is_undisturbed(old state, state)
   allowance.remaining()
 }
 
@@ -57,5 +70,10 @@ pub fn lack(edit state: State, phone: Str, pieces: BitSet) {
 
 // A number that no record has yet would later stand for a piece that the phone never had.
 fn check_known(state: State, pieces: BitSet) {
+  claim succeeds == every id: Int {
+    if pieces.has(id) { id < state.piece_count }
+  }
+
+  prove if pieces.last() is some(last) { pieces.has(last) }
   if pieces.last() is some(last) and last >= state.piece_count { fail Rejection.unknown }
 }

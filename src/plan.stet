@@ -82,19 +82,80 @@ pub proof fn covers_all_if_any_does(state: State, plan: Plan, other: Plan) {
   prove includes(state, :everyone, other, plan)
 }
 
-pub fn discard(edit state: State) { state.shares.clear() }
+// Each wanted piece that this phone holds is in the share of another phone that's present.
+pub spec fn is_left_to_others(state: State, plan: Plan, phone: Str) -> Bool {
+  every id: PieceId {
+    if state.is_wanted(id) and state.holds(phone, id) {
+      any other: Text {
+        other != phone and state.is_present(other) and share_of(plan, other).has(id)
+      }
+    }
+  }
+}
+
+pub spec fn kept(state: State) -> Plan { state.shares.contents() }
+
+// The kept plan has been discarded, or else it's a best plan for how things stand now. Every change
+// keeps this true (`State.rules`).
+pub spec fn is_never_stale(state: State) -> Bool {
+  opaque
+  kept(state).size() == 0 or is_best(state, kept(state))
+}
+
+pub proof fn new_plan_is_not_stale() { claim is_never_stale(State {}) }
+
+// Nothing that a plan depends on is different.
+pub spec fn has_same_facts(state: State, was: State) -> Bool {
+  every phone: Text {
+    state.room_left(phone) == was.room_left(phone)
+      and state.is_present(phone) == was.is_present(phone)
+      and every id: PieceId {
+        (state.is_wanted(id) and state.holds(phone, id))
+          == (was.is_wanted(id) and was.holds(phone, id))
+      }
+  }
+}
+
+pub fn discard(edit state: State) {
+  claim kept(state).size() == 0
+
+  state.shares.clear()
+}
 
 // A plan has a share for every phone that has said what it holds, even if that share is empty.
 pub fn is_current(state: State) -> Bool { state.shares.size() == state.holdings.size() }
 
 pub fn refresh(edit state: State) {
-  if is_current(state) { return }
-  for phone, share in work_out(state) { state.shares.put(phone, share) }
+  claim if is_never_stale(old state) { is_best(state, kept(state)) }
+
+  if is_current(state) {
+    proof current_is_best(state)
+    return
+  }
+
+  plan = work_out(state)
+  discard(edit state)
+  for phone, share in plan {
+    invariant every other: Text {
+      share_of(kept(state), other)
+        == if _rest.has(other) { [] } else { share_of(SpecMap.of(plan), other) }
+    }
+
+    state.shares.put(phone, share)
+  }
+
+  proof stays_best(old state, SpecMap.of(plan), state, kept(state))
 }
 
 // Returns the plan for a reader, who can't refresh it.
 pub fn shares(state: State) -> Map<Text, List<PieceId>> {
-  if is_current(state) { state.shares.all().to_map() } else { work_out(state) }
+  claim if is_never_stale(state) { is_best(state, SpecMap.of(result)) }
+
+  if not is_current(state) { return work_out(state) }
+  plan = state.shares.all().to_map()
+  proof current_is_best(state)
+  proof stays_best(state, kept(state), state, SpecMap.of(plan))
+  plan
 }
 
 fn work_out(state: State) -> Map<Text, List<PieceId>> {
@@ -142,7 +203,16 @@ fn shares_by_name(names: [Text], ids: [PieceId], senders: [Size?]) -> Map<Text, 
 // Removes the next piece from a phone's share. What's left is still a best plan, once the phone has
 // paid for that piece.
 pub fn take_next(edit state: State, phone: Str) -> PieceId? {
-  refresh(edit state)
+  claim if result is some(id) {
+    share_of(kept(old state), phone) == share_of(kept(state), phone) + [id]
+  } else {
+    share_of(kept(old state), phone).size == 0 and share_of(kept(state), phone).size == 0
+  }
+
+  claim every other: Text {
+    other == phone or share_of(kept(state), other) == share_of(kept(old state), other)
+  }
+
   edit share = state.shares.get_to_edit(phone) else return none
   share.pop()
 }

@@ -14,7 +14,10 @@ const patience = 2m
 pub data Caller { name: Text, session: uuid.Uuid }
 
 pub fn sign_in(edit state: State, caller: Caller) {
+  claim if plan.is_never_stale(old state) { plan.is_never_stale(state) }
+
   state.sessions.put(caller.name, caller.session)
+  proof plan.is_undisturbed(old state, state)
   withdraw(edit state, caller.name)
 }
 
@@ -41,6 +44,8 @@ pub fn late_phones(state: State, now: MonotonicTime) -> List<Text> {
 }
 
 pub fn withdraw_late(edit state: State, now: MonotonicTime) {
+  claim if plan.is_never_stale(old state) { plan.is_never_stale(state) }
+
   for phone in late_phones(state, now) { withdraw(edit state, phone) }
 }
 

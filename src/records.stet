@@ -1,6 +1,8 @@
 // The records that make up the upload.
 import sha256
+import ./phones
 import ./pieces { Digest, Piece, Record, PieceId, RecordName, RecordSize }
+import ./plan
 import ./rejection { Rejection }
 import ./state { State }
 
@@ -59,6 +61,10 @@ pub fn describe(
   digests: [Digest],
 ) -> Record {
   claim if succeeds and is_sound(old state) { is_sound(state) }
+  claim if succeeds and phones.hold_known_pieces(old state) and plan.is_never_stale(old state) {
+    plan.is_never_stale(state)
+  }
+
   claim succeeds
     == ((digests.size - 1) * state.piece_size < size <= digests.size * state.piece_size
       and match (old state).records.row(name) {
@@ -99,6 +105,14 @@ pub fn describe(
   state.piece_count += digests.size
   record = Record { size, first_piece, digests }
   state.records.insert(name, record)
+
+  // Nobody holds the new pieces yet, so the plan stands.
+  prove if phones.hold_known_pieces(old state) and plan.is_never_stale(old state) {
+    plan.is_never_stale(state)
+  } by {
+    plan.is_undisturbed(old state, state)
+  }
+
   record
 }
 

@@ -4,7 +4,9 @@ import uuid
 import server/saved_state
 import server/store
 import ./allowance { Allowance }
+import ./phones
 import ./pieces { Piece, PieceId, PieceSize, Record, RecordName }
+import ./plan
 import ./records
 
 // `damaged` has the pieces of which this phone has ever sent a damaged copy.
@@ -69,6 +71,10 @@ pub State is saved_state.Stored {
     // These are about all of the rows, so they're proved for every change but never run.
     if not tx.skips_proof {
       proved require if records.is_sound(before) { records.is_sound(after) }
+      proved require if phones.hold_known_pieces(before) { phones.hold_known_pieces(after) }
+      proved require if phones.hold_known_pieces(before) and plan.is_never_stale(before) {
+        plan.is_never_stale(after)
+      }
     }
   }
 }

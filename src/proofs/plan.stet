@@ -172,3 +172,152 @@ proof fn best_flow_is_best_plan(
     }
   }
 }
+
+proof fn current_is_best(state: State) {
+  require kept(state).size() == state.holdings.contents().size()
+  claim if is_never_stale(state) { is_best(state, kept(state)) }
+}
+
+pub proof fn stays_best(was: State, earlier: Plan, state: State, plan: Plan) {
+  require has_same_facts(state, was)
+  require every phone: Text { share_of(plan, phone) == share_of(earlier, phone) }
+  claim if is_best(was, earlier) { is_best(state, plan) }
+
+  prove every other: Plan { fits(state, other) == fits(was, other) }
+  prove every group: Group {
+    if is_full(was, earlier, group) { is_full(state, plan, group) }
+  } by {
+    prove every other: Plan {
+      if fits(state, other) and includes(state, group, other, plan) {
+        includes(state, group, plan, other)
+      }
+    } by {
+      prove fits(was, other) and includes(was, group, other, earlier)
+      prove includes(was, group, earlier, other)
+    }
+  }
+}
+
+// A change needn't discard the plan if it leaves the facts as they were.
+pub proof fn is_undisturbed(was: State, state: State) {
+  require kept(state).size() == 0
+    or (has_same_facts(state, was)
+      and every phone: Text { share_of(kept(state), phone) == share_of(kept(was), phone) }
+      and kept(was).size() > 0)
+  claim if is_never_stale(was) { is_never_stale(state) }
+
+  if kept(state).size() > 0 { stays_best(was, kept(was), state, kept(state)) }
+}
+
+// The same plan, with one more piece for this phone.
+spec fn with_piece(plan: Plan, phone: Text, id: PieceId) -> Plan {
+  require share_of(plan, phone).size <= pieces.max_pieces
+
+  plan.with_entry(phone, share_of(plan, phone) + [id])
+}
+
+proof fn share_is_small(share: [PieceId]) {
+  require flow.has_no_repeats(share)
+  claim share.size <= pieces.max_pieces
+
+  pigeonhole_in_range(share, id => id, 0, pieces.max_pieces)
+}
+
+// A phone that holds a wanted piece has no room left, unless the plan gives that piece to its
+// group.
+pub proof fn leaves_no_room(state: State, plan: Plan, group: Group, phone: Text, id: PieceId) {
+  require is_best(state, plan), is_member(state, group, phone)
+  require state.is_wanted(id) and state.holds(phone, id)
+  claim gives(state, plan, group, id) or share_of(plan, phone).size == state.room_left(phone)
+
+  if not gives(state, plan, group, id) and share_of(plan, phone).size < state.room_left(phone) {
+    share_is_small(share_of(plan, phone))
+    other = with_piece(plan, phone, id)
+    prove share_of(other, phone).has(id)
+    prove fits(state, other)
+    prove includes(state, group, other, plan)
+    prove is_full(state, plan, group)
+    prove gives(state, other, group, id)
+  }
+}
+
+pub proof fn empty_share_is_fair(state: State, plan: Plan, phone: Text) {
+  require state.is_present(phone) and share_of(plan, phone).size == 0
+  claim if is_best(state, plan) and state.room_left(phone) > 0 {
+    is_left_to_others(state, plan, phone)
+  }
+
+  prove every id: PieceId {
+    if is_best(state, plan)
+        and state.room_left(phone) > 0
+        and state.is_wanted(id)
+        and state.holds(phone, id) {
+      gives(state, plan, :those_present, id)
+    }
+  } by {
+    leaves_no_room(state, plan, :those_present, phone, id)
+  }
+}
+
+// `state` is `was` once this present phone has paid for the piece, and is sending it.
+spec fn has_begun(state: State, was: State, phone: Str, id: PieceId) -> Bool {
+  was.is_present(phone)
+    and (every other: PieceId {
+      state.is_wanted(other) == (was.is_wanted(other) and other != id)
+    })
+    and every name: Text {
+      state.room_left(name) == was.room_left(name) - (if name == phone { 1 } else { 0 })
+        and state.is_present(name) == was.is_present(name)
+        and every other: PieceId { state.holds(name, other) == was.holds(name, other) }
+    }
+}
+
+// Any better plan for the rest would have been a better one before, with this piece put back.
+pub proof fn rest_is_best(
+  was: State,
+  earlier: Plan,
+  state: State,
+  plan: Plan,
+  phone: Text,
+  id: PieceId,
+) {
+  require is_best(was, earlier), has_begun(state, was, phone, id)
+  require share_of(earlier, phone) == share_of(plan, phone) + [id]
+  require every other: Text {
+    other == phone or share_of(plan, other) == share_of(earlier, other)
+  }
+
+  claim is_best(state, plan)
+
+  prove fits(was, earlier) and has_no_overlap(earlier)
+  prove share_of(earlier, phone).has(id) and flow.has_no_repeats(share_of(earlier, phone))
+  prove every name: Text {
+    every piece: PieceId {
+      share_of(plan, name).has(piece) == (share_of(earlier, name).has(piece) and piece != id)
+    }
+  }
+
+  prove fits(state, plan)
+  prove has_no_overlap(plan)
+  prove every group: Group { is_full(state, plan, group) } by {
+    prove is_full(was, earlier, group)
+    prove every other: Plan {
+      if fits(state, other) and includes(state, group, other, plan) {
+        includes(state, group, plan, other)
+      }
+    } by {
+      share_is_small(share_of(other, phone))
+      larger = with_piece(other, phone, id)
+      prove every name: Text {
+        every piece: PieceId {
+          share_of(larger, name).has(piece)
+            == (share_of(other, name).has(piece) or (name == phone and piece == id))
+        }
+      }
+
+      prove fits(was, larger)
+      prove includes(was, group, larger, earlier)
+      prove includes(was, group, earlier, larger)
+    }
+  }
+}
