@@ -18,6 +18,9 @@ pub fn begin(edit state: State, phone: Str, now: MonotonicTime) -> Attempt? {
       and (old state).spent_by(phone) + old state.piece_size <= (old state).limit_of(phone)
   }
 
+  claim state.is_present(phone) and state.present.row(phone)?.sending == result?.id
+  claim identical(state.holdings, old state.holdings)
+
   // Being asked costs its owner exactly one piece, and nobody else anything.
   claim state.has_charged(old state, phone, if result is none { 0 } else { old state.piece_size })
 
@@ -93,6 +96,18 @@ pub fn finish(
       and state.missing.differs_only_at(old state.missing, attempt.id)
   } else {
     identical(state.received, old state.received) and identical(state.missing, old state.missing)
+  }
+
+  // A damaged copy is noted and no longer counted on. Nothing else that a phone holds changes.
+  claim every phone: Text {
+    every id: PieceId {
+      if result is :damaged and phone == caller.name and id == attempt.id {
+        state.has_damaged(phone, id) and not state.holds(phone, id)
+      } else {
+        state.has_damaged(phone, id) == (old state).has_damaged(phone, id)
+          and state.holds(phone, id) == (old state).holds(phone, id)
+      }
+    }
   }
 
   claim if records.is_sound(old state) { records.is_sound(state) }

@@ -14,6 +14,8 @@ const patience = 2m
 pub data Caller { name: Text, session: uuid.Uuid }
 
 pub fn sign_in(edit state: State, caller: Caller) {
+  claim state.sessions.row(caller.name) == caller.session and not state.is_present(caller.name)
+  claim state.present.differs_only_at(old state.present, caller.name)
   claim if plan.is_never_stale(old state) { plan.is_never_stale(state) }
 
   state.sessions.put(caller.name, caller.session)
@@ -22,6 +24,14 @@ pub fn sign_in(edit state: State, caller: Caller) {
 }
 
 pub fn sign_out(edit state: State, caller: Caller) {
+  // The end of a replaced connection leaves the new one's work alone.
+  claim if state.sessions.row(caller.name) == caller.session {
+    not state.is_present(caller.name)
+      and state.present.differs_only_at(old state.present, caller.name)
+  } else {
+    identical(state.present, old state.present)
+  }
+
   if is_latest(state, caller) { withdraw(edit state, caller.name) }
 }
 
@@ -39,11 +49,22 @@ pub fn renew(edit state: State, phone: Str, sending: PieceId?, now: MonotonicTim
   state.present.put(phone, Presence { sending, until: now + patience })
 }
 
+spec fn is_late(state: State, phone: Str, now: MonotonicTime) -> Bool {
+  state.present.row(phone) is some(presence) and presence.until <= now
+}
+
 pub fn late_phones(state: State, now: MonotonicTime) -> List<Text> {
+  claim every phone: Text { result.has(phone) == is_late(state, phone, now) }
+
   state.present.all().to_map().filter((_, presence) => presence.until <= now).keys()
 }
 
 pub fn withdraw_late(edit state: State, now: MonotonicTime) {
+  claim every phone: Text {
+    state.present.row(phone)
+      == if is_late(old state, phone, now) { none } else { (old state).present.row(phone) }
+  }
+
   claim if plan.is_never_stale(old state) { plan.is_never_stale(state) }
 
   for phone in late_phones(state, now) { withdraw(edit state, phone) }

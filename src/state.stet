@@ -98,6 +98,10 @@ pub spec fn State.holds(self, phone: Str, id: Int) -> Bool {
   @holdings.row(phone) is some(holdings) and holdings.held.has(id)
 }
 
+pub spec fn State.has_damaged(self, phone: Str, id: Int) -> Bool {
+  @holdings.row(phone) is some(holdings) and holdings.damaged.has(id)
+}
+
 // This phone's owner has spent `bytes` more than in `was`. No other allowance, and no limit,
 // differs.
 pub spec fn State.has_charged(self, was: State, phone: Str, bytes: Int) -> Bool {
