@@ -22,5 +22,6 @@
 - A late piece is still accepted, even if another phone has been asked for it meanwhile. Both pay.
 - A phone isn't asked again for a piece that it sent damaged, until it offers that piece in a new `HAVE`.
 - Each phone sends its rarest pieces first. Shared pieces are divided about evenly, and a phone that finishes early takes over part of the slower ones' shares.
+- Any caller who has signed in can see the records' names and sizes, and who holds a missing piece. `RECORD` also tells them whether a photograph that they have is the one with that name.
 - Lowering an allowance stops new requests at once, but doesn't undo a `SEND`.
 - If the store is full, the reply to a `PIECE` waits until there's room, and meanwhile `NEXT` gets `ERR down`.

@@ -418,3 +418,40 @@ test "a line that's too long is rejected" {
     expect send("stranger", "HELLO {"x".repeat(2_000)}") == "ERR bad"
   })
 }
+
+// Uploads these contents as a.jpg, and returns all that a phone without a copy can then find out.
+fn seen_by_outsider(contents: Str) -> List<Text> {
+  var replies = List<Text>()
+  with_server(() => {
+    sign_in("ama")
+    expect send("ama", record_line("a.jpg", contents) + "\nHAVE 0-1\nSPARE 8") == "OK 0-1\nOK\nOK 8"
+    sign_in("kofi")
+    for at in [0, 4] {
+      expect send("ama", "NEXT") == "SEND {at / 4} a.jpg {at} 4"
+      replies.push(send("kofi", "HAVE {at / 4}\nSPARE 0\nLACK {at / 4}"))
+      expect send("ama", "PIECE\n{contents[at..at + 4]}") == "OK {4 - at}"
+      for request in [
+        "STATUS",
+        "MISSING",
+        "LIST",
+        "GET a.jpg",
+        "GET b.jpg",
+        record_line("a.jpg", "a guess!"),
+      ] {
+        replies.push(send("kofi", request))
+      }
+    }
+
+    replies.push(send("kofi", "NEXT"))
+    sign_in("office")
+    expect send("office", "GET a.jpg") == "OK 8\n{contents}"
+  })
+
+  replies
+}
+
+test "nothing that a phone is told depends on what another's photograph shows" {
+  replies = seen_by_outsider("62kg 900")
+  expect replies == seen_by_outsider("17kg 250")
+  expect replies.count(reply => reply == "ERR denied") == 4 and not replies.has("")
+}

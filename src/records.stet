@@ -1,5 +1,6 @@
 // The records that make up the upload.
 import sha256
+import server/store
 import ./phones
 import ./pieces { Digest, Piece, Record, PieceId, RecordName, RecordSize }
 import ./plan
@@ -118,6 +119,8 @@ pub fn describe(
 
 // Returns a line for each of the first records whose names come after `after`.
 pub fn list(state: State, after: RecordName?, max_lines: Size) -> List<Text> {
+  claim never uses store.DiskReads  // Anyone may ask, so it mustn't read a photograph.
+
   state.records.all()
     .after(after)
     .limit(max_lines)

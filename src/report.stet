@@ -1,6 +1,7 @@
 // Explains what's happening to each missing piece, or why it's out of reach.
 part proofs/report
 
+import server/store
 import ./pieces { PieceId, RecordName }
 import ./plan { Plan }
 import ./state { Holdings, State }
@@ -150,6 +151,8 @@ fn Survey.reason_for(self, id: PieceId) -> Reason {
 
 // Counts the pieces that have arrived, and those in each standing.
 pub fn status(state: State) -> Text {
+  claim never uses store.DiskReads  // Anyone may ask, so it mustn't read a photograph.
+
   survey = Survey(state)
   var counts = List.filled(Standing.all.size, 0)
   for id in state.missing.all().keys() { counts[Int(survey.reason_for(id).standing)] += 1 }
@@ -160,6 +163,8 @@ pub fn status(state: State) -> Text {
 
 // Returns a line for each of the first runs of missing pieces, starting at `from`.
 pub fn missing(state: State, from: PieceId, max_lines: Size) -> List<Text> {
+  claim never uses store.DiskReads  // Anyone may ask, so it mustn't read a photograph.
+
   runs_from(state, Survey(state), from, max_lines).map(Run.line)
 }
 

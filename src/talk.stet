@@ -59,6 +59,12 @@ pub fn handle_connection(edit connection: listener.Connection, tokens: config.To
 
 // Returns the caller's name.
 fn identify(edit connection: listener.Connection, tokens: config.Tokens) -> Text {
+  claim if succeeds {
+    any auth_throttle.verify_token_text(_, _, _) returned verdict {
+      verdict is :valid(name) and name == result
+    }
+  }
+
   connection.mark_idle()
   line = connection.read_line(max_hello_size)
   token = protocol.parse_hello(line) else fail Rejection.token
@@ -78,6 +84,9 @@ fn converse(edit connection: listener.Connection, tokens: config.Tokens) {
   claim before attempts.cancel(_, payer, _) {
     any identify(_, _) returned name { name == payer.name }
   }
+
+  // Only the office is given a record.
+  claim before records.assemble(_, _) { identify returned office }
 
   caller = Caller { name: identify(edit connection, tokens), session: uuid.v4(Random.bytes(16)) }
   var session = Session { caller }
