@@ -126,6 +126,7 @@ pub fn discard(edit state: State) {
 pub fn is_current(state: State) -> Bool { state.shares.size() == state.holdings.size() }
 
 pub fn refresh(edit state: State) {
+  claim identical(state.allowances, old state.allowances)
   claim if is_never_stale(old state) { is_best(state, kept(state)) }
 
   if is_current(state) {

@@ -16,6 +16,7 @@ pub data Caller { name: Text, session: uuid.Uuid }
 pub fn sign_in(edit state: State, caller: Caller) {
   claim state.sessions.row(caller.name) == caller.session and not state.is_present(caller.name)
   claim state.present.differs_only_at(old state.present, caller.name)
+  claim identical(state.allowances, old state.allowances)
   claim if plan.is_never_stale(old state) { plan.is_never_stale(state) }
 
   state.sessions.put(caller.name, caller.session)
@@ -31,6 +32,8 @@ pub fn sign_out(edit state: State, caller: Caller) {
   } else {
     identical(state.present, old state.present)
   }
+
+  claim identical(state.allowances, old state.allowances)
 
   if is_latest(state, caller) { withdraw(edit state, caller.name) }
 }
@@ -65,6 +68,7 @@ pub fn withdraw_late(edit state: State, now: MonotonicTime) {
       == if is_late(old state, phone, now) { none } else { (old state).present.row(phone) }
   }
 
+  claim identical(state.allowances, old state.allowances)
   claim if plan.is_never_stale(old state) { plan.is_never_stale(state) }
 
   for phone in late_phones(state, now) { withdraw(edit state, phone) }

@@ -61,6 +61,7 @@ pub fn describe(
   size: RecordSize,
   digests: [Digest],
 ) -> Record {
+  claim identical(state.allowances, old state.allowances)
   claim if succeeds and is_sound(old state) { is_sound(state) }
   claim if succeeds and phones.hold_known_pieces(old state) and plan.is_never_stale(old state) {
     plan.is_never_stale(state)
