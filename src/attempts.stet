@@ -130,7 +130,6 @@ pub fn finish(
     state.received.insert(attempt.id, bytes)
   }
 
-  prove plan.kept(state).size() == 0 or (old state).is_sending(caller.name, attempt.id)
   proof plan.is_undisturbed(old state, state)
   :intact
 }

@@ -167,8 +167,6 @@ fn work_out(state: State) -> Map<Text, List<PieceId>> {
     names.map(name => flow.Phone { room: state.room_of(name), is_present: state.present.has(name) })
   (ids, holders) = rarest_first(state)
   problem = flow.Problem { phones, holders }
-  prove lists_phones(state, names, problem.phones)
-  prove lists_holders(state, names, ids, problem.holders)
   senders = flow.assign(problem)
   plan = shares_by_name(names, ids, senders)
   proof best_flow_is_best_plan(state, names, ids, problem, senders, SpecMap.of(plan))
@@ -270,14 +268,7 @@ fn pieces_on_the_way(state: State) -> BitSet {
       ids.has(id) == any i in 0..at { state.is_sending(present[i].0, id) }
     }
 
-    prove state.present.row(phone) == presence
     if presence.sending is some(id) { ids.add(id) }
-  }
-
-  prove every phone: Text {
-    if state.is_present(phone) {
-      any entry in present { entry.0 == phone }
-    }
   }
 
   ids

@@ -140,7 +140,6 @@ proof fn no_plan_adds_to_flow(
     load_is_within_share(ids, theirs, phone, share_of(other, name))
   }
 
-  prove flow.is_possible(problem, theirs)
   sent_is_covered(state, names, problem, senders)
   sent_is_covered(state, names, problem, theirs)
   prove sent_in(state, group, names, theirs) <= sent_in(state, group, names, senders)
@@ -233,11 +232,9 @@ pub proof fn leaves_no_room(state: State, plan: Plan, group: Group, phone: Text,
   if not gives(state, plan, group, id) and share_of(plan, phone).size < state.room_left(phone) {
     share_is_small(share_of(plan, phone))
     other = with_piece(plan, phone, id)
-    prove share_of(other, phone).has(id)
     prove fits(state, other)
     prove includes(state, group, other, plan)
     prove is_full(state, plan, group)
-    prove gives(state, other, group, id)
   }
 }
 
@@ -298,9 +295,7 @@ pub proof fn rest_is_best(
   }
 
   prove fits(state, plan)
-  prove has_no_overlap(plan)
   prove every group: Group { is_full(state, plan, group) } by {
-    prove is_full(was, earlier, group)
     prove every other: Plan {
       if fits(state, other) and includes(state, group, other, plan) {
         includes(state, group, plan, other)

@@ -62,10 +62,6 @@ proof fn reason_is_true(state: State, survey: Survey, id: PieceId, reason: Reaso
       lists_holder(survey.holdings, phone, id) == state.holds(phone, id)
     }
 
-    prove every phone: Text {
-      lists_damage(survey.holdings, phone, id) == state.has_damaged(phone, id)
-    }
-
     if reason.standing is :short {
       prove state.is_wanted(id) and not plan.gives(state, shares, :everyone, id)
       prove every phone in reason.phones { is_used_up(state, shares, phone) } by {
@@ -74,7 +70,6 @@ proof fn reason_is_true(state: State, survey: Survey, id: PieceId, reason: Reaso
     }
 
     if reason.standing is :away {
-      prove state.is_wanted(id) and not plan.gives(state, shares, :those_present, id)
       prove every phone: Text {
         if state.is_present(phone) and state.holds(phone, id) { is_used_up(state, shares, phone) }
       } by {
