@@ -7,6 +7,7 @@ import ./flow
 import ./pieces { PieceId }
 import ./state { Holdings, State }
 
+// How claims see a plan: each phone's share, by its name.
 pub type Plan = SpecMap<Text, List<PieceId>>
 
 pub spec fn share_of(plan: Plan, phone: Str) -> [PieceId] { plan.get(phone) else [] }
@@ -103,18 +104,6 @@ pub spec fn is_never_stale(state: State) -> Bool {
 }
 
 pub proof fn new_plan_is_not_stale() { claim is_never_stale(State {}) }
-
-// Nothing that a plan depends on is different.
-pub spec fn has_same_facts(state: State, was: State) -> Bool {
-  every phone: Text {
-    state.room_left(phone) == was.room_left(phone)
-      and state.is_present(phone) == was.is_present(phone)
-      and every id: PieceId {
-        (state.is_wanted(id) and state.holds(phone, id))
-          == (was.is_wanted(id) and was.holds(phone, id))
-      }
-  }
-}
 
 pub fn discard(edit state: State) {
   claim kept(state).size() == 0

@@ -85,6 +85,10 @@ fn converse(edit connection: listener.Connection, tokens: config.Tokens) {
     any identify(_, _) returned name { name == payer.name }
   }
 
+  claim before attempts.finish(_, sender, _, _, _) {
+    any identify(_, _) returned name { name == sender.name }
+  }
+
   // Only the office is given a record.
   claim before records.assemble(_, _) { identify returned office }
 

@@ -172,6 +172,20 @@ proof fn best_flow_is_best_plan(
   }
 }
 
+// The rest shows why a kept plan stays the best, and what follows from its being so.
+
+// Nothing that a plan depends on is different.
+spec fn has_same_facts(state: State, was: State) -> Bool {
+  every phone: Text {
+    state.room_left(phone) == was.room_left(phone)
+      and state.is_present(phone) == was.is_present(phone)
+      and every id: PieceId {
+        (state.is_wanted(id) and state.holds(phone, id))
+          == (was.is_wanted(id) and was.holds(phone, id))
+      }
+  }
+}
+
 proof fn current_is_best(state: State) {
   require kept(state).size() == state.holdings.contents().size()
   claim if is_never_stale(state) { is_best(state, kept(state)) }
