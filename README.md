@@ -64,10 +64,26 @@ An upload has at most 100,000 pieces of up to 256 KiB. A record is at most 16 Mi
 
 ## What's proved
 
-- **The planner,** for any holdings and allowances that it's given, never assigns a phone a piece that it lacks or more than it has room for. If some assignment covers all the pieces, so does the plan. No assignment covers more, or gives more to the phones that are present.
-- **Charges.** Starting an attempt costs its owner exactly one piece, and a damaged piece gets nothing back. No saved change raises what an owner has spent past their limit.
-- **Records.** A piece is called intact exactly when it matches the digest that was asked for. A record's description and its saved pieces are never changed or removed.
+The numbers are those of the rules in NOTES.md. What's said of "every change" also binds commands that are added later.
 
-These assume that Stet's store works as it says. That a phone holds the piece and can pay for it is also checked on every `NEXT`, in case the plan is out of date.
+- **What a phone is asked for (1, 2).** It's only asked for a missing piece that the server has it down as holding, and that its owner can still pay for. That's checked on every `NEXT` as well. `HAVE` and `LACK` change just the pieces that they name, and a damaged copy stops counting as held.
+- **Charges (2, 3).** Being asked costs exactly one piece, and a damaged piece gets nothing back. The only refund is of one piece, for a `LACK` of the piece that's still owed. `SPARE`, signing in and leaving forgive nothing, and no request touches another owner's allowance. Every change moves what's spent by one piece at most, and never raises it past the limit. That's checked on every save as well.
+- **The plan (4).** It gives each phone only missing pieces that it holds and can pay for, and gives no piece to two. If the phones can cover all the pieces that aren't already on their way, the plan covers them all. However it were rearranged, it couldn't take in another piece without dropping one, and nor could the shares of the phones that are present. That's true of a new plan, and every change either keeps it true or discards the plan. The flow calculation always finishes, without a panic.
+- **Work is handed out (4, 5).** A phone that can pay for a piece that it holds is only turned away if that piece has arrived, is on its way, or is in the share of another phone that's present. Signing out, signing in again or being found late ends a phone's presence, so its work is planned again.
+- **Records (6).** A valid description is accepted if there's room for it. Every change leaves each piece either missing, with the digest, offset and size that its record gives it, or received, with that digest and size. Intact bytes for a missing piece are saved, and damaged ones never are. A record is assembled only when none of it is missing, and then has the size and all the digests that were described. A description or a saved piece is never changed or removed, which is checked on every save as well.
+- **Explanations (7).** The runs of pieces that `MISSING` works out give each piece its true record, standing and phones, and leave none out unless the page is full. The holders of a `short` piece, and the present holders of an `away` one, have no room beyond their shares.
+- **Privacy.** A record is only assembled for a connection whose token was the office's. `STATUS`, `MISSING` and `LIST` can't read a photograph.
 
-The rest is only tested: that the planner finishes, that it's given the right facts and is run again whenever they change, the explanations, refunds, noticing that a phone has gone, assembling a record, sign-in, the protocol, and surviving crashes and a full disk. The plan and the explanations are compared with a model that tries every assignment.
+These assume that Stet's store and its check of a token work as they say, and a digest only identifies a piece as well as SHA-256 does. The proofs about pieces and plans start from an empty upload, and nothing checks the saved rows again at startup.
+
+## What's only tested
+
+The proofs stop at the connection. These are only tested:
+
+- Reading a request and writing its reply, including the words of a `SEND`, the lines and pages of a listing, and the counts in `STATUS`.
+- That a reply waits until its change is on disk, and that charges and pieces survive a crash, a power cut or a full disk.
+- Noticing that a phone has gone or is late, and waking one that's waiting for work.
+- That rare pieces go first and shares are about even, and that room for one piece more brings a `short` piece into the plan.
+- That no other reply to a phone depends on what a photograph shows.
+
+The commands are also compared with a model that tries every assignment, through random steps that include restarts and pieces on replaced connections.
