@@ -27,7 +27,7 @@ def server(piece_size):
         )
         try:
             assert process.stdout.readline().startswith(b"listening")
-            yield process
+            yield data
         finally:
             process.terminate()
             code = process.wait()
@@ -111,6 +111,37 @@ async def largest_record():
         await check_assembled(photos)
 
 
+async def is_down():
+    """Whether a phone that asks for work is told so."""
+    phone = await Phone.sign_in(CLERKS[-1])
+    try:
+        return await asyncio.wait_for(phone.send("NEXT"), 0.2) == ["ERR", "down"]
+    except asyncio.TimeoutError:
+        return False
+    finally:
+        phone.writer.close()
+
+
+async def lost_folder():
+    """The folder of pieces goes missing for a while. The store can still save a charge meanwhile."""
+    rng = random.Random(3)
+    photos = {f"{n}.jpg": rng.randbytes(16 << 20) for n in range(3)}
+    with server(256 << 10) as data:
+        phone = await Phone.sign_in(CLERKS[0])
+        await phone.offer(photos, 48 << 20)
+        os.rename(f"{data}/store", f"{data}/elsewhere")
+        upload = asyncio.create_task(phone.upload())
+
+        # The store only notices once it has enough pieces to write a file.
+        while not upload.done() and not await is_down():
+            pass
+        assert not upload.done(), upload.exception()
+
+        os.rename(f"{data}/elsewhere", f"{data}/store")
+        await upload
+        await check_assembled(photos)
+
+
 async def largest_plan():
     """Each of 200 phones holds 500 pieces more than the last, and has room for just 500."""
     with server(1):
@@ -137,7 +168,7 @@ async def largest_plan():
 
 
 if __name__ == "__main__":
-    for check in [district, largest_record, largest_plan]:
+    for check in [district, largest_record, lost_folder, largest_plan]:
         started = time.monotonic()
         asyncio.run(asyncio.wait_for(check(), 120))
         print(f"{check.__name__}: {time.monotonic() - started:.1f} s")
