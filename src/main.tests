@@ -400,6 +400,21 @@ test "a piece that's paid for waits for room on the disk, and no other is asked 
   })
 }
 
+test "either answer to a SEND outlasts a full disk, and costs no more than it would have" {
+  (answer, reply, remaining) =
+    each(("PIECE\n62kg", "OK 4", 4), ("PIECE\n92kg", "DAMAGED 4", 4), ("LACK 0", "OK", 8))
+  with_server(() => {
+    offer("ama", "0-2", 8)
+    expect send("ama", "NEXT") == "SEND 0 a.jpg 0 4"
+    set_disk_fault(:full)
+    expect send("ama", answer) == ""
+    wait(3m)
+    set_disk_fault(:ok)
+    expect receive("ama", 30s) == reply
+    expect send("ama", "SPARE 8") == "OK {remaining}"
+  })
+}
+
 test "a phone that finishes its share takes over part of a slower one's" {
   with_server(() => {
     for name in ["ama", "kofi"] {
