@@ -150,13 +150,17 @@ fn Session.lack(edit self, lost: BitSet) -> Text {
 
   claim if succeeds and old @attempt is some(attempt) and lost.has(attempt.id) { @attempt is none }
 
-  ends_attempt = @attempt is some(attempt) and lost.has(attempt.id)
-  @change_if_latest(state => {
-    phones.lack(edit state, @caller.name, lost)
-    if ends_attempt { attempts.cancel(edit state, @caller, Clock.monotonic()) }
-  })
+  if @attempt is some(attempt) and lost.has(attempt.id) {
+    saving.keep_trying(() => @change_if_latest(state => {
+      phones.lack(edit state, @caller.name, lost)
+      attempts.cancel(edit state, @caller, Clock.monotonic())
+    }))
 
-  if ends_attempt { @attempt = none }
+    @attempt = none
+  } else {
+    @change_if_latest(state => phones.lack(edit state, @caller.name, lost))
+  }
+
   "OK"
 }
 
@@ -192,7 +196,7 @@ fn has_news(state: State, phone: Str) -> Bool { state.is_complete() or plan.has_
 fn Session.receive(edit self, edit connection: listener.Connection) -> Text {
   attempt = @attempt.take() else fail Rejection.unasked
   bytes = connection.read_exact(attempt.piece.size)
-  verdict = saving.when_there_is_room(
+  verdict = saving.keep_trying(
     () => change(state => attempts.finish(edit state, @caller, attempt, bytes, Clock.monotonic()))
   )
   remaining = database.state().allowance_of(@caller.name).remaining()

@@ -38,6 +38,8 @@ class Phone:
     @classmethod
     async def sign_in(cls, name):
         phone = cls()
+        phone.may_ask = asyncio.Event()
+        phone.may_ask.set()
         phone.reader, phone.writer = await asyncio.open_connection("127.0.0.1", PORT)
         phone.piece_size = int((await phone.ok(f"HELLO {token_of(name)}"))[1])
         return phone
@@ -78,6 +80,7 @@ class Phone:
             verdict = await self.send("PIECE", piece)
             assert verdict == ["DAMAGED" if fault else "OK", str(self.remaining)], verdict
             fault = None
+            await self.may_ask.wait()
         self.writer.close()
 
 
@@ -112,14 +115,13 @@ async def largest_record():
 
 
 async def is_down():
-    """Whether a phone that asks for work is told so."""
+    """Whether a phone that asks for work is told so. This one holds nothing, and doesn't wait."""
     phone = await Phone.sign_in(CLERKS[-1])
-    try:
-        return await asyncio.wait_for(phone.send("NEXT"), 0.2) == ["ERR", "down"]
-    except asyncio.TimeoutError:
-        return False
-    finally:
-        phone.writer.close()
+    phone.writer.write(b"NEXT\n")
+    phone.writer.write_eof()
+    reply = await phone.reader.read()
+    phone.writer.close()
+    return reply == b"ERR down\n"
 
 
 async def lost_folder():
@@ -134,10 +136,14 @@ async def lost_folder():
 
         # The store only notices once it has enough pieces to write a file.
         while not upload.done() and not await is_down():
-            pass
+            await asyncio.sleep(0.1)
         assert not upload.done(), upload.exception()
 
+        phone.may_ask.clear()
         os.rename(f"{data}/elsewhere", f"{data}/store")
+        while await is_down():
+            await asyncio.sleep(0.1)
+        phone.may_ask.set()
         await upload
         await check_assembled(photos)
 
