@@ -274,6 +274,37 @@ test "a shutdown doesn't wait for an idle phone" {
   })
 }
 
+// Runs `during` once the server has begun to shut down, and then starts the server again.
+fn restart_around(during: concurrent fn()) {
+  since = checkpoint()
+  _ = tasks.all(send_sigterm, () => {
+    wait(200ms)
+    during()
+  })
+
+  expect since.exit_codes() == [0]
+  start([])
+}
+
+test "a shutdown waits for a piece that's paid for" {
+  with_server(() => {
+    offer("ama", "0-2", 12)
+    request = send("ama", "NEXT")
+    restart_around(() => { expect deliver("ama", request) == "OK 8" })
+    expect finish_upload("ama", 12) == 0
+  })
+}
+
+test "nobody is asked for a piece during a shutdown" {
+  with_server(() => {
+    offer("ama", "0-2", 12)
+    expect send("ama", "NEXT") == "SEND 0 a.jpg 0 4"
+    _ = write_bytes("ama", "PIECE\n62", 100ms)
+    restart_around(() => { expect send("ama", "kgNEXT") == "OK 8\nAGAIN" })
+    expect finish_upload("ama", 12) == 0
+  })
+}
+
 test "a phone that has lost the piece it's asked for gets its charge back, once" {
   with_server(() => {
     offer("ama", "0-2", 4)
