@@ -274,12 +274,12 @@ test "a shutdown doesn't wait for an idle phone" {
   })
 }
 
-// Runs `during` once the server has begun to shut down, and then starts the server again.
-fn restart_around(during: concurrent fn()) {
+// Runs `act`, and sends SIGTERM that long after it begins. Then starts the server again.
+fn restart_during(delay: Duration, act: concurrent fn()) {
   since = checkpoint()
-  _ = tasks.all(send_sigterm, () => {
-    wait(200ms)
-    during()
+  _ = tasks.all(act, () => {
+    wait(delay)
+    send_sigterm()
   })
 
   expect since.exit_codes() == [0]
@@ -290,7 +290,11 @@ test "a shutdown waits for a piece that's paid for" {
   with_server(() => {
     offer("ama", "0-2", 12)
     request = send("ama", "NEXT")
-    restart_around(() => { expect deliver("ama", request) == "OK 8" })
+    restart_during(0s, () => {
+      wait(200ms)
+      expect deliver("ama", request) == "OK 8"
+    })
+
     expect finish_upload("ama", 12) == 0
   })
 }
@@ -300,8 +304,51 @@ test "nobody is asked for a piece during a shutdown" {
     offer("ama", "0-2", 12)
     expect send("ama", "NEXT") == "SEND 0 a.jpg 0 4"
     _ = write_bytes("ama", "PIECE\n62", 100ms)
-    restart_around(() => { expect send("ama", "kgNEXT") == "OK 8\nAGAIN" })
+    restart_during(0s, () => {
+      wait(200ms)
+      expect send("ama", "kgNEXT") == "OK 8\nAGAIN"
+    })
+
     expect finish_upload("ama", 12) == 0
+  })
+}
+
+type Pause = Int where 0 <= it <= 8  // In tenths of a second.
+
+// How a phone goes about its upload.
+data Habits { pause: Pause, chats: Bool, splits_piece: Bool, asks_ahead: Bool }
+
+// Uploads until it's no longer asked for a piece.
+fn Habits.upload(self, name: Str) {
+  var request = send(name, "NEXT")
+  while request.words().list() is ["SEND", _, _, offset, _] {
+    piece = photo[offset.to_int() else panic("not an offset")..].first_bytes(4)
+    wait(100ms * @pause)
+    if @chats { _ = send(name, "STATUS") }
+    if @splits_piece { _ = write_bytes(name, "PIECE\n", 100ms * @pause) }
+    rest = if @splits_piece { piece + "\n" } else { "PIECE\n{piece}\n" }
+    if not @asks_ahead { _ = send(name, rest) }
+    request = send(name, if @asks_ahead { "{rest}NEXT" } else { "NEXT" }).lines().last() else ""
+  }
+}
+
+type Tenths = Int where 0 <= it <= 40
+
+test "whenever a shutdown comes, it costs prompt phones nothing" (
+  delay: Tenths,
+  ama: Habits,
+  kofi: Habits,
+) {
+  with_server(() => {
+    offer("ama", "0-1", 8)
+    offer("kofi", "2", 4)
+    restart_during(100ms * delay, () => {
+      _ = tasks.all(() => ama.upload("ama"), () => kofi.upload("kofi"))
+    })
+
+    // They had just enough, so any attempt that was wasted leaves a piece short.
+    sign_in("office")
+    expect send("office", "STATUS").contains(" short=0 ")
   })
 }
 

@@ -165,6 +165,9 @@ fn Session.lack(edit self, lost: BitSet) -> Text {
 }
 
 fn Session.ask(edit self, edit connection: listener.Connection) -> Text {
+  // Nobody is charged for a piece that the server isn't staying to receive.
+  claim before attempts.begin(_, _, _) { listener.is_draining returned false }
+
   if @attempt is not none { fail Rejection.owed }
   if database.state().is_complete() { return "DONE" }
   if Saving.is_stalled(Clock.monotonic()) { fail Rejection.down }
