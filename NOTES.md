@@ -25,3 +25,4 @@
 - Any caller who has signed in can see the records' names and sizes, and who holds a missing piece. `RECORD` also tells them whether a photograph that they have is the one with that name.
 - Lowering an allowance stops new requests at once, but doesn't undo a `SEND`.
 - If the store is full or can't be written, the reply to a `PIECE`, or to a `LACK` of the piece that's owed, waits until it's saved. Meanwhile, and for up to five seconds more, `NEXT` gets `ERR down`.
+- Once a shutdown begins, `NEXT` gets `AGAIN` at no cost. The pieces that have been asked for get about three seconds to arrive.

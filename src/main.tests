@@ -299,6 +299,15 @@ test "a shutdown waits for a piece that's paid for" {
   })
 }
 
+test "a shutdown gives up on a piece that doesn't come, and its charge stands" {
+  with_server(() => {
+    offer("ama", "0-2", 16)
+    expect send("ama", "NEXT") == "SEND 0 a.jpg 0 4"
+    restart_during(0s, () => { expect write_bytes("ama", "", 4s).is_closed() })
+    expect finish_upload("ama", 16) == 0
+  })
+}
+
 test "nobody is asked for a piece during a shutdown" {
   with_server(() => {
     offer("ama", "0-2", 12)

@@ -97,7 +97,8 @@ fn converse(edit connection: listener.Connection, tokens: config.Tokens) {
   change(state => presence.sign_in(edit state, caller))
   connection.send("OK {caller.name} {database.state().piece_size}\n")
   loop {
-    connection.mark_idle()
+    // A shutdown hangs up on an idle connection at once, but waits a little for any other.
+    if session.attempt is none { connection.mark_idle() }
     line = connection.read_line(max_line_size)
     if line.is_empty() { continue }
 
@@ -170,6 +171,7 @@ fn Session.ask(edit self, edit connection: listener.Connection) -> Text {
 
   if @attempt is not none { fail Rejection.owed }
   if database.state().is_complete() { return "DONE" }
+  if listener.is_draining() { return "AGAIN" }
   if Saving.is_stalled(Clock.monotonic()) { fail Rejection.down }
   @attempt = @change_if_latest(state => attempts.begin(edit state, @caller.name, Clock.monotonic()))
   if @attempt is some(Attempt { id, piece }) {
