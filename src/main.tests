@@ -10,7 +10,7 @@ with scenarios
 fn token_of(name: Str) -> Text { "the-secret-token-of-{name}" }
 
 fn with_server(scenario: fn()) {
-  tokens = ["office", "ama", "kofi", "esi"].map(name => "{name}:{token_of(name)}").join(",")
+  tokens = ["office", "ama", "kofi", "esi", "yaw"].map(name => "{name}:{token_of(name)}").join(",")
   scenarios.run(
     main,
     settings: ["TOKENS={tokens}", "--listen", "127.0.0.1:8090", "--piece-size", "4"],
@@ -512,6 +512,24 @@ test "a phone that finishes its share takes over part of a slower one's" {
 
     // Kofi is still on his first piece.
     for _ in 0..5 { expect send("ama", "PIECE\n62kg\nNEXT").contains("\nSEND") }
+  })
+}
+
+test "one piece that moves from an absent phone doesn't leave another with nothing to do" {
+  with_server(() => {
+    holdings = [("ama", "8"), ("esi", "8"), ("kofi", "0-8"), ("yaw", "0-7")]
+    for (name, held) in holdings {
+      sign_in(name)
+      expect send(name, record_line("b.jpg", "62kg".repeat(9)) + "\nHAVE {held}") == "OK 0-8\nOK"
+    }
+
+    // All but Ama become present, before any of them can be given a piece.
+    for name in ["esi", "kofi", "yaw"] { expect send(name, "NEXT") == "" }
+    for name in ["esi", "kofi", "yaw"] { expect receive(name, 30s) == "AGAIN" }
+    for (name, _) in holdings { expect send(name, "SPARE 99") == "OK 99" }
+
+    expect send("yaw", "NEXT").starts_with("SEND")
+    expect send("kofi", "NEXT").starts_with("SEND")
   })
 }
 
