@@ -45,6 +45,21 @@ pub spec fn covered_now(problem: Problem, senders: [Size?]) -> Int {
   )
 }
 
+// A present phone with room to spare has about half as many pieces, at the least, as any present
+// phone that it could relieve.
+pub spec fn is_about_even(problem: Problem, senders: [Size?]) -> Bool {
+  every piece, sender in senders {
+    if sender is some(giver) and problem.phones[giver].is_present {
+      every taker in problem.holders[piece] {
+        load = load_of(senders, taker)
+        if problem.phones[taker].is_present and load < problem.phones[taker].room {
+          load_of(senders, giver) <= 2 * load + 1
+        }
+      }
+    }
+  }
+}
+
 pub spec fn has_no_repeats<T: Exact + Equal>(items: [T]) -> Bool {
   every j in 0..items.size {
     every i in 0..j { items[i] != items[j] }
@@ -58,7 +73,7 @@ pub spec fn has_no_repeats<T: Exact + Equal>(items: [T]) -> Bool {
 pub fn assign(problem: Problem) -> List<Size?> {
   claim terminates
   claim never panics
-  claim is_possible(problem, result)
+  claim is_possible(problem, result) and is_about_even(problem, result)
 
   // If some assignment covers all the pieces, so does this one.
   claim every other: List<Size?> {
