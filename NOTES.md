@@ -21,7 +21,7 @@
 - A phone is present from its first `NEXT`. It stops being so when its connection ends, or when two minutes pass without a `NEXT` or an answer to its `SEND`. A minute of silence closes the connection, and so does a piece that takes over ten.
 - A late piece is still accepted, even if another phone has been asked for it meanwhile. Both pay.
 - A phone isn't asked again for a piece that it sent damaged, until it offers that piece in a new `HAVE`.
-- Each phone sends its rarest pieces first. Shared pieces are divided about evenly, and a phone that finishes early takes over part of the slower ones' shares.
+- Each phone sends its rarest pieces first. Shared pieces are divided about evenly, so a new plan gives a present phone with room about half as many, at the least, as any other that it could relieve. A phone that finishes early takes over part of the slower ones' shares.
 - Any caller who has signed in can see the records' names and sizes, and who holds a missing piece. `RECORD` also tells them whether a photograph that they have is the one with that name.
 - Lowering an allowance stops new requests at once, but doesn't undo a `SEND`.
 - If the store is full or can't be written, the reply to a `PIECE`, or to a `LACK` of the piece that's owed, waits until it's saved. Meanwhile, and for up to five seconds more, `NEXT` gets `ERR down`.

@@ -114,6 +114,11 @@ pub fn assign(problem: Problem) -> List<Size?> {
     carried_by_present(problem, here, draft.senders)
   }
 
+  even_out(problem, edit draft)
+  prove every other: List<Size?> {
+    if is_possible(problem, other) { covered(other) <= covered(draft.senders) }
+  }
+
   draft.senders
 }
 
@@ -278,6 +283,62 @@ fn pass_back(problem: Problem, group: ProofOnly<List<Bool>>, found: Search, edit
   }
 }
 
+// Passing pieces back can pile them on one phone, so this spreads them among those that are
+// present. It stops short of exactly even, which could take thousands of passes along a chain of
+// phones.
+fn even_out(problem: Problem, edit draft: Draft) {
+  proved require is_sound(problem, draft)
+  claim is_sound(problem, draft) and is_about_even(problem, draft.senders)
+  claim covers_the_same(problem, old draft.senders, draft.senders)
+
+  while any piece in 0..draft.senders.size { is_lopsided(problem, draft, piece) } {
+    invariant is_sound(problem, draft)
+    invariant covers_the_same(problem, old draft.senders, draft.senders)
+    decreases spread(draft.loads)
+
+    pass_down(problem, edit draft)
+  }
+}
+
+fn is_lopsided(problem: Problem, draft: Draft, piece: Size) -> Bool {
+  proved require is_sound(problem, draft) and piece < draft.senders.size
+
+  (giver, taker) = handover(problem, draft, piece) else return false
+  draft.loads[giver] > 2 * draft.loads[taker] + 1
+}
+
+// Moves each piece whose handover would leave the two phones' loads closer.
+fn pass_down(problem: Problem, edit draft: Draft) {
+  proved require is_sound(problem, draft)
+  proved require any piece in 0..draft.senders.size { is_lopsided(problem, draft, piece) }
+  claim is_sound(problem, draft)
+  claim covers_the_same(problem, old draft.senders, draft.senders)
+  claim spread(draft.loads) < spread(old draft.loads)
+
+  for piece in 0..draft.senders.size {
+    invariant is_sound(problem, draft)
+    invariant covers_the_same(problem, old draft.senders, draft.senders)
+    invariant spread(draft.loads) < spread(old draft.loads)
+      or (identical(draft, old draft)
+        and every earlier in 0..piece { not is_lopsided(problem, old draft, earlier) })
+
+    (giver, taker) = handover(problem, draft, piece) else continue
+    if draft.loads[giver] <= draft.loads[taker] + 1 { continue }
+    draft.loads[giver] -= 1
+    draft.senders[piece] = taker
+    draft.loads[taker] += 1
+  }
+}
+
+// If a present phone has this piece, returns that phone and the present one best placed to take it.
+fn handover(problem: Problem, draft: Draft, piece: Size) -> (Size, Size)? {
+  proved require is_sound(problem, draft) and piece < draft.senders.size
+
+  giver = try draft.senders[piece]
+  if not problem.phones[giver].is_present { return none }
+  (giver, try least_loaded(problem, draft.loads, piece, phone => problem.phones[phone].is_present))
+}
+
 // Of the piece's eligible holders that have room, returns the one with the least to send.
 fn least_loaded(
   problem: Problem,
@@ -289,6 +350,11 @@ fn least_loaded(
     problem.holders[piece].has(phone)
       and loads[phone] < problem.phones[phone].room
       and is_eligible(phone)
+      and every other in problem.holders[piece] {
+        if is_eligible(other) and loads[other] < problem.phones[other].room {
+          loads[phone] <= loads[other]
+        }
+      }
   } else {
     every phone in problem.holders[piece] {
       not is_eligible(phone) or loads[phone] >= problem.phones[phone].room

@@ -102,3 +102,7 @@ proof fn carried_by_present(problem: Problem, group: [Bool], senders: [Size?]) {
   require every at, phone in problem.phones { group[at] == phone.is_present }
   claim carried(group, senders) == covered_now(problem, senders)
 }
+
+spec fn covers_the_same(problem: Problem, was: [Size?], senders: [Size?]) -> Bool {
+  covered(senders) == covered(was) and covered_now(problem, senders) == covered_now(problem, was)
+}

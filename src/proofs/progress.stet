@@ -62,3 +62,6 @@ proof fn few_pieces(pieces: [Size], count: Int) {
 
   pigeonhole_in_range(pieces, piece => piece, 0, count)
 }
+
+// Evening out ends too, since this falls whenever a piece moves to a phone with at least two fewer.
+spec fn spread(loads: [Int]) -> Int { loads.sum(load => load * load) }
