@@ -168,6 +168,7 @@ fn Session.lack(edit self, lost: BitSet) -> Text {
 fn Session.ask(edit self, edit connection: listener.Connection) -> Text {
   // Nobody is charged for a piece that the server isn't staying to receive.
   claim before attempts.begin(_, _, _) { listener.is_draining returned false }
+  claim before attempts.begin(_, phone, _) { phone == old @caller.name }
 
   if @attempt is not none { fail Rejection.owed }
   if database.state().is_complete() { return "DONE" }
@@ -199,6 +200,9 @@ fn wait_for_work(edit connection: listener.Connection, phone: Str) {
 fn has_news(state: State, phone: Str) -> Bool { state.is_complete() or plan.has_work(state, phone) }
 
 fn Session.receive(edit self, edit connection: listener.Connection) -> Text {
+  // Once a phone has begun to send a piece, it's no longer owed, so LACK can't get its charge back.
+  claim @attempt is none
+
   attempt = @attempt.take() else fail Rejection.unasked
   bytes = connection.read_exact(attempt.piece.size)
   verdict = saving.keep_trying(
