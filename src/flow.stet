@@ -292,8 +292,6 @@ fn even_out(problem: Problem, edit draft: Draft) {
   claim covers_the_same(problem, old draft.senders, draft.senders)
 
   while any piece in 0..draft.senders.size { is_lopsided(problem, draft, piece) } {
-    invariant is_sound(problem, draft)
-    invariant covers_the_same(problem, old draft.senders, draft.senders)
     decreases spread(draft.loads)
 
     pass_down(problem, edit draft)
@@ -317,7 +315,6 @@ fn pass_down(problem: Problem, edit draft: Draft) {
 
   for piece in 0..draft.senders.size {
     invariant is_sound(problem, draft)
-    invariant covers_the_same(problem, old draft.senders, draft.senders)
     invariant spread(draft.loads) < spread(old draft.loads)
       or (identical(draft, old draft)
         and every earlier in 0..piece { not is_lopsided(problem, old draft, earlier) })

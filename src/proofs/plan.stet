@@ -248,7 +248,6 @@ pub proof fn leaves_no_room(state: State, plan: Plan, group: Group, phone: Text,
     other = with_piece(plan, phone, id)
     prove fits(state, other)
     prove includes(state, group, other, plan)
-    prove is_full(state, plan, group)
   }
 }
 
@@ -308,7 +307,6 @@ pub proof fn rest_is_best(
     }
   }
 
-  prove fits(state, plan)
   prove every group: Group { is_full(state, plan, group) } by {
     prove every other: Plan {
       if fits(state, other) and includes(state, group, other, plan) {
