@@ -28,7 +28,7 @@ Piece 0 moves from Ama to Kofi, because only Ama has piece 2. `Phone` in test/di
 
 ## The protocol
 
-A request is a line of words, and gets one reply. Blank lines are skipped. `pieces` are numbers and runs, as in `0-11 40`.
+A request is a line of words, and gets one reply. After `HELLO`, empty lines are skipped. `pieces` are numbers and runs, as in `0-11 40`.
 
 | Request | Reply | Meaning |
 |-|-|-|
@@ -60,21 +60,21 @@ If any holder of a `short` piece makes room for one piece more, the plan covers 
 
 A rejection is `ERR word`, and src/rejection.stet explains each word. The connection closes after `bad`, `token`, `busy`, `replaced`, `unasked` or `down`. After `down` or no reply, the request may or may not have taken effect, so connect again and carry on.
 
-An upload has at most 100,000 pieces of up to 256 KiB. A record is at most 16 MiB, and a line 256 KiB, which is about 4,000 digests. A listing stops at 1,000 lines. With 200 phones that each hold most of 100,000 pieces, the server needs about 300 MB, and each new plan holds other requests up for as much as a second or so.
+An upload has at most 100,000 pieces of up to 256 KiB. A record is at most 16 MiB, and a line 256 KiB, which is about 4,000 digests. A listing stops at 1,000 lines. With 200 phones that each hold most of 100,000 pieces, the server needs about 300 MB, and each new plan holds other requests up for as much as a second or so. Each phone that arrives and each new `HAVE` can cause one, so if all 200 arrive at once, the last waits over a minute.
 
 ## What's proved
 
 The numbers are those of the rules in NOTES.md. What's said of "every change" also binds commands that are added later.
 
 - **What a phone is asked for (1, 2).** It's only asked for a missing piece that the server has it down as holding, and that its owner can still pay for. That's checked on every `NEXT` as well. `HAVE` and `LACK` change just the pieces that they name, and a damaged copy stops counting as held.
-- **Charges (2, 3).** Being asked costs exactly one piece, and a damaged piece gets nothing back. The only refund is of one piece, for a `LACK` of the piece that's still owed. `SPARE`, signing in and leaving forgive nothing, and no request touches another owner's allowance. Every change moves what's spent by one piece at most, and never raises it past the limit. That's checked on every save as well.
-- **The plan (4).** It gives each phone only missing pieces that it holds and can pay for, and gives no piece to two. If the phones can cover all the pieces that aren't already on their way, the plan covers them all. However it were rearranged, it couldn't take in another piece without dropping one, and nor could the shares of the phones that are present. That's true of a new plan, and every change either keeps it true or discards the plan. The flow calculation always finishes, without a panic.
+- **Charges (2, 3).** Being asked costs exactly one piece, and a damaged piece gets nothing back. The only refund is of one piece, for a `LACK` of the piece that's still owed. `SPARE`, signing in and leaving forgive nothing, and no request touches another owner's allowance. The server only asks for a piece after checking that it isn't shutting down. Every change moves what's spent by one piece at most, and never raises it past the limit. That's checked on every save as well.
+- **The plan (4).** It gives each phone only missing pieces that it holds and can pay for, and gives no piece to two. If the phones can cover all the pieces that aren't already on their way, the plan covers them all. However it were rearranged, it couldn't take in another piece without dropping one, and nor could the shares of the phones that are present. That's true of a new plan, and every change either keeps it true or discards the plan. The flow calculation always finishes, without a panic, and leaves the present phones' shares about even.
 - **Work is handed out (4, 5).** A phone that can pay for a piece that it holds is only turned away if that piece has arrived, is on its way, or is in the share of another phone that's present. Signing out, signing in again or being found late ends a phone's presence, so its work is planned again.
 - **Records (6).** A valid description is accepted if there's room for it. Every change leaves each piece either missing, with the digest, offset and size that its record gives it, or received, with that digest and size. Intact bytes for a missing piece are saved, and damaged ones never are. A record is assembled only when none of it is missing, and then has the size and all the digests that were described. A description or a saved piece is never changed or removed, which is checked on every save as well.
 - **Explanations (7).** The runs of pieces that `MISSING` works out give each piece its true record, standing and phones, and leave none out unless the page is full. The holders of a `short` piece, and the present holders of an `away` one, have no room beyond their shares.
 - **Privacy.** A record is only assembled for a connection whose token was the office's. `STATUS`, `MISSING` and `LIST` can't read a photograph.
 
-These assume that Stet's store and its check of a token work as they say, and a digest only identifies a piece as well as SHA-256 does. The proofs about pieces and plans start from an empty upload, and nothing checks the saved rows again at startup.
+These assume that Stet's store and its check of a token work as they say, and a digest only identifies a piece as well as SHA-256 does. The proofs about pieces and plans start from an empty upload, and nothing checks the saved rows again at startup. If the disk later damages a piece, `LIST` still calls its record whole, `GET` gets `ERR down`, and no phone is asked for it again. So keep a backup, or have the clerks keep their copies until the office has fetched them.
 
 ## What's only tested
 
@@ -82,8 +82,9 @@ The proofs stop at the connection. These are only tested:
 
 - Reading a request and writing its reply, including the words of a `SEND`, the lines and pages of a listing, and the counts in `STATUS`.
 - That a reply waits until its change is on disk, and that charges and pieces survive a crash, a power cut or a full disk.
+- That a paid-for piece is waited for during a shutdown, and that nobody is asked for more while the store can't save one.
 - Noticing that a phone has gone or is late, and waking one that's waiting for work.
-- That rare pieces go first and shares are about even, and that room for one piece more brings a `short` piece into the plan.
-- That no other reply to a phone depends on what a photograph shows.
+- That rare pieces go first, that a phone which finishes early helps the others, and that room for one piece more brings a `short` piece into the plan.
+- That no other reply to a phone gives away what a photograph shows. `RECORD` and `PIECE` do tell it whether a guess is right.
 
 The commands are also compared with a model that tries every assignment, through random steps that include restarts and pieces on replaced connections.
