@@ -9,11 +9,17 @@ with scenarios
 
 fn token_of(name: Str) -> Text { "the-secret-token-of-{name}" }
 
+const clerks: [Str] = ["ama", "kofi", "esi", "yaw"]
+
+// The setting that gives a token to the office and to each of these phones.
+fn tokens_for(names: [Str]) -> Text {
+  "TOKENS=office:{token_of("office")}" + names.map(name => ",{name}:{token_of(name)}").join("")
+}
+
 fn with_server(scenario: fn()) {
-  tokens = ["office", "ama", "kofi", "esi", "yaw"].map(name => "{name}:{token_of(name)}").join(",")
   scenarios.run(
     main,
-    settings: ["TOKENS={tokens}", "--listen", "127.0.0.1:8090", "--piece-size", "4"],
+    settings: [tokens_for(clerks), "--listen", "127.0.0.1:8090", "--piece-size", "4"],
     scenario,
   )
 }
@@ -574,4 +580,82 @@ test "nothing that a phone is told depends on what another's photograph shows" {
   replies = seen_by_outsider("62kg 900")
   expect replies == seen_by_outsider("17kg 250")
   expect replies.count(reply => reply == "ERR denied") == 4 and not replies.has("")
+}
+
+// Has a phone say what it holds of a record that's just the photograph's first two pieces.
+fn offer_of_two(name: Str, held: Str, limit: Int?) {
+  sign_in(name)
+  expect send(name, record_line("a.jpg", "62kg coc") + "\nHAVE {held}") == "OK 0-1\nOK"
+  if limit is some(bytes) { expect send(name, "SPARE {bytes}") == "OK {bytes}" }
+}
+
+// Starts the server again with this TOKENS, and signs the office in.
+fn restart_with(tokens: Text) {
+  start([tokens])
+  sign_in("office")
+}
+
+fn restart_without_ama() { restart_with(tokens_for(["kofi", "yaw"])) }
+
+test "the work of a phone whose token is taken away goes to those who can do it" {
+  with_server(() => {
+    for (name, held) in [("ama", "0"), ("kofi", "0-1"), ("yaw", "1")] {
+      offer_of_two(name, held, 4)
+    }
+
+    restart_without_ama()
+    expect send("office", "MISSING") == "OK 2\n0 a.jpg away kofi\n1 a.jpg away yaw"
+    sign_in("kofi")
+    expect send("kofi", "NEXT\nPIECE\n62kg") == "SEND 0 a.jpg 0 4\nOK 0"
+    sign_in("yaw")
+    expect send("yaw", "NEXT\nPIECE\n coc") == "SEND 1 a.jpg 4 4\nOK 0"
+    expect send("office", "GET a.jpg") == "OK 8\n62kg coc"
+  })
+}
+
+test "a piece that only a phone without a token holds is unheld" {
+  with_server(() => {
+    offer_of_two("ama", "0-1", 8)
+    restart_without_ama()
+    expect send("office", "MISSING") == "OK 1\n0-1 a.jpg unheld"
+    expect send("office", "STATUS")
+      == "OK received=0 sending=0 planned=0 away=0 short=0 damaged=0 unheld=2"
+  })
+}
+
+test "a phone without a token isn't named among a short piece's holders" {
+  with_server(() => {
+    offer_of_two("ama", "0-1", 8)
+    offer_of_two("kofi", "0-1", none)
+    restart_without_ama()
+    expect send("office", "MISSING") == "OK 1\n0-1 a.jpg short kofi"
+  })
+}
+
+test "what a phone sent outlasts its token, and with a new one it carries on from where it was" {
+  with_server(() => {
+    offer_of_two("ama", "0", 12)
+    expect send("ama", "NEXT\nPIECE\n62kg\nHAVE 1") == "SEND 0 a.jpg 0 4\nOK 8\nOK"
+    restart_without_ama()
+    expect send("office", "LIST\nMISSING") == "OK 1\na.jpg 8 1\nOK 1\n1 a.jpg unheld"
+
+    restart_with(tokens_for(["kofi", "yaw"]) + ",ama:a-new-secret-token-for-ama")
+    expect send("office", "MISSING") == "OK 1\n1 a.jpg away ama"
+    expect send("ama", "HELLO a-new-secret-token-for-ama") == "OK ama 4"
+    expect send("ama", "NEXT\nPIECE\n coc") == "SEND 1 a.jpg 4 4\nOK 4"
+  })
+}
+
+test "a phone's damaged copy is only reported while it has a token, and stays paid for" {
+  with_server(() => {
+    offer_of_two("ama", "0", 8)
+    expect send("ama", "NEXT\nPIECE\n62kX") == "SEND 0 a.jpg 0 4\nDAMAGED 4"
+    restart_without_ama()
+    expect send("office", "MISSING") == "OK 1\n0-1 a.jpg unheld"
+
+    restart_with(tokens_for(clerks))
+    expect send("office", "MISSING") == "OK 2\n0 a.jpg damaged ama\n1 a.jpg unheld"
+    sign_in("ama")
+    expect send("ama", "SPARE 8") == "OK 4"
+  })
 }
