@@ -18,13 +18,14 @@ pub fn begin(edit state: State, phone: Str, now: MonotonicTime) -> Attempt? {
       and (old state).spent_by(phone) + old state.piece_size <= (old state).limit_of(phone)
   }
 
+  claim if result is not none and plan.is_never_stale(old state) { state.has_token(phone) }
   claim state.is_present(phone) and state.present.row(phone)?.sending == result?.id
   claim identical(state.holdings, old state.holdings)
 
   // Being asked costs its owner exactly one piece, and nobody else anything.
   claim state.has_charged(old state, phone, if result is none { 0 } else { old state.piece_size })
 
-  // A phone that can pay for a wanted piece that it holds is only turned away if the plan has that
+  // A phone that can pay for a wanted piece that it offers is only turned away if the plan has that
   // piece for another phone that's present.
   claim if result is none and plan.is_never_stale(old state) and state.room_left(phone) > 0 {
     plan.is_left_to_others(state, plan.kept(state), phone)

@@ -25,10 +25,12 @@ type Step =
   | reconnect
   | stall
   | restart
+  | change_tokens
 
 type ModelPiece { record: Text, offset: Size, bytes: List<u8>, is_missing: Bool = true }
 
 type ModelPhone {
+  has_token: Bool = true,
   held: Set<Int> = Set(),
   damaged: Set<Int> = Set(),
   limit: Int = 0,
@@ -103,17 +105,21 @@ fn World.send(edit self, who: Size, caller: Caller, attempt: Attempt, verdict: V
 
 // Loses the connections and the tables that aren't saved.
 fn World.restart(edit self) {
+  @state.enrolled.clear()
   @state.sessions.clear()
   @state.present.clear()
   @state.shares.clear()
+  phones.enroll(edit @state, @names_where(_ => true).map(name => "{name}"))
   for who in 0..names.size {
-    @connect(who)
-    @phones[who].replaced.clear()
+    edit phone = @phones[who]
+    (phone.is_present, phone.attempt, phone.replaced) = (false, none, [])
+    if phone.has_token { @connect(who) }
   }
 }
 
 fn World.take_step(edit self, step: Step, who: Size, number: Size) {
   (caller, id, now) = (@caller(who), number % @pieces.size, Clock.monotonic())
+  if not @phones[who].has_token and step is not :stall | :restart | :change_tokens { return }
   match step {
     :describe => if @pieces.size < 6 { @describe(1 + number % 6) }
     :have => {
@@ -157,6 +163,11 @@ fn World.take_step(edit self, step: Step, who: Size, number: Size) {
       for edit phone in @phones { phone.is_present = false }
     }
     :restart => @restart()
+    :change_tokens => {
+      // Half the time everyone gets a token. Otherwise any of them may, or none.
+      for at, edit phone in @phones { phone.has_token = number >= 7 or ((number >> at) & 1) == 1 }
+      @restart()
+    }
   }
 }
 
@@ -164,7 +175,7 @@ fn World.best_by_trial(self, wanted: [Int], edit budgets: [Int]) -> Int {
   if wanted.is_empty() { return 0 }
   var best = @best_by_trial(wanted[1..], edit budgets)
   for who, phone in @phones {
-    if budgets[who] < cost or not phone.held.has(wanted[0]) { continue }
+    if not phone.has_token or budgets[who] < cost or not phone.held.has(wanted[0]) { continue }
     budgets[who] -= cost
     best = max(best, 1 + @best_by_trial(wanted[1..], edit budgets))
     budgets[who] += cost
@@ -173,8 +184,9 @@ fn World.best_by_trial(self, wanted: [Int], edit budgets: [Int]) -> Int {
   best
 }
 
+// A phone that has no token is never named.
 fn World.names_where(self, applies: fn(ModelPhone) -> Bool) -> List<Str> {
-  [0, 1, 2].filter(who => applies(@phones[who])).map(who => names[who])
+  [0, 1, 2].filter(who => @phones[who].has_token and applies(@phones[who])).map(who => names[who])
 }
 
 // Returns the report with a line for each piece, in place of each run.
@@ -259,13 +271,13 @@ fn World.check_records(self) {
 test "after any steps, the charges, the plan, the report and the records are right" (seed: u64) {
   var rng = random.new(seed)
   var world = World { state: State { piece_size: cost }, phones: List.filled(3, ModelPhone {}) }
-  for who in 0..3 { world.connect(who) }
+  world.restart()
   while world.pieces.size < 4 { world.describe(1 + rng.below(6)) }
 
   // The repeats make it likely that pieces overlap, and that several phones are busy.
   repeats: List<Step> = [:have, :have, :have, :have, :have, :next, :next, :next, :spare]
   steps = repeats + Step.all
-  for _ in 0..150 {
+  for _ in 0..200 {
     world.take_step(steps[rng.below(steps.size)], rng.below(3), rng.below(14))
     world.check_report()
     world.check_records()
@@ -283,6 +295,7 @@ test "a phone with room is only turned away while those it could help are nearly
   var rng = random.new(seed), state = State { piece_size: 1 }
   _ = records.describe(edit state, "a.jpg", 60, List.filled(60, sha256.sha256([0])))
   callers = List.filled_by(6, who => Caller { name: "phone-{who}", session: uuid.v4([0; 16]) })
+  phones.enroll(edit state, callers.map(caller => caller.name))
   for caller in callers {
     var held = BitSet()
     for _ in 0..3 {

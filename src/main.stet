@@ -12,6 +12,7 @@ import server/saved_state
 import server/saved_state_disk
 import ./allowance
 import ./attempts
+import ./phones
 import ./pieces { PieceSize }
 import ./plan
 import ./state { database }
@@ -56,6 +57,7 @@ fn read_tokens() -> config.Tokens {
 }
 
 fn serve(address: net.Address, tokens: config.Tokens) {
+  database.change(rules.no_caller(), (state, _) => phones.enroll(edit state, tokens.names()))
   has_listened = listener.serve(
     address.host,
     address.port,

@@ -589,27 +589,30 @@ fn offer_of_two(name: Str, held: Str, limit: Int?) {
   if limit is some(bytes) { expect send(name, "SPARE {bytes}") == "OK {bytes}" }
 }
 
-// Starts the server again with this TOKENS, and signs the office in.
-fn restart_with(tokens: Text) {
-  start([tokens])
-  sign_in("office")
-}
+fn restart_without_ama() { start([tokens_for(["kofi", "yaw"])]) }
 
-fn restart_without_ama() { restart_with(tokens_for(["kofi", "yaw"])) }
+// Sends the office's request on a connection of its own, and returns the reply.
+fn ask_office(request: Str) -> Text {
+  sign_in("office")
+  reply = send("office", request)
+  close("office")
+  reply
+}
 
 test "the work of a phone whose token is taken away goes to those who can do it" {
   with_server(() => {
     for (name, held) in [("ama", "0"), ("kofi", "0-1"), ("yaw", "1")] {
       offer_of_two(name, held, 4)
+      close(name)
     }
 
     restart_without_ama()
-    expect send("office", "MISSING") == "OK 2\n0 a.jpg away kofi\n1 a.jpg away yaw"
+    expect ask_office("MISSING") == "OK 2\n0 a.jpg away kofi\n1 a.jpg away yaw"
     sign_in("kofi")
     expect send("kofi", "NEXT\nPIECE\n62kg") == "SEND 0 a.jpg 0 4\nOK 0"
     sign_in("yaw")
     expect send("yaw", "NEXT\nPIECE\n coc") == "SEND 1 a.jpg 4 4\nOK 0"
-    expect send("office", "GET a.jpg") == "OK 8\n62kg coc"
+    expect ask_office("GET a.jpg") == "OK 8\n62kg coc"
   })
 }
 
@@ -617,8 +620,8 @@ test "a piece that only a phone without a token holds is unheld" {
   with_server(() => {
     offer_of_two("ama", "0-1", 8)
     restart_without_ama()
-    expect send("office", "MISSING") == "OK 1\n0-1 a.jpg unheld"
-    expect send("office", "STATUS")
+    expect ask_office("MISSING") == "OK 1\n0-1 a.jpg unheld"
+    expect ask_office("STATUS")
       == "OK received=0 sending=0 planned=0 away=0 short=0 damaged=0 unheld=2"
   })
 }
@@ -628,7 +631,7 @@ test "a phone without a token isn't named among a short piece's holders" {
     offer_of_two("ama", "0-1", 8)
     offer_of_two("kofi", "0-1", none)
     restart_without_ama()
-    expect send("office", "MISSING") == "OK 1\n0-1 a.jpg short kofi"
+    expect ask_office("MISSING") == "OK 1\n0-1 a.jpg short kofi"
   })
 }
 
@@ -636,11 +639,12 @@ test "what a phone sent outlasts its token, and with a new one it carries on fro
   with_server(() => {
     offer_of_two("ama", "0", 12)
     expect send("ama", "NEXT\nPIECE\n62kg\nHAVE 1") == "SEND 0 a.jpg 0 4\nOK 8\nOK"
+    close("ama")
     restart_without_ama()
-    expect send("office", "LIST\nMISSING") == "OK 1\na.jpg 8 1\nOK 1\n1 a.jpg unheld"
+    expect ask_office("LIST\nMISSING") == "OK 1\na.jpg 8 1\nOK 1\n1 a.jpg unheld"
 
-    restart_with(tokens_for(["kofi", "yaw"]) + ",ama:a-new-secret-token-for-ama")
-    expect send("office", "MISSING") == "OK 1\n1 a.jpg away ama"
+    start([tokens_for(["kofi", "yaw"]) + ",ama:a-new-secret-token-for-ama"])
+    expect ask_office("MISSING") == "OK 1\n1 a.jpg away ama"
     expect send("ama", "HELLO a-new-secret-token-for-ama") == "OK ama 4"
     expect send("ama", "NEXT\nPIECE\n coc") == "SEND 1 a.jpg 4 4\nOK 4"
   })
@@ -650,12 +654,40 @@ test "a phone's damaged copy is only reported while it has a token, and stays pa
   with_server(() => {
     offer_of_two("ama", "0", 8)
     expect send("ama", "NEXT\nPIECE\n62kX") == "SEND 0 a.jpg 0 4\nDAMAGED 4"
+    close("ama")
     restart_without_ama()
-    expect send("office", "MISSING") == "OK 1\n0-1 a.jpg unheld"
+    expect ask_office("MISSING") == "OK 1\n0-1 a.jpg unheld"
 
-    restart_with(tokens_for(clerks))
-    expect send("office", "MISSING") == "OK 2\n0 a.jpg damaged ama\n1 a.jpg unheld"
+    start([tokens_for(clerks)])
+    expect ask_office("MISSING") == "OK 2\n0 a.jpg damaged ama\n1 a.jpg unheld"
     sign_in("ama")
     expect send("ama", "SPARE 8") == "OK 4"
+  })
+}
+
+test "however a token goes and comes back, its owner has spent the same and may spend the same" {
+  (answer, remaining) = each(("PIECE\n62kg", 9), ("PIECE\n62kX", 9), ("LACK 0", 13), ("BYE", 9))
+  with_server(() => {
+    offer("ama", "0-2", 13)
+    expect send("ama", "NEXT\n{answer}").starts_with("SEND 0 a.jpg 0 4\n")
+    power_loss()
+    close("ama")
+    restart_without_ama()
+    expect send("stranger", "HELLO {token_of("ama")}\nSPARE 99") == "ERR token"
+    offer("kofi", "0", 4)
+
+    start([tokens_for(clerks)])
+    sign_in("ama")
+    expect upload_one("ama") == "OK {remaining - 4}"
+    expect send("ama", "SPARE 13") == "OK {remaining - 4}"
+  })
+}
+
+test "a token can be taken away while the disk is full" {
+  with_server(() => {
+    offer_of_two("ama", "0-1", 8)
+    set_disk_fault(:full)
+    restart_without_ama()
+    expect ask_office("MISSING") == "OK 1\n0-1 a.jpg unheld"
   })
 }

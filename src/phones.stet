@@ -16,6 +16,18 @@ pub spec fn hold_known_pieces(state: State) -> Bool {
 
 pub proof fn new_phones_hold_nothing() { claim hold_known_pieces(State {}) }
 
+// Notes which phones can sign in. The others' rows are kept, in case their names come back.
+pub fn enroll(edit state: State, names: [Text]) {
+  claim every phone: Text { state.has_token(phone) == names.has(phone) }
+
+  // No allowance, holding, record or piece changes.
+  claim identical(state, State { ..old state, enrolled: state.enrolled, shares: state.shares })
+
+  state.enrolled.clear()
+  for name in names { state.enrolled.put(name, ()) }
+  plan.discard(edit state)
+}
+
 // Returns what remains of the new limit.
 pub fn spare(edit state: State, phone: Str, limit: ByteCount) -> ByteCount {
   // A new limit forgives nothing that's spent, and is only this owner's.

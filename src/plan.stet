@@ -12,13 +12,13 @@ pub type Plan = SpecMap<Text, List<PieceId>>
 
 pub spec fn share_of(plan: Plan, phone: Str) -> [PieceId] { plan.get(phone) else [] }
 
-// Each phone's share has only wanted pieces that it holds, and no more than its owner can pay for.
+// Each phone's share has only wanted pieces that it offers, and no more than its owner can pay for.
 pub spec fn fits(state: State, plan: Plan) -> Bool {
   every phone: Text {
     share = share_of(plan, phone)
     share.size <= state.room_left(phone)
       and flow.has_no_repeats(share)
-      and every id in share { state.is_wanted(id) and state.holds(phone, id) }
+      and every id in share { state.is_wanted(id) and state.offers(phone, id) }
   }
 }
 
@@ -69,7 +69,14 @@ pub spec fn is_best(state: State, plan: Plan) -> Bool {
     and is_full(state, plan, :those_present)
 }
 
-// If the phones can cover all the wanted pieces between them, a best plan covers them all.
+// A best plan never waits for a phone that can't sign in.
+pub proof fn gives_nothing_without_token(state: State, plan: Plan, phone: Text) {
+  require is_best(state, plan), not state.has_token(phone)
+  claim share_of(plan, phone).size == 0
+}
+
+// If the phones that can sign in can cover all the wanted pieces between them, a best plan covers
+// them all.
 pub proof fn covers_all_if_any_does(state: State, plan: Plan, other: Plan) {
   require is_best(state, plan), fits(state, other)
   require every id: PieceId {
@@ -83,10 +90,10 @@ pub proof fn covers_all_if_any_does(state: State, plan: Plan, other: Plan) {
   prove includes(state, :everyone, other, plan)
 }
 
-// Each wanted piece that this phone holds is in the share of another phone that's present.
+// Each wanted piece that this phone offers is in the share of another phone that's present.
 pub spec fn is_left_to_others(state: State, plan: Plan, phone: Str) -> Bool {
   every id: PieceId {
-    if state.is_wanted(id) and state.holds(phone, id) {
+    if state.is_wanted(id) and state.offers(phone, id) {
       any other: Text {
         other != phone and state.is_present(other) and share_of(plan, other).has(id)
       }

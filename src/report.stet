@@ -32,17 +32,18 @@ spec fn is_true(state: State, shares: Plan, id: PieceId, reason: Reason) -> Bool
       and plan.share_of(shares, phones[0]).has(id)
       and not state.is_present(phones[0])
       and every phone: Text {
-        if state.is_present(phone) and state.holds(phone, id) { is_used_up(state, shares, phone) }
+        if state.is_present(phone) and state.offers(phone, id) { is_used_up(state, shares, phone) }
       }
     :short => state.is_wanted(id)
       and not plan.gives(state, shares, :everyone, id)
       and phones.size > 0
-      and (every phone: Text { phones.has(phone) == state.holds(phone, id) })
+      and (every phone: Text { phones.has(phone) == state.offers(phone, id) })
       and every phone in phones { is_used_up(state, shares, phone) }
     :damaged | :unheld => state.is_wanted(id)
       and (phones.size > 0) == (reason.standing is :damaged)
       and every phone: Text {
-        not state.holds(phone, id) and phones.has(phone) == state.has_damaged(phone, id)
+        not state.offers(phone, id)
+          and phones.has(phone) == (state.has_token(phone) and state.has_damaged(phone, id))
       }
   }
 }
@@ -174,6 +175,13 @@ fn runs_from(state: State, survey: Survey, from: PieceId, max_lines: Size) -> Li
 
   // Each piece that's listed is missing from that record, and for that reason.
   claim every run in result { is_true_run(state, survey.shares, run) }
+
+  // The office is never told to look to a phone that can't sign in.
+  claim every run in result {
+    if plan.is_never_stale(state) and run.reason.standing is not :sending {
+      every phone in run.reason.phones { state.has_token(phone) }
+    }
+  }
 
   // None is left out, unless the page is full.
   claim result.size == max_lines or every id: PieceId {

@@ -25,6 +25,7 @@ pub type State {
   // The rest are by the phone's name.
   pub allowances: store.Table<Text, Allowance> = store.Table(),
   pub holdings: store.Table<Text, Holdings> = store.Table(),
+  pub enrolled: store.Table<Text, (), store.Unsaved> = store.Table(),  // The names in TOKENS.
   pub sessions: store.Table<Text, uuid.Uuid, store.Unsaved> = store.Table(),  // The latest.
   pub present: store.Table<Text, Presence, store.Unsaved> = store.Table(),
   pub shares: store.Table<Text, List<PieceId>, store.Unsaved> = store.Table(),  // The next is last.
@@ -100,6 +101,13 @@ pub spec fn State.holds(self, phone: Str, id: Int) -> Bool {
 
 pub spec fn State.has_damaged(self, phone: Str, id: Int) -> Bool {
   @holdings.row(phone) is some(holdings) and holdings.damaged.has(id)
+}
+
+pub spec fn State.has_token(self, phone: Str) -> Bool { @enrolled.row(phone) is not none }
+
+// The phone holds the piece, and can sign in to send it.
+pub spec fn State.offers(self, phone: Str, id: Int) -> Bool {
+  @has_token(phone) and @holds(phone, id)
 }
 
 // This phone's owner has spent `bytes` more than in `was`. No other allowance, and no limit,

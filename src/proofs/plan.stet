@@ -22,7 +22,7 @@ spec fn are_holders(state: State, id: PieceId, found: [Size]) -> Bool {
 
 spec fn lists_holders(state: State, names: [Text], ids: [PieceId], holders: [List<Size>]) -> Bool {
   lists_wanted(state, ids) and holders.size == ids.size and every at, found in holders {
-    every phone, name in names { found.has(phone) == state.holds(name, ids[at]) }
+    every phone, name in names { found.has(phone) == state.offers(name, ids[at]) }
   }
 }
 
@@ -180,8 +180,8 @@ spec fn has_same_facts(state: State, was: State) -> Bool {
     state.room_left(phone) == was.room_left(phone)
       and state.is_present(phone) == was.is_present(phone)
       and every id: PieceId {
-        (state.is_wanted(id) and state.holds(phone, id))
-          == (was.is_wanted(id) and was.holds(phone, id))
+        (state.is_wanted(id) and state.offers(phone, id))
+          == (was.is_wanted(id) and was.offers(phone, id))
       }
   }
 }
@@ -236,11 +236,11 @@ proof fn share_is_small(share: [PieceId]) {
   pigeonhole_in_range(share, id => id, 0, pieces.max_pieces)
 }
 
-// A phone that holds a wanted piece has no room left, unless the plan gives that piece to its
+// A phone that offers a wanted piece has no room left, unless the plan gives that piece to its
 // group.
 pub proof fn leaves_no_room(state: State, plan: Plan, group: Group, phone: Text, id: PieceId) {
   require is_best(state, plan), is_member(state, group, phone)
-  require state.is_wanted(id) and state.holds(phone, id)
+  require state.is_wanted(id) and state.offers(phone, id)
   claim gives(state, plan, group, id) or share_of(plan, phone).size == state.room_left(phone)
 
   if not gives(state, plan, group, id) and share_of(plan, phone).size < state.room_left(phone) {
@@ -261,7 +261,7 @@ pub proof fn empty_share_is_fair(state: State, plan: Plan, phone: Text) {
     if is_best(state, plan)
         and state.room_left(phone) > 0
         and state.is_wanted(id)
-        and state.holds(phone, id) {
+        and state.offers(phone, id) {
       gives(state, plan, :those_present, id)
     }
   } by {
@@ -278,7 +278,7 @@ spec fn has_begun(state: State, was: State, phone: Str, id: PieceId) -> Bool {
     and every name: Text {
       state.room_left(name) == was.room_left(name) - (if name == phone { 1 } else { 0 })
         and state.is_present(name) == was.is_present(name)
-        and every other: PieceId { state.holds(name, other) == was.holds(name, other) }
+        and every other: PieceId { state.offers(name, other) == was.offers(name, other) }
     }
 }
 

@@ -59,7 +59,7 @@ proof fn reason_is_true(state: State, survey: Survey, id: PieceId, reason: Reaso
   shares: Plan = survey.shares
   if plan.is_best(state, shares) {
     prove every phone: Text {
-      lists_holder(survey.holdings, phone, id) == state.holds(phone, id)
+      lists_holder(survey.holdings, phone, id) == state.offers(phone, id)
     }
 
     if reason.standing is :short {
@@ -71,7 +71,7 @@ proof fn reason_is_true(state: State, survey: Survey, id: PieceId, reason: Reaso
 
     if reason.standing is :away {
       prove every phone: Text {
-        if state.is_present(phone) and state.holds(phone, id) { is_used_up(state, shares, phone) }
+        if state.is_present(phone) and state.offers(phone, id) { is_used_up(state, shares, phone) }
       } by {
         plan.leaves_no_room(state, shares, :those_present, phone, id)
       }
