@@ -222,7 +222,7 @@ fn rarest_first(state: State) -> (List<PieceId>, List<List<Size>>) {
   claim lists_wanted(state, result.0) and result.1.size == result.0.size
   claim every at, found in result.1 { are_holders(state, result.0[at], found) }
 
-  holdings = state.holdings.all().values()
+  holdings = state.counted_holdings().map(((_, counted)) => counted)
   on_the_way = pieces_on_the_way(state)
   missing = state.missing.all().keys()
   var wanted = List<(PieceId, List<Size>)>()

@@ -120,11 +120,7 @@ fn Survey.new(state: State) -> Survey {
     }
   }
 
-  Survey {
-    assigned,
-    holdings: state.holdings.all().to_list(),
-    shares: proof_only(SpecMap.of(shares)),
-  }
+  Survey { assigned, holdings: state.counted_holdings(), shares: proof_only(SpecMap.of(shares)) }
 }
 
 fn Survey.reason_for(self, id: PieceId) -> Reason {

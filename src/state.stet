@@ -89,6 +89,21 @@ pub fn State.room_of(self, phone: Str) -> Int {
   @allowance_of(phone).room(@piece_size)
 }
 
+// What the plan and the report go by. A phone that can't sign in is listed with nothing.
+pub fn State.counted_holdings(self) -> List<(Text, Holdings)> {
+  claim result.size == @holdings.entries().size
+  claim every at, (phone, holdings) in result {
+    phone == @holdings.entries()[at].0 and every id: PieceId {
+      holdings.held.has(id) == @offers(phone, id)
+        and holdings.damaged.has(id) == (@has_token(phone) and @has_damaged(phone, id))
+    }
+  }
+
+  @holdings.all()
+    .to_list()
+    .map(((phone, holdings)) => (phone, if @enrolled.has(phone) { holdings } else { Holdings {} }))
+}
+
 pub fn State.is_complete(self) -> Bool { @missing.size() == 0 }
 
 // Claims read the rows through these, and not through the code's helpers above.

@@ -17,7 +17,9 @@ spec fn lists_wanted(state: State, ids: [PieceId]) -> Bool {
 
 spec fn are_holders(state: State, id: PieceId, found: [Size]) -> Bool {
   (every phone in found { phone < state.holdings.entries().size })
-    and every phone, entry in state.holdings.entries() { found.has(phone) == entry.1.held.has(id) }
+    and every phone, entry in state.holdings.entries() {
+      found.has(phone) == state.offers(entry.0, id)
+    }
 }
 
 spec fn lists_holders(state: State, names: [Text], ids: [PieceId], holders: [List<Size>]) -> Bool {

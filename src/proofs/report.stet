@@ -16,7 +16,13 @@ spec fn is_assigned_truly(state: State, shares: Plan, assigned: Map<PieceId, Rea
 }
 
 spec fn is_survey_of(state: State, survey: Survey) -> Bool {
-  identical(survey.holdings, state.holdings.entries())
+  (every phone: Text {
+    every id: PieceId {
+      lists_holder(survey.holdings, phone, id) == state.offers(phone, id)
+        and lists_damage(survey.holdings, phone, id)
+          == (state.has_token(phone) and state.has_damaged(phone, id))
+    }
+  })
     and is_assigned_truly(state, survey.shares, survey.assigned)
     and every phone: Text {
       every id: PieceId {
