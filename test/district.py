@@ -18,20 +18,25 @@ def token_of(name):
 
 
 @contextlib.contextmanager
+def server_on(data, piece_size, clerks):
+    tokens = ",".join(f"{name}:{token_of(name)}" for name in ["office", *clerks])
+    flags = ["--listen", f"127.0.0.1:{PORT}", "--data", data, "--piece-size", str(piece_size)]
+    process = subprocess.Popen(
+        [os.environ["PROGRAM"], *flags], env={**os.environ, "TOKENS": tokens}, stdout=subprocess.PIPE
+    )
+    try:
+        assert process.stdout.readline().startswith(b"listening")
+        yield
+    finally:
+        process.terminate()
+        code = process.wait()
+    assert code == 0
+
+
+@contextlib.contextmanager
 def server(piece_size):
-    tokens = ",".join(f"{name}:{token_of(name)}" for name in ["office", *CLERKS])
-    with tempfile.TemporaryDirectory(dir=".") as data:
-        flags = ["--listen", f"127.0.0.1:{PORT}", "--data", data, "--piece-size", str(piece_size)]
-        process = subprocess.Popen(
-            [os.environ["PROGRAM"], *flags], env={**os.environ, "TOKENS": tokens}, stdout=subprocess.PIPE
-        )
-        try:
-            assert process.stdout.readline().startswith(b"listening")
-            yield data
-        finally:
-            process.terminate()
-            code = process.wait()
-        assert code == 0
+    with tempfile.TemporaryDirectory(dir=".") as data, server_on(data, piece_size, CLERKS):
+        yield data
 
 
 class Phone:
@@ -173,8 +178,32 @@ async def largest_plan():
         assert lines[-2:] == [["998", "0.jpg", "short", *sorted(CLERKS)], ["999", "0.jpg", "unheld"]]
 
 
+async def lost_phones():
+    """Each of 200 phones holds all 100,000 pieces, and has room for 500. Their tokens go and return."""
+    with tempfile.TemporaryDirectory(dir=".") as data:
+        with server_on(data, 1, CLERKS):
+            phones = [await Phone.sign_in(name) for name in CLERKS]
+            for n in range(25):
+                await phones[0].describe(f"{n}.jpg", bytes(4_000))
+            for phone in phones:
+                await phone.ok("HAVE 0-99999")
+                await phone.ok("SPARE 500")
+
+        for clerks, counts in [
+            (CLERKS[::2], ["away=50000", "short=50000", "damaged=0", "unheld=0"]),
+            ([], ["away=0", "short=0", "damaged=0", "unheld=100000"]),
+            (CLERKS, ["away=100000", "short=0", "damaged=0", "unheld=0"]),
+        ]:
+            with server_on(data, 1, clerks):
+                office = await Phone.sign_in("office")
+                assert (await office.ok("STATUS"))[3:] == counts
+                [count] = await office.ok("MISSING")
+                lines = [(await office.reader.readline()).decode().split() for _ in range(int(count))]
+                assert {name for line in lines for name in line[3:]} == set(clerks)
+
+
 if __name__ == "__main__":
-    for check in [district, largest_record, lost_folder, largest_plan]:
+    for check in [district, largest_record, lost_folder, largest_plan, lost_phones]:
         started = time.monotonic()
         asyncio.run(asyncio.wait_for(check(), 120))
         print(f"{check.__name__}: {time.monotonic() - started:.1f} s")
