@@ -691,3 +691,17 @@ test "a token can be taken away while the disk is full" {
     expect ask_office("MISSING") == "OK 1\n0-1 a.jpg unheld"
   })
 }
+
+test "the phones that have tokens still count after the disk has failed a sync" {
+  with_server(() => {
+    offer_of_two("ama", "0-1", 8)
+    offer_of_two("kofi", "0", 4)
+    restart_without_ama()
+    sign_in("yaw")
+    set_disk_fault(:error)
+    expect send("yaw", "SPARE 4") == "ERR down"
+    set_disk_fault(:ok)
+    wait(1m)
+    expect ask_office("MISSING") == "OK 2\n0 a.jpg away kofi\n1 a.jpg unheld"
+  })
+}
