@@ -1,25 +1,22 @@
 # Notes
 
 ## Open questions
-- **Should the protocol's own lines count against an allowance?** Only pieces do. Describing a record takes 65 bytes a piece, asking for one about 50, and TCP adds its own, so a phone should offer a little less than its owner can spare.
-- **What does a record's short last piece cost?** A whole piece, since the flow calculation needs equal costs. Only its real bytes are sent.
-- **Does an attempt that's cut off count?** Yes, in full, since the server can't know how much left the phone.
-- **Who says which records exist?** Any caller who has signed in. The first description of a name stands for good, even if it's wrong, and another photograph needs another name. So one faulty phone can use up all 100,000 pieces, after which everyone gets `ERR full` and nobody `DONE`. The office could instead be the only one to describe records, or be allowed to remove one.
-- **How does the office say that a phone is gone for good?** Only by signing in with its token and sending `SPARE 0`. Taking it out of `TOKENS` isn't enough. The plan still counts on it, `MISSING` calls its pieces `away`, and others may spend their allowances on the wrong pieces. The server could instead ignore any phone that has no token.
-- **Is a piece that's still arriving after two minutes late?** Yes, so one slow phone can't hold up the upload. But `MISSING` stops calling it `sending`, and another owner may pay for it too. The server could instead wait while bytes keep coming, for up to ten minutes.
-- **Should a phone be asked again for a piece that it sent damaged?** Not until it offers that piece in a new `HAVE`, even if it's the only holder and has room. Asking again would get past a bad signal, but a bad copy would use up its owner's allowance.
-- **May one phone slow the others down?** Nothing limits how often it causes a new plan, or asks for `STATUS`. At the largest size each takes about half a second, so 100 short `HAVE` lines held everyone up for 26 seconds. With 60 phones and three copies of each record, they took 0.6. A limit on each phone's pace would bound that, but would slow honest phones too.
+None.
 
 ## Rules that must always hold
 1. My phone is never asked for a piece that it lacks.
 2. My phone is never asked for more than I have left to spare, even after it reconnects or the server restarts.
 3. Every attempt counts against my allowance, even a damaged one.
-4. If the phones can cover all the missing pieces between them, the plan covers them all.
+4. If the phones that can still sign in can cover all the missing pieces between them, the plan covers them all, and it gives nothing to a phone that can't.
 5. When someone disappears, their work goes to the others who can do it.
 6. An assembled record is exactly the photograph that was described, and a piece that was confirmed is never lost.
 7. Every missing piece is either in the plan, or listed with the true reason that it's out of reach.
+8. Taking my phone's token away and giving it back never changes what I have spent or may spend.
 
 ## Other rules
+- Only pieces count against an allowance, and not the protocol's own lines. Describing a record takes 65 bytes a piece, asking for one about 50, and TCP adds its own, so a phone should offer a little less than its owner can spare.
+- A record's short last piece costs a whole piece, though only its real bytes are sent. So does an attempt that's cut off.
+- Any caller who has signed in may describe a record. The first description of a name stands for good, even if it's wrong, and another photograph needs another name. So one faulty phone can use up all 100,000 pieces, after which a new record gets `ERR full` and nobody gets `DONE`.
 - What a phone holds and what its owner has spent are kept while it's away, and through a restart.
 - The plan counts on phones that are away, but only for what the present ones can't do. It can't count on one that has never called, so a piece that's already paid for may turn out to have been a poor choice.
 - A phone is present from its first `NEXT`. It stops being so when its connection ends, or when two minutes pass without a `NEXT` or an answer to its `SEND`. A minute of silence closes the connection, and so does a piece that takes over ten.

@@ -8,7 +8,9 @@ A TCP server that collects a district's receipt photographs from the clerks' pho
     TOKENS=office:office-secret-0123456,ama:ama-secret-0123456,kofi:kofi-secret-0123456 \
       tmp/main --listen 127.0.0.1:7070 --piece-size 4
 
-`TOKENS` has a name and a token for each phone, and for `office`, which alone may read the records. Use random tokens, and put a TLS proxy or a VPN in front, since nothing is encrypted. `--data` is the folder that holds one upload (`data` by default). `--piece-size` is 16384 by default, and can't change once there's a record.
+`TOKENS` has a name and a token for each phone, and for `office`, which alone may read the records. Use random tokens, and put a TLS proxy or a VPN in front, since nothing is encrypted. `--data` is the folder that holds one upload (`data` by default). `--piece-size` is 16384 by default, and can't change once there's a record. Slow links need a smaller piece size, because a piece that's still arriving two minutes after its `SEND` is late, and another owner may pay for it too.
+
+If a phone is lost, take its name out of `TOKENS` and restart. It then has no part in the plan, and `MISSING` and `STATUS` go by the other phones alone, so a piece that only it held is `unheld`. The records that it described and the pieces that it sent stay. So do what it holds, its damaged copies, its limit and what it has spent. If its name comes back, with the old token or a new one, it counts again from that startup and carries on from where it was.
 
 Here, in bash, Ama holds all three pieces of a tiny record but can spare only one, and Kofi holds the first two:
 
@@ -47,6 +49,8 @@ A request is a line of words, and gets one reply. After `HELLO`, empty lines are
 | `GET name` | `OK size`, the bytes and a newline | Gives the office an assembled record. |
 | `BYE` | `OK` | Closes the connection. |
 
+After `DAMAGED`, a phone isn't asked for that piece until it offers it again, even if it's the only holder. So it checks its copy against the piece's digest, and sends `HAVE` if the copy is good.
+
 | Standing | Why the piece is missing | The phones named |
 |-|-|-|
 | `sending` | It's on its way. | Its sender |
@@ -60,7 +64,7 @@ If any holder of a `short` piece makes room for one piece more, the plan covers 
 
 A rejection is `ERR word`, and src/rejection.stet explains each word. The connection closes after `bad`, `token`, `busy`, `replaced`, `unasked` or `down`. After `down` or no reply, the request may or may not have taken effect, so connect again and carry on.
 
-An upload has at most 100,000 pieces of up to 256 KiB. A record is at most 16 MiB, and a line 256 KiB, which is about 4,000 digests. A listing stops at 1,000 lines. With 200 phones that each hold most of 100,000 pieces, the server needs about 300 MB, and each new plan holds other requests up for as much as a second or so. Each phone that arrives and each new `HAVE` can cause one, so if all 200 arrive at once, the last waits over a minute.
+An upload has at most 100,000 pieces of up to 256 KiB. A record is at most 16 MiB, and a line 256 KiB, which is about 4,000 digests. A listing stops at 1,000 lines. With 200 phones that each hold most of 100,000 pieces, the server needs about 300 MB, and each new plan holds other requests up for as much as a second or so. Each phone that arrives and each new `HAVE` can cause one, so if all 200 arrive at once, the last waits over a minute. There's no limit on a phone's pace, so one that keeps sending short `HAVE` lines or `STATUS` slows the others down.
 
 ## What's proved
 
@@ -68,10 +72,11 @@ The numbers are those of the rules in NOTES.md. What's said of "every change" al
 
 - **What a phone is asked for (1, 2).** It's only asked for a missing piece that the server has it down as holding, and that its owner can still pay for. That's checked on every `NEXT` as well. `HAVE` and `LACK` change just the pieces that they name, and a damaged copy stops counting as held.
 - **Charges (2, 3).** Being asked costs exactly one piece, and a damaged piece gets nothing back. The only refund is of one piece, for a `LACK` of the piece that's still owed. `SPARE`, signing in and leaving forgive nothing, and no request touches another owner's allowance. The server only asks for a piece after checking that it isn't shutting down. Every change moves what's spent by one piece at most, and never raises it past the limit. That's checked on every save as well.
-- **The plan (4).** It gives each phone only missing pieces that it holds and can pay for, and gives no piece to two. If the phones can cover all the pieces that aren't already on their way, the plan covers them all. However it were rearranged, it couldn't take in another piece without dropping one, and nor could the shares of the phones that are present. That's true of a new plan, and every change either keeps it true or discards the plan. The flow calculation always finishes, without a panic, and leaves the present phones' shares about even.
-- **Work is handed out (4, 5).** A phone that can pay for a piece that it holds is only turned away if that piece has arrived, is on its way, or is in the share of another phone that's present. Signing out, signing in again or being found late ends a phone's presence, so its work is planned again.
+- **The plan (4).** It gives each phone only missing pieces that it holds and can pay for, and gives no piece to two. It gives nothing to a phone that has no token. If the phones that have tokens can cover all the pieces that aren't already on their way, the plan covers them all. However it were rearranged, it couldn't take in another piece without dropping one, and nor could the shares of the phones that are present. That's true of a new plan, and every change either keeps it true or discards the plan. The flow calculation always finishes, without a panic, and leaves the present phones' shares about even.
+- **Work is handed out (4, 5).** A phone that has a token, and can pay for a piece that it holds, is only turned away if that piece has arrived, is on its way, or is in the share of another phone that's present. Signing out, signing in again or being found late ends a phone's presence, so its work is planned again.
 - **Records (6).** A valid description is accepted if there's room for it. Every change leaves each piece either missing, with the digest, offset and size that its record gives it, or received, with that digest and size. Intact bytes for a missing piece are saved, and damaged ones never are. A record is assembled only when none of it is missing, and then has the size and all the digests that were described. A description or a saved piece is never changed or removed, which is checked on every save as well.
-- **Explanations (7).** The runs of pieces that `MISSING` works out give each piece its true record, standing and phones, and leave none out unless the page is full. The holders of a `short` piece, and the present holders of an `away` one, have no room beyond their shares.
+- **Explanations (7).** The runs of pieces that `MISSING` works out give each piece its true record, standing and phones, and leave none out unless the page is full. A phone that has no token is never named as a holder, as having a share or for a damaged copy, and the standings leave it out. The holders of a `short` piece, and the present holders of an `away` one, have no room beyond their shares.
+- **Tokens (8).** Noting which names have tokens changes no limit, charge, holding, damaged copy, record or piece.
 - **Privacy.** A record is only assembled for a connection whose token was the office's. `STATUS`, `MISSING` and `LIST` can't read a photograph.
 
 These assume that Stet's store and its check of a token work as they say, and a digest only identifies a piece as well as SHA-256 does. The proofs about pieces and plans start from an empty upload, and nothing checks the saved rows again at startup. If the disk later damages a piece, `LIST` still calls its record whole, `GET` gets `ERR down`, and no phone is asked for it again. So keep a backup, or have the clerks keep their copies until the office has fetched them.
@@ -83,8 +88,9 @@ The proofs stop at the connection. These are only tested:
 - Reading a request and writing its reply, including the words of a `SEND`, the lines and pages of a listing, and the counts in `STATUS`.
 - That a reply waits until its change is on disk, and that charges and pieces survive a crash, a power cut or a full disk.
 - That a paid-for piece is waited for during a shutdown, and that nobody is asked for more while the store can't save one.
+- That the phones which the server has down as having tokens are those in `TOKENS`, from each startup on.
 - Noticing that a phone has gone or is late, and waking one that's waiting for work.
 - That rare pieces go first, that a phone which finishes early helps the others, and that room for one piece more brings a `short` piece into the plan.
 - That no other reply to a phone gives away what a photograph shows. `RECORD` and `PIECE` do tell it whether a guess is right.
 
-The commands are also compared with a model that tries every assignment, through random steps that include restarts and pieces on replaced connections.
+The commands are also compared with a model that tries every assignment, through random steps that include restarts, changes to `TOKENS` and pieces on replaced connections.
