@@ -144,6 +144,8 @@ proof fn no_plan_adds_to_flow(
 
   sent_is_covered(state, names, problem, senders)
   sent_is_covered(state, names, problem, theirs)
+
+  // Ours is a best flow, so theirs can't be the larger one that an extra piece would make it.
   prove sent_in(state, group, names, theirs) <= sent_in(state, group, names, senders)
   more_is_larger(state, group, names, senders, theirs)
 }
