@@ -1,17 +1,19 @@
 # Notes
 
 ## Open questions
-None.
+- Under `whole`, when the present phones can't take on all of the chosen pieces, should they take the named records' first? The ticket orders each phone's share, but not who gets which piece. So a named record may wait for a phone that's away, while a present holder spends its allowance on another chosen record.
 
 ## Rules that must always hold
 1. My phone is never asked for a piece that it lacks.
 2. My phone is never asked for more than I have left to spare, even after it reconnects or the server restarts.
 3. Every attempt counts against my allowance, even a damaged one.
-4. If the phones that can still sign in can cover all the missing pieces between them, the plan covers them all, and it gives nothing to a phone that can't.
+4. Under either aim, if the phones that can still sign in can cover all the missing pieces between them, the plan covers them all, and it gives nothing to a phone that can't.
 5. When someone disappears, their work goes to the others who can do it.
 6. An assembled record is exactly the photograph that was described, and a piece that was confirmed is never lost.
 7. Every missing piece is either in the plan, or listed with the true reason that it's out of reach.
 8. Taking my phone's token away and giving it back never changes what I have spent or may spend.
+9. Under `whole`, my phone is only asked for a piece of a photograph that the plan can finish.
+10. A record is never passed over for the sake of one that comes later in the order.
 
 ## Other rules
 - Only pieces count against an allowance, and not the protocol's own lines. Describing a record takes 65 bytes a piece, asking for one about 50, and TCP adds its own, so a phone should offer a little less than its owner can spare.
@@ -21,8 +23,10 @@ None.
 - The plan counts on phones that are away, but only for what the present ones can't do. It can't count on one that has never called, so a piece that's already paid for may turn out to have been a poor choice.
 - A phone is present from its first `NEXT`. It stops being so when its connection ends, or when two minutes pass without a `NEXT` or an answer to its `SEND`. A minute of silence closes the connection, and so does a piece that takes over ten.
 - A late piece is still accepted, even if another phone has been asked for it meanwhile.
-- Each phone sends its rarest pieces first. Shared pieces are divided about evenly, so a new plan gives a present phone with room about half as many, at the least, as any other that it could relieve. A phone that finishes early takes over part of the slower ones' shares.
+- Each phone sends its pieces of named records first, in the office's order, and otherwise its rarest first. Shared pieces are divided about evenly, so a new plan gives a present phone with room about half as many, at the least, as any other that it could relieve. A phone that finishes early takes over part of the slower ones' shares.
 - Any caller who has signed in can see the records' names and sizes, and who holds a missing piece. `RECORD` also tells them whether a photograph that they have is the one with that name, and `PIECE` does the same for a missing piece.
-- Lowering an allowance stops new requests at once, but doesn't undo a `SEND`.
+- Lowering an allowance or changing the aim takes effect at once, but doesn't undo a `SEND`.
+- Under `whole`, a record is chosen afresh after every change, however much has been paid toward it. So if a damaged or lost attempt leaves it out of reach, nobody is asked for the rest of it, even a phone that could take over that one piece.
+- A phone that tries to set the aim gets `ERR denied`, even if it names a record twice. A line that isn't in the form of an `AIM` gets `ERR bad` from any caller. If the office both repeats a name and gives an unknown one, it gets `ERR bad`.
 - If the store is full or can't be written, the reply to a `PIECE`, or to a `LACK` of the piece that's owed, waits until it's saved. Meanwhile, and for up to five seconds more, `NEXT` gets `ERR down`.
 - Once a shutdown begins, `NEXT` gets `AGAIN` at no cost. The pieces that have been asked for get about three seconds to arrive.
