@@ -705,3 +705,67 @@ test "the phones that have tokens still count after the disk has failed a sync" 
     expect ask_office("MISSING") == "OK 2\n0 a.jpg away kofi\n1 a.jpg unheld"
   })
 }
+
+// Pieces 0 to 2, 3 to 4 and 5 to 6 of the tests of the aim.
+const receipts: [(Str, Str)] = [("a.jpg", photo), ("b.jpg", "18kg wet"), ("c.jpg", "40kg dry")]
+
+fn with_receipts(scenario: fn()) {
+  with_server(() => {
+    for (name, contents) in receipts {
+      expect ask_office(record_line(name, contents)).starts_with("OK ")
+    }
+
+    scenario()
+  })
+}
+
+test "only the office sets the aim, a rejection changes nothing, and a restart keeps it" {
+  with_receipts(() => {
+    expect ask_office("AIM\nAIM whole c.jpg a.jpg") == "OK pieces\nOK"
+    sign_in("ama")
+    for request in ["AIM pieces", "AIM whole", "AIM whole x.jpg", "AIM whole b.jpg b.jpg"] {
+      expect send("ama", request) == "ERR denied"
+    }
+
+    expect ask_office("AIM whole b.jpg x.jpg") == "ERR unknown"
+    for request in ["AIM whole b.jpg b.jpg", "AIM whole x.jpg x.jpg", "AIM pieces a.jpg"] {
+      expect ask_office(request) == "ERR bad"
+    }
+
+    power_loss()
+    close("ama")
+    start([])
+    sign_in("ama")
+    expect send("ama", "AIM") == "OK whole c.jpg a.jpg"
+  })
+}
+
+test "a new aim replaces the earlier names" {
+  aim = each("whole b.jpg", "whole a.jpg c.jpg", "whole", "pieces")
+  with_receipts(() => {
+    expect ask_office("AIM whole c.jpg a.jpg\nAIM {aim}\nAIM") == "OK\nOK\nOK {aim}"
+    power_loss()
+    start([])
+    expect ask_office("AIM") == "OK {aim}"
+  })
+}
+
+test "the office's replaced connection can't undo its new aim" {
+  with_receipts(() => {
+    sign_in("office")
+    expect send("again", "HELLO {token_of("office")}\nAIM whole") == "OK office 4\nOK"
+    expect send("office", "AIM pieces") == "ERR replaced"
+    expect send("again", "AIM") == "OK whole"
+  })
+}
+
+test "whatever fails, an aim that was confirmed is kept, and none is half saved" {
+  with_receipts(() => {
+    sign_in("office")
+    expect send("office", "AIM whole c.jpg a.jpg") == "OK"
+    reply = simulate(() => send("office", "AIM whole b.jpg c.jpg"))
+    sign_in("ama")
+    aim = send("ama", "AIM")
+    expect aim == "OK whole b.jpg c.jpg" or (aim == "OK whole c.jpg a.jpg" and reply != "OK")
+  })
+}

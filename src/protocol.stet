@@ -4,6 +4,7 @@ import codec
 import ./allowance { ByteCount }
 import ./pieces { Digest, PieceId, RecordName, RecordSize }
 import ./rejection { Rejection }
+import ./state { Aim }
 
 pub type Request =
   | record(name: RecordName, size: RecordSize, digests: List<Digest>)
@@ -16,6 +17,8 @@ pub type Request =
   | missing(from: PieceId)
   | list(after: RecordName?)
   | get(RecordName)
+  | aim
+  | set_aim(Aim, List<RecordName>)
   | bye
 
 // Returns the token from a connection's first line.
@@ -38,6 +41,9 @@ pub fn parse(line: [u8]) -> Request {
     ["LIST"] => :list(none)
     ["LIST", after] => :list(parse_name(after))
     ["GET", name] => :get(parse_name(name))
+    ["AIM"] => :aim
+    ["AIM", "pieces"] => :set_aim(:pieces, [])
+    ["AIM", "whole", ..] => :set_aim(:whole, words[2..].map(parse_name))
     ["BYE"] => :bye
     else => fail Rejection.bad
   }

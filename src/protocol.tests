@@ -14,6 +14,10 @@ test "a malformed line is rejected" {
     "HAVE 1-",
     "HAVE -1",
     "LACK 100000",
+    "AIM all",
+    "AIM WHOLE",
+    "AIM pieces a",
+    "AIM whole é",
     "SPARE -1",
     "SPARE 9223372036854775808",
   )

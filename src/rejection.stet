@@ -1,6 +1,6 @@
 // Why a request was rejected. The client gets "ERR" and the case's name.
 pub type Rejection =
-  | bad       // The line isn't a command, or an argument is malformed or out of range.
+  | bad       // The line isn't a command, or an argument is malformed, repeated or out of range.
   | token     // The connection didn't begin with HELLO and a valid token.
   | busy      // The server has no room for the connection, or has had too many wrong tokens.
   | replaced  // The phone has signed in again on another connection.
@@ -10,7 +10,7 @@ pub type Rejection =
   | unknown   // There's no such piece or record.
   | owed      // The phone hasn't yet sent the piece that it was last asked for.
   | unasked   // The phone began to send a piece when none was asked for.
-  | denied    // Only the office may read a record.
+  | denied    // Only the office may read a record or set the aim.
   | partial   // Some of the record's pieces are still missing.
   | down      // The server can't save or read its data just now.
 

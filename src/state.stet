@@ -15,12 +15,20 @@ pub data Holdings { held: BitSet = BitSet(), damaged: BitSet = BitSet() }
 // A phone is present while it's asking for work.
 pub data Presence { sending: PieceId?, until: MonotonicTime }
 
+// Whether the plan goes for the most pieces, or only for records that it can finish.
+pub type Aim = pieces | whole
+
+// A record's position among those that the office has named. Each record has at least one piece.
+pub type Rank = Int where 0 <= it < pieces.max_pieces
+
 pub type State {
   pub piece_size: PieceSize = 16 << 10,
   pub piece_count: Size = 0,
   pub records: store.Table<RecordName, Record> = store.Table(),
   pub missing: store.Table<PieceId, Piece> = store.Table(),
   pub received: store.Table<PieceId, List<u8>, store.OnDisk> = store.Table(),
+  pub aim: Aim = :pieces,
+  pub ranks: store.Table<RecordName, Rank> = store.Table(),
 
   // The rest are by the phone's name.
   pub allowances: store.Table<Text, Allowance> = store.Table(),

@@ -8,6 +8,7 @@ import server/config
 import server/listener
 import server/rules
 import server/store
+import ./aims
 import ./attempts { Attempt }
 import ./phones
 import ./pieces
@@ -24,7 +25,7 @@ const max_hello_size = 1 << 10
 const max_line_size = 256 << 10
 const max_wait_for_work = 30s
 const max_listing_lines = 1_000
-const office = "office"  // The one caller who may read the receipts.
+const office = "office"  // The one caller who may read the receipts and set the aim.
 
 pub const options: listener.Options = listener.Options {
   // A piece that's cut off still costs its owner, so allow for a poor signal.
@@ -89,8 +90,9 @@ fn converse(edit connection: listener.Connection, tokens: config.Tokens) {
     any identify(_, _) returned name { name == sender.name }
   }
 
-  // Only the office is given a record.
+  // Only the office is given a record, or sets the aim.
   claim before records.assemble(_, _) { identify returned office }
+  claim before aims.set(_, _, _) { identify returned office }
 
   caller = Caller { name: identify(edit connection, tokens), session: uuid.v4(Random.bytes(16)) }
   var session = Session { caller }
@@ -138,6 +140,12 @@ fn Session.respond(
     :get(name) => {
       @send_record(edit connection, name)
       ""  // A newline follows the record's bytes.
+    }
+    :aim => "OK {read(aims.text)}"
+    :set_aim(aim, names) => {
+      if @caller.name != office { fail Rejection.denied }
+      @change_if_latest(state => aims.set(edit state, aim, names))
+      "OK"
     }
     :bye => "OK"
   }
