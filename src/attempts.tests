@@ -4,8 +4,10 @@ import bitset { BitSet }
 import random
 import sha256
 import uuid
+import ./aims
 import ./phones
 import ./report
+import ./state { Aim }
 
 const cost = 2
 const names: [Str] = ["ama", "esi", "kofi"]
@@ -26,6 +28,7 @@ type Step =
   | stall
   | restart
   | change_tokens
+  | aim
 
 type ModelPiece { record: Text, offset: Size, bytes: List<u8>, is_missing: Bool = true }
 
@@ -46,6 +49,8 @@ type World {
   phones: List<ModelPhone>,
   photos: Map<Text, List<u8>> = Map(),
   pieces: List<ModelPiece> = [],
+  is_whole: Bool = false,
+  named: List<Text> = [],
 }
 
 fn World.caller(self, who: Size) -> Caller {
@@ -76,6 +81,7 @@ fn World.describe(edit self, size: pieces.RecordSize) {
 
 fn World.ask(edit self, who: Size) {
   if @phones[who].attempt is not none { return }
+  aimed_at = @aimed_at()
   edit phone = @phones[who]
   (phone.is_present, phone.attempt) = (true, begin(edit @state, names[who], Clock.monotonic()))
   Attempt { id, piece } = phone.attempt else {
@@ -85,7 +91,7 @@ fn World.ask(edit self, who: Size) {
   }
 
   phone.spent += cost
-  expect @pieces[id].is_missing and phone.held.has(id) and phone.spent <= phone.limit
+  expect aimed_at.has(id) and phone.held.has(id) and phone.spent <= phone.limit
   expect piece.record == @pieces[id].record and piece.offset == @pieces[id].offset
   expect piece.size == @pieces[id].bytes.size
 }
@@ -168,7 +174,50 @@ fn World.take_step(edit self, step: Step, who: Size, number: Size) {
       for at, edit phone in @phones { phone.has_token = number >= 7 or ((number >> at) & 1) == 1 }
       @restart()
     }
+    :aim => {
+      // Any of the records may be named, from the first or from the last.
+      described = @photos.keys()
+      (@is_whole, @named) = (number < 10, [])
+      for at, name in described {
+        if @is_whole and ((number >> at) & 1) == 1 { @named.push(name) }
+      }
+
+      if who == 0 { @named.reverse() }
+      aim: Aim = if @is_whole { :whole } else { :pieces }
+      aims.set(edit @state, aim, @named.map(name => pieces.RecordName(name)))
+    }
   }
+}
+
+// The pieces that are missing, and aren't on their way.
+fn World.needed(self) -> List<Int> {
+  List.filled_by(@pieces.size, id => id).filter(id => {
+    @pieces[id].is_missing
+      and not @phones.any(phone => phone.is_present and phone.attempt?.id == id)
+  })
+}
+
+fn World.needed_by(self, name: Str) -> List<Int> {
+  @needed().filter(id => @pieces[id].record == name)
+}
+
+fn World.chosen_records(self) -> List<Text> {
+  others = @photos.keys().filter(name => not @named.has(name))
+  var chosen = List<Text>(), covered = List<Int>()
+  for name in @named + others.sorted_by(other => @needed_by(other).size) {
+    trial = covered + @needed_by(name)
+    var budgets = @phones.map(phone => phone.limit - phone.spent)
+    if @best_by_trial(trial, edit budgets) < trial.size { continue }
+    chosen.push(name)
+    covered = trial
+  }
+
+  chosen
+}
+
+// The pieces that the plan may have.
+fn World.aimed_at(self) -> List<Int> {
+  if @is_whole { @chosen_records().flat_map(name => @needed_by(name)) } else { @needed() }
 }
 
 fn World.best_by_trial(self, wanted: [Int], edit budgets: [Int]) -> Int {
@@ -205,7 +254,8 @@ fn World.check_report(self) {
   expect lines.map(line => line.0)
     == List.filled_by(@pieces.size, id => id).filter(id => @pieces[id].is_missing)
 
-  var wanted = List<Int>(), promised = List.filled(names.size, 0), planned = 0, away = 0
+  wanted = @aimed_at()
+  var promised = List.filled(names.size, 0), planned = 0, away = 0
   var short_holders = Set<Int>()
   for (id, line) in lines {
     words = line.words().list()
@@ -213,18 +263,20 @@ fn World.check_report(self) {
     holders = @names_where(phone => phone.held.has(id))
     senders = @names_where(phone => phone.is_present and phone.attempt?.id == id)
     expect words[1] == @pieces[id].record and (standing == "sending") == (senders.size > 0)
-    if standing != "sending" { wanted.push(id) }
     match standing {
       "sending" => expect named == senders
       "planned" | "away" => {
         who = names.find(named[0]) else panic("not a phone")
+        expect wanted.has(id)
         expect holders.has(named[0]) and @phones[who].is_present == (standing == "planned")
         promised[who] += cost
         expect @phones[who].spent + promised[who] <= @phones[who].limit
         if standing == "planned" { planned += 1 } else { away += 1 }
       }
+      "deferred" =>
+        expect @is_whole and not wanted.has(id) and named == holders and holders.size > 0
       "short" => {
-        expect named == holders and holders.size > 0
+        expect not @is_whole and named == holders and holders.size > 0
         for name in named {
           short_holders.add(names.find(name) else panic("not a phone"))
         }

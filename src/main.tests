@@ -55,8 +55,9 @@ fn offer(name: Str, held: Str, limit: Int) {
 
 // Sends the piece that a SEND line asks for, and returns the reply.
 fn deliver(name: Str, request: Str) -> Text {
-  ["SEND", _, "a.jpg", offset, _] = request.words().list() else panic("not a SEND: {request}")
-  send(name, "PIECE\n{photo[offset.to_int() else panic("not an offset")..].first_bytes(4)}")
+  ["SEND", _, record, offset, _] = request.words().list() else panic("not a SEND: {request}")
+  (_, contents) = receipts.first_where(receipt => receipt.0 == record) else panic("not a receipt")
+  send(name, "PIECE\n{contents[offset.to_int() else panic("not an offset")..].first_bytes(4)}")
 }
 
 fn upload_one(name: Str) -> Text { deliver(name, send(name, "NEXT")) }
@@ -719,6 +720,14 @@ fn with_receipts(scenario: fn()) {
   })
 }
 
+// Signs a phone in, with these pieces of the receipts and this allowance.
+fn hold(name: Str, held: Str, limit: Int) {
+  sign_in(name)
+  expect send(name, "HAVE {held}\nSPARE {limit}") == "OK\nOK {limit}"
+}
+
+fn listing(lines: [Str]) -> Text { "OK {lines.size}" + lines.map(line => "\n{line}").join("") }
+
 test "only the office sets the aim, a rejection changes nothing, and a restart keeps it" {
   with_receipts(() => {
     expect ask_office("AIM\nAIM whole c.jpg a.jpg") == "OK pieces\nOK"
@@ -767,5 +776,105 @@ test "whatever fails, an aim that was confirmed is kept, and none is half saved"
     sign_in("ama")
     aim = send("ama", "AIM")
     expect aim == "OK whole b.jpg c.jpg" or (aim == "OK whole c.jpg a.jpg" and reply != "OK")
+  })
+}
+
+test "under whole, the records that need the fewest pieces are chosen, and the rest deferred" {
+  with_receipts(() => {
+    hold("ama", "0-6", 16)
+    expect ask_office("AIM whole") == "OK"
+    expect ask_office("MISSING")
+      == listing(["0-2 a.jpg deferred ama", "3-4 b.jpg away ama", "5-6 c.jpg away ama"])
+    expect ask_office("STATUS")
+      == "OK received=0 sending=0 planned=0 away=4 short=0 damaged=0 unheld=0 deferred=3"
+  })
+}
+
+test "a named record is chosen first, and what's left isn't spent on part of another" {
+  with_receipts(() => {
+    hold("ama", "0-6", 16)
+    expect ask_office("AIM whole a.jpg") == "OK"
+    for left in [12, 8, 4] { expect upload_one("ama") == "OK {left}" }
+    expect ask_office("GET a.jpg") == "OK 10\n{photo}"
+    expect send("ama", "NEXT") == "" and receive("ama", 26s) == "AGAIN"
+    expect send("ama", "SPARE 20") == "OK 8"
+  })
+}
+
+test "a named record's pieces move to make room for another, but it isn't given up for one" {
+  with_receipts(() => {
+    hold("ama", "3-6", 8)
+    hold("kofi", "3-4", 8)
+    expect ask_office("AIM whole b.jpg") == "OK"
+    expect ask_office("MISSING")
+      == listing(["0-2 a.jpg unheld", "3-4 b.jpg away kofi", "5-6 c.jpg away ama"])
+
+    start([tokens_for(["ama"])])
+    expect ask_office("MISSING")
+      == listing(["0-2 a.jpg unheld", "3-4 b.jpg away ama", "5-6 c.jpg deferred ama"])
+  })
+}
+
+test "a waiting phone hears at once when another brings a record within reach" {
+  with_receipts(() => {
+    hold("ama", "0-1 3-4", 16)
+    expect ask_office("AIM whole a.jpg") == "OK"
+    expect ask_office("MISSING") == listing([
+      "0-1 a.jpg deferred ama",
+      "2 a.jpg unheld",
+      "3-4 b.jpg away ama",
+      "5-6 c.jpg unheld",
+    ])
+    for request in ["SEND 3 b.jpg 0 4", "SEND 4 b.jpg 4 4"] {
+      expect send("ama", "NEXT") == request and deliver("ama", request).starts_with("OK ")
+    }
+
+    expect send("ama", "NEXT") == ""
+    hold("kofi", "2", 4)
+    expect receive("ama", 2s) == "AGAIN"
+    expect send("ama", "NEXT") == "SEND 0 a.jpg 0 4"
+  })
+}
+
+test "a waiting phone hears at once when a new aim gives it work" {
+  aim = each("pieces", "whole b.jpg")
+  with_receipts(() => {
+    hold("ama", "3", 4)
+    hold("kofi", "4-6", 8)
+    expect ask_office("AIM whole c.jpg") == "OK"
+    expect send("ama", "NEXT") == ""
+    expect ask_office("AIM {aim}") == "OK"
+    expect receive("ama", 2s) == "AGAIN"
+    expect send("ama", "NEXT") == "SEND 3 b.jpg 0 4"
+  })
+}
+
+test "a new aim doesn't undo a SEND" {
+  with_receipts(() => {
+    hold("ama", "0", 8)
+    expect send("ama", "NEXT") == "SEND 0 a.jpg 0 4"
+    expect ask_office("AIM whole") == "OK"
+    expect ask_office("MISSING").starts_with("OK 4\n0 a.jpg sending ama\n1-2 a.jpg unheld\n")
+    expect send("ama", "PIECE\n62kg") == "OK 4"
+    expect ask_office("AIM pieces\nSTATUS")
+      == "OK\nOK received=1 sending=0 planned=0 away=0 short=0 damaged=0 unheld=6"
+  })
+}
+
+test "phones that upload at once under whole pay for no part of an unfinished record" {
+  with_receipts(() => {
+    names = ["ama", "kofi", "esi"]
+    for name in names { hold(name, "0-6", 8) }
+    expect ask_office("AIM whole a.jpg") == "OK"
+    _ = simulate(only: [], () => tasks.map(names, name => {
+      for _ in 0..3 {
+        request = write_bytes(name, "NEXT\n", 31s).bytes().utf8_lossy().trim_end()
+        if request != "AGAIN" { expect deliver(name, request).starts_with("OK ") }
+      }
+    }))
+
+    expect ask_office("LIST") == listing(["a.jpg 10 0", "b.jpg 8 0", "c.jpg 8 2"])
+    replies = names.map(name => send("{name} again", "HELLO {token_of(name)}\nSPARE 8"))
+    expect replies.map(reply => reply.last_bytes(1)).sorted() == ["0", "0", "4"]
   })
 }

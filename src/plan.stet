@@ -3,6 +3,7 @@
 part proofs/plan
 
 import bitset { BitSet }
+import ./choice
 import ./flow
 import ./pieces { PieceId }
 import ./state { Holdings, State }
@@ -162,7 +163,8 @@ fn work_out(state: State) -> Map<Text, List<PieceId>> {
   phones =
     names.map(name => flow.Phone { room: state.room_of(name), is_present: state.present.has(name) })
   (ids, holders) = rarest_first(state)
-  problem = flow.Problem { phones, holders }
+  var problem = flow.Problem { phones, holders }
+  if state.aim is :whole { problem = choice.narrow(state, ids, problem) }
   senders = flow.assign(problem)
   plan = shares_by_name(names, ids, senders)
   proof best_flow_is_best_plan(state, names, ids, problem, senders, SpecMap.of(plan))

@@ -4,7 +4,7 @@ part proofs/report
 import server/store
 import ./pieces { PieceId, RecordName }
 import ./plan { Plan }
-import ./state { Holdings, State }
+import ./state { Aim, Holdings, State }
 
 type Standing =
   | sending  // A phone has been asked for it.
@@ -13,6 +13,7 @@ type Standing =
   | short  // Each phone that holds it has spent its allowance, or needs the rest for other pieces.
   | damaged  // Nobody offers it now, and a copy of it came damaged.
   | unheld  // Nobody offers it.
+  | deferred  // Its record is passed over, since the plan can't finish it.
 
 // `phones` has the piece's sender, or else its holders, or else those whose copies were damaged.
 data Reason { standing: Standing, phones: List<Text> }
@@ -34,11 +35,12 @@ spec fn is_true(state: State, shares: Plan, id: PieceId, reason: Reason) -> Bool
       and every phone: Text {
         if state.is_present(phone) and state.offers(phone, id) { is_used_up(state, shares, phone) }
       }
-    :short => state.is_wanted(id)
+    :short | :deferred => state.is_wanted(id)
+      and (reason.standing is :deferred) == (state.aim is :whole)
       and not plan.gives(state, shares, :everyone, id)
       and phones.size > 0
       and (every phone: Text { phones.has(phone) == state.offers(phone, id) })
-      and every phone in phones { is_used_up(state, shares, phone) }
+      and (state.aim is :whole or every phone in phones { is_used_up(state, shares, phone) })
     :damaged | :unheld => state.is_wanted(id)
       and (phones.size > 0) == (reason.standing is :damaged)
       and every phone: Text {
@@ -67,6 +69,7 @@ spec fn is_listed(runs: [Run], id: PieceId) -> Bool {
 }
 
 type Survey {
+  aim: Aim,
   assigned: Map<PieceId, Reason>,
   holdings: List<(Text, Holdings)>,
   shares: ProofOnly<Plan>,
@@ -120,7 +123,12 @@ fn Survey.new(state: State) -> Survey {
     }
   }
 
-  Survey { assigned, holdings: state.counted_holdings(), shares: proof_only(SpecMap.of(shares)) }
+  Survey {
+    aim: state.aim,
+    assigned,
+    holdings: state.counted_holdings(),
+    shares: proof_only(SpecMap.of(shares)),
+  }
 }
 
 fn Survey.reason_for(self, id: PieceId) -> Reason {
@@ -142,7 +150,10 @@ fn Survey.reason_for(self, id: PieceId) -> Reason {
     if holdings.damaged.has(id) { damaged_on.push(phone) }
   }
 
-  if not holders.is_empty() { return Reason { standing: :short, phones: holders } }
+  if not holders.is_empty() {
+    return Reason { standing: if @aim is :whole { :deferred } else { :short }, phones: holders }
+  }
+
   Reason { standing: if damaged_on.is_empty() { :unheld } else { :damaged }, phones: damaged_on }
 }
 
@@ -154,7 +165,8 @@ pub fn status(state: State) -> Text {
   var counts = List.filled(Standing.all.size, 0)
   for id in state.missing.all().keys() { counts[Int(survey.reason_for(id).standing)] += 1 }
 
-  totals = Standing.all.map(standing => "{standing.name}={counts[Int(standing)]}")
+  shown = Standing.all.filter(standing => standing is not :deferred or state.aim is :whole)
+  totals = shown.map(standing => "{standing.name}={counts[Int(standing)]}")
   "received={state.piece_count - state.missing.size()} {totals.join(" ")}"
 }
 

@@ -112,6 +112,10 @@ pub fn State.counted_holdings(self) -> List<(Text, Holdings)> {
     .map(((phone, holdings)) => (phone, if @enrolled.has(phone) { holdings } else { Holdings {} }))
 }
 
+pub fn State.record_of(self, missing_piece: PieceId) -> RecordName {
+  @missing.get(missing_piece)?.record else panic("the piece isn't missing")
+}
+
 pub fn State.is_complete(self) -> Bool { @missing.size() == 0 }
 
 // Claims read the rows through these, and not through the code's helpers above.
