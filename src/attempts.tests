@@ -94,6 +94,14 @@ fn World.ask(edit self, who: Size) {
   expect aimed_at.has(id) and phone.held.has(id) and phone.spent <= phone.limit
   expect piece.record == @pieces[id].record and piece.offset == @pieces[id].offset
   expect piece.size == @pieces[id].bytes.size
+  rest = @state.shares.get(names[who]) else []
+  expect rest.all(later => @urgency(id) <= @urgency(later))
+}
+
+// A phone sends the pieces in its share in this order.
+fn World.urgency(self, id: Int) -> (Int, Int) {
+  rank = @named.find(@pieces[id].record) else @named.size
+  (rank, @names_where(phone => phone.held.has(id)).size)
 }
 
 fn World.send(edit self, who: Size, caller: Caller, attempt: Attempt, verdict: Verdict) {

@@ -878,3 +878,17 @@ test "phones that upload at once under whole pay for no part of an unfinished re
     expect replies.map(reply => reply.last_bytes(1)).sorted() == ["0", "0", "4"]
   })
 }
+
+test "a phone sends the named records' pieces in the office's order, and then its rarest" {
+  with_receipts(() => {
+    hold("ama", "0-6", 28)
+    hold("kofi", "0 2 5", 0)
+    expect ask_office("AIM whole c.jpg b.jpg") == "OK"
+    for id in [6, 5, 3, 4, 1, 0, 2] {
+      request = send("ama", "NEXT")
+      expect request.starts_with("SEND {id} ") and deliver("ama", request).starts_with("OK ")
+    }
+
+    expect send("ama", "NEXT") == "DONE"
+  })
+}

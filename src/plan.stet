@@ -162,7 +162,7 @@ fn work_out(state: State) -> Map<Text, List<PieceId>> {
   names = state.holdings.all().keys()
   phones =
     names.map(name => flow.Phone { room: state.room_of(name), is_present: state.present.has(name) })
-  (ids, holders) = rarest_first(state)
+  (ids, holders) = in_sending_order(state)
   var problem = flow.Problem { phones, holders }
   if state.aim is :whole { problem = choice.narrow(state, ids, problem) }
   senders = flow.assign(problem)
@@ -219,8 +219,9 @@ pub fn has_work(state: State, phone: Str) -> Bool {
 }
 
 // Returns the missing pieces that nobody is sending, and each one's holders, as positions in
-// `state.holdings`. The rarest come first, since they're the likeliest to go out of reach.
-fn rarest_first(state: State) -> (List<PieceId>, List<List<Size>>) {
+// `state.holdings`. The named records' come first, and otherwise the rarest, since they're the
+// likeliest to go out of reach.
+fn in_sending_order(state: State) -> (List<PieceId>, List<List<Size>>) {
   claim lists_wanted(state, result.0) and result.1.size == result.0.size
   claim every at, found in result.1 { are_holders(state, result.0[at], found) }
 
@@ -245,6 +246,10 @@ fn rarest_first(state: State) -> (List<PieceId>, List<List<Size>>) {
   }
 
   wanted.sort_by_int(((_, found)) => found.size)
+  if state.ranks.size() > 0 {
+    wanted.sort_by_int(((id, _)) => state.ranks.get(state.record_of(id)) else pieces.max_pieces)
+  }
+
   var ids = List<PieceId>(), holders = List<List<Size>>()
   for (id, found) in take wanted {
     ids.push(id)
