@@ -315,6 +315,19 @@ fn World.check_one_piece_more(self, who: Size) {
   expect short_count(state) == short_count(@state) - 1
 }
 
+fn World.check_outlook(self) {
+  chosen = @chosen_records()
+  var lines = List<Text>()
+  for name in @photos.keys().sorted() {
+    missing = @pieces.count(piece => piece.record == name and piece.is_missing)
+    is_held = @needed_by(name).all(id => @names_where(phone => phone.held.has(id)).size > 0)
+    verdict = if chosen.has(name) { "chosen" } else if is_held { "short" } else { "unheld" }
+    if missing > 0 { lines.push("{name} {missing} {verdict}") }
+  }
+
+  expect report.outlook(@state, none, 100) == lines
+}
+
 fn World.check_records(self) {
   listing = records.list(@state, none, 100)
   for name, photo in @photos {
@@ -340,6 +353,7 @@ test "after any steps, the charges, the plan, the report and the records are rig
   for _ in 0..200 {
     world.take_step(steps[rng.below(steps.size)], rng.below(3), rng.below(14))
     world.check_report()
+    world.check_outlook()
     world.check_records()
     for who, phone in world.phones {
       allowance = world.state.allowance_of(names[who])

@@ -561,6 +561,8 @@ fn seen_by_outsider(contents: Str) -> List<Text> {
         "STATUS",
         "MISSING",
         "LIST",
+        "OUTLOOK",
+        "AIM",
         "GET a.jpg",
         "GET b.jpg",
         record_line("a.jpg", "a guess!"),
@@ -782,7 +784,13 @@ test "whatever fails, an aim that was confirmed is kept, and none is half saved"
 test "under whole, the records that need the fewest pieces are chosen, and the rest deferred" {
   with_receipts(() => {
     hold("ama", "0-6", 16)
+    outlook = listing(["a.jpg 3 short", "b.jpg 2 chosen", "c.jpg 2 chosen"])
+    expect send("ama", "OUTLOOK") == outlook
+    expect send("ama", "OUTLOOK b.jpg") == listing(["c.jpg 2 chosen"])
+    expect send("ama", "AIM") == "OK pieces"
+
     expect ask_office("AIM whole") == "OK"
+    expect ask_office("OUTLOOK") == outlook
     expect ask_office("MISSING")
       == listing(["0-2 a.jpg deferred ama", "3-4 b.jpg away ama", "5-6 c.jpg away ama"])
     expect ask_office("STATUS")
@@ -797,7 +805,9 @@ test "a named record is chosen first, and what's left isn't spent on part of ano
     for left in [12, 8, 4] { expect upload_one("ama") == "OK {left}" }
     expect ask_office("GET a.jpg") == "OK 10\n{photo}"
     expect send("ama", "NEXT") == "" and receive("ama", 26s) == "AGAIN"
+    expect ask_office("OUTLOOK") == listing(["b.jpg 2 short", "c.jpg 2 short"])
     expect send("ama", "SPARE 20") == "OK 8"
+    expect ask_office("OUTLOOK") == listing(["b.jpg 2 chosen", "c.jpg 2 short"])
   })
 }
 
@@ -819,6 +829,7 @@ test "a waiting phone hears at once when another brings a record within reach" {
   with_receipts(() => {
     hold("ama", "0-1 3-4", 16)
     expect ask_office("AIM whole a.jpg") == "OK"
+    expect ask_office("OUTLOOK") == listing(["a.jpg 3 unheld", "b.jpg 2 chosen", "c.jpg 2 unheld"])
     expect ask_office("MISSING") == listing([
       "0-1 a.jpg deferred ama",
       "2 a.jpg unheld",
@@ -890,5 +901,43 @@ test "a phone sends the named records' pieces in the office's order, and then it
     }
 
     expect send("ama", "NEXT") == "DONE"
+  })
+}
+
+test "a damaged copy gives its record's place to the next, until it's offered again" {
+  with_receipts(() => {
+    hold("ama", "3-6", 16)
+    expect ask_office("AIM whole c.jpg b.jpg") == "OK"
+    expect send("ama", "NEXT\nPIECE\nXXXX") == "SEND 5 c.jpg 0 4\nDAMAGED 12"
+    expect ask_office("OUTLOOK") == listing(["a.jpg 3 unheld", "b.jpg 2 chosen", "c.jpg 2 unheld"])
+    expect send("ama", "HAVE 5-6") == "OK"
+    expect ask_office("OUTLOOK") == listing(["a.jpg 3 unheld", "b.jpg 2 short", "c.jpg 2 chosen"])
+  })
+}
+
+test "a record that's nearly finished comes first, and stays chosen while its piece is on its way" {
+  with_receipts(() => {
+    hold("ama", "0-1", 8)
+    expect upload_one("ama") == "OK 4" and upload_one("ama") == "OK 0"
+    hold("kofi", "2-6", 8)
+    expect ask_office("AIM whole") == "OK"
+    outlook = listing(["a.jpg 1 chosen", "b.jpg 2 short", "c.jpg 2 short"])
+    expect ask_office("OUTLOOK") == outlook
+    expect send("kofi", "NEXT") == "SEND 2 a.jpg 8 2"
+    expect ask_office("OUTLOOK") == outlook
+
+    // A named record may already be complete.
+    expect send("kofi", "PIECE\noa") == "OK 4"
+    expect ask_office("AIM whole a.jpg\nOUTLOOK")
+      == "OK\n" + listing(["b.jpg 2 short", "c.jpg 2 short"])
+  })
+}
+
+test "a look at the outlook leaves the plan for pieces as it is" {
+  with_receipts(() => {
+    hold("ama", "0-1", 8)
+    expect upload_one("ama") == "OK 4"
+    expect ask_office("OUTLOOK") == listing(["a.jpg 2 unheld", "b.jpg 2 unheld", "c.jpg 2 unheld"])
+    expect upload_one("ama") == "OK 0"
   })
 }

@@ -17,6 +17,7 @@ pub type Request =
   | missing(from: PieceId)
   | list(after: RecordName?)
   | get(RecordName)
+  | outlook(after: RecordName?)
   | aim
   | set_aim(Aim, List<RecordName>)
   | bye
@@ -41,6 +42,8 @@ pub fn parse(line: [u8]) -> Request {
     ["LIST"] => :list(none)
     ["LIST", after] => :list(parse_name(after))
     ["GET", name] => :get(parse_name(name))
+    ["OUTLOOK"] => :outlook(none)
+    ["OUTLOOK", after] => :outlook(parse_name(after))
     ["AIM"] => :aim
     ["AIM", "pieces"] => :set_aim(:pieces, [])
     ["AIM", "whole", ..] => :set_aim(:whole, words[2..].map(parse_name))

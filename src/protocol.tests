@@ -18,6 +18,7 @@ test "a malformed line is rejected" {
     "AIM WHOLE",
     "AIM pieces a",
     "AIM whole é",
+    "OUTLOOK a b",
     "SPARE -1",
     "SPARE 9223372036854775808",
   )

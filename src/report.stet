@@ -1,5 +1,5 @@
 // Explains what's happening to each missing piece, or why it's out of reach.
-part proofs/report
+part outlook, proofs/report
 
 import server/store
 import ./pieces { PieceId, RecordName }

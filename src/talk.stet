@@ -141,6 +141,7 @@ fn Session.respond(
       @send_record(edit connection, name)
       ""  // A newline follows the record's bytes.
     }
+    :outlook(after) => listing(read(state => report.outlook(state, after, max_listing_lines)))
     :aim => "OK {read(aims.text)}"
     :set_aim(aim, names) => {
       if @caller.name != office { fail Rejection.denied }
