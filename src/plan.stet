@@ -162,17 +162,22 @@ fn work_out(state: State) -> Map<Text, List<PieceId>> {
   names = state.holdings.all().keys()
   phones =
     names.map(name => flow.Phone { room: state.room_of(name), is_present: state.present.has(name) })
-  (ids, holders) = in_sending_order(state)
+  (ids, holders) = rarest_first(state)
   var problem = flow.Problem { phones, holders }
   if state.aim is :whole { problem = choice.narrow(state, ids, problem) }
   senders = flow.assign(problem)
-  plan = shares_by_name(names, ids, senders)
+  plan = shares_by_name(state, names, ids, senders)
   proof best_flow_is_best_plan(state, names, ids, problem, senders, SpecMap.of(plan))
   plan
 }
 
 // Turns the flow's positions back into phones and pieces. Each share has its next piece last.
-fn shares_by_name(names: [Text], ids: [PieceId], senders: [Size?]) -> Map<Text, List<PieceId>> {
+fn shares_by_name(
+  state: State,
+  names: [Text],
+  ids: [PieceId],
+  senders: [Size?],
+) -> Map<Text, List<PieceId>> {
   proved require flow.has_no_repeats(names)
     and flow.has_no_repeats(ids)
     and senders.size == ids.size
@@ -189,12 +194,19 @@ fn shares_by_name(names: [Text], ids: [PieceId], senders: [Size?]) -> Map<Text, 
       plan.get(names[at]) is some(share) and is_share(ids, senders, at, share)
     }
 
-    share = positions[phone].reversed().map(at => ids[at])
+    var share = positions[phone].reversed().map(at => ids[at])
+    put_named_last(state, edit share)
     prove is_share(ids, senders, phone, share)
     plan[name] = share
   }
 
   plan
+}
+
+// This comes after the flow, which is several times slower if its pieces aren't in order of rarity.
+fn put_named_last(state: State, edit share: [PieceId]) {
+  if state.ranks.size() == 0 { return }
+  share.sort_by_int(id => -(state.ranks.get(state.record_of(id)) else pieces.max_pieces))
 }
 
 // Removes the next piece from a phone's share. What's left is still a best plan, once the phone has
@@ -219,9 +231,8 @@ pub fn has_work(state: State, phone: Str) -> Bool {
 }
 
 // Returns the missing pieces that nobody is sending, and each one's holders, as positions in
-// `state.holdings`. The named records' come first, and otherwise the rarest, since they're the
-// likeliest to go out of reach.
-fn in_sending_order(state: State) -> (List<PieceId>, List<List<Size>>) {
+// `state.holdings`. The rarest come first, since they're the likeliest to go out of reach.
+fn rarest_first(state: State) -> (List<PieceId>, List<List<Size>>) {
   claim lists_wanted(state, result.0) and result.1.size == result.0.size
   claim every at, found in result.1 { are_holders(state, result.0[at], found) }
 
@@ -246,10 +257,6 @@ fn in_sending_order(state: State) -> (List<PieceId>, List<List<Size>>) {
   }
 
   wanted.sort_by_int(((_, found)) => found.size)
-  if state.ranks.size() > 0 {
-    wanted.sort_by_int(((id, _)) => state.ranks.get(state.record_of(id)) else pieces.max_pieces)
-  }
-
   var ids = List<PieceId>(), holders = List<List<Size>>()
   for (id, found) in take wanted {
     ids.push(id)
