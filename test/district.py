@@ -45,7 +45,7 @@ class Phone:
         phone = cls()
         phone.may_ask = asyncio.Event()
         phone.may_ask.set()
-        phone.reader, phone.writer = await asyncio.open_connection("127.0.0.1", PORT)
+        phone.reader, phone.writer = await asyncio.open_connection("127.0.0.1", PORT, limit=1 << 20)
         phone.piece_size = int((await phone.ok(f"HELLO {token_of(name)}"))[1])
         return phone
 
@@ -57,6 +57,10 @@ class Phone:
         reply = await self.send(line, body)
         assert reply[:1] == ["OK"], (line[:40], reply)
         return reply[1:]
+
+    async def listing(self, line):
+        [count] = await self.ok(line)
+        return [(await self.reader.readline()).decode().split() for _ in range(int(count))]
 
     async def describe(self, name, photo):
         pieces = (photo[at : at + self.piece_size] for at in range(0, len(photo), self.piece_size))
@@ -197,13 +201,77 @@ async def lost_phones():
             with server_on(data, 1, clerks):
                 office = await Phone.sign_in("office")
                 assert (await office.ok("STATUS"))[3:] == counts
-                [count] = await office.ok("MISSING")
-                lines = [(await office.reader.readline()).decode().split() for _ in range(int(count))]
+                lines = await office.listing("MISSING")
                 assert {name for line in lines for name in line[3:]} == set(clerks)
 
 
+async def half_enough():
+    """30 clerks can spare half the bytes of 600 photographs. Just those that were chosen arrive."""
+    rng = random.Random(4)
+    photos = {f"{n}.jpg": rng.randbytes(rng.randrange(1, 1_000)) for n in range(600)}
+    with server(100):
+        office = await Phone.sign_in("office")
+        phones = [await Phone.sign_in(name) for name in CLERKS[:30]]
+        limit = sum(map(len, photos.values())) // 60
+        for who, phone in enumerate(phones):
+            held = {name: photos[name] for n, name in enumerate(photos) if (n - who) % 30 < 3}
+            await phone.offer(held, limit)
+        before = await office.listing("OUTLOOK")
+        await office.ok("AIM whole")
+
+        uploads = [asyncio.create_task(phone.upload()) for phone in phones]
+        while (await office.ok("STATUS"))[1:4] != ["sending=0", "planned=0", "away=0"]:
+            assert not any(upload.done() for upload in uploads)
+            await asyncio.sleep(0.1)
+        for upload in uploads:
+            upload.cancel()
+
+        chosen = {name: int(missing) for name, missing, verdict in before if verdict == "chosen"}
+        assert len(chosen) > 370
+        assert await office.listing("OUTLOOK") == [line for line in before if line[0] not in chosen]
+        assert sum(limit - phone.remaining for phone in phones) == 100 * sum(chosen.values())
+        await check_assembled({name: photos[name] for name in chosen})
+
+
+async def largest_choice():
+    """Each of 200 phones holds 500 pieces more than the last, and has room for 259. The office
+    names all 5,000 records on the longest line, and about half of them are passed over."""
+    names = [f"{n:051}" for n in range(5_000)]
+    with server(1):
+        office = await Phone.sign_in("office")
+        for name in names:
+            await office.describe(name, bytes(20))
+        for who, clerk in enumerate(CLERKS):
+            phone = await Phone.sign_in(clerk)
+            await phone.ok(f"HAVE 0-{500 * who + 499}")
+            await phone.ok("SPARE 259")
+
+        for order in [[], names[::-1], random.Random(5).sample(names, 5_000)]:
+            await office.ok(" ".join(["AIM whole", *order]).ljust(256 << 10))
+            assert await office.ok("AIM") == ["whole", *order]
+            started = time.monotonic()
+            outlook = await office.listing("OUTLOOK")
+            assert time.monotonic() - started < 5
+            while page := await office.listing(f"OUTLOOK {outlook[-1][0]}"):
+                outlook += page
+
+            # Records from the nth group of 25 on can only come from the phones from the nth on.
+            room, chosen = [259 * (200 - who) for who in range(200)], set()
+            for name in order or names:
+                groups = int(name) // 25 + 1
+                if min(room[:groups]) >= 20:
+                    room[:groups] = [left - 20 for left in room[:groups]]
+                    chosen.add(name)
+            expected = [[name, "20", "chosen" if name in chosen else "short"] for name in names]
+            assert outlook == expected
+            counts = await office.ok("STATUS")
+            assert counts[3] == f"away={20 * len(chosen)}"
+            assert counts[-1] == f"deferred={100_000 - 20 * len(chosen)}"
+
+
 if __name__ == "__main__":
-    for check in [district, largest_record, lost_folder, largest_plan, lost_phones]:
+    checks = [district, largest_record, lost_folder, largest_plan, lost_phones]
+    for check in [*checks, half_enough, largest_choice]:
         started = time.monotonic()
         asyncio.run(asyncio.wait_for(check(), 120))
         print(f"{check.__name__}: {time.monotonic() - started:.1f} s")
