@@ -19,6 +19,12 @@ pub fn begin(edit state: State, phone: Str, now: MonotonicTime) -> Attempt? {
   }
 
   claim if result is not none and plan.is_never_stale(old state) { state.has_token(phone) }
+
+  // Under `whole`, the phones can cover the rest of that piece's record.
+  claim if result is some(attempt) and plan.is_never_stale(old state) and state.aim is :whole {
+    plan.can_finish(state, attempt.id)
+  }
+
   claim state.is_present(phone) and state.present.row(phone)?.sending == result?.id
   claim identical(state.holdings, old state.holdings)
 
@@ -26,7 +32,7 @@ pub fn begin(edit state: State, phone: Str, now: MonotonicTime) -> Attempt? {
   claim state.has_charged(old state, phone, if result is none { 0 } else { old state.piece_size })
 
   // A phone that can pay for a wanted piece that it offers is only turned away if the plan has that
-  // piece for another phone that's present.
+  // piece for another phone that's present, or passes over its record.
   claim if result is none and plan.is_never_stale(old state) and state.room_left(phone) > 0 {
     plan.is_left_to_others(state, plan.kept(state), phone)
   }
@@ -52,7 +58,9 @@ pub fn begin(edit state: State, phone: Str, now: MonotonicTime) -> Attempt? {
 
   attempt = pay_for(edit state, phone, id)
   presence.renew(edit state, phone, id, now)
-  prove if plan.is_never_stale(old state) { plan.is_best(state, plan.kept(state)) } by {
+  prove if plan.is_never_stale(old state) {
+    plan.is_best(state, plan.kept(state)) and (state.aim is :pieces or plan.can_finish(state, id))
+  } by {
     prove state.room_left(phone) == planned.room_left(phone) - 1
     prove state.is_sending(phone, id)
     plan.rest_is_best(planned, plan.kept(planned), state, plan.kept(state), phone, id)

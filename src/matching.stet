@@ -4,6 +4,8 @@
 // A maximum flow for each group would take hours at the largest size. So this keeps one assignment,
 // and adds a piece at a time. Its search for room goes from phone to phone, so that one which fails
 // doesn't cost a pass over the pieces.
+part proofs/matching
+
 import bitset { BitSet }
 import ./flow { Problem }
 
@@ -19,18 +21,74 @@ type Matching {
   cursors: List<List<Size>>,
 }
 
+// No assignment covers this turn's pieces, together with the earlier ones that `senders` covers.
+pub spec fn is_blocked(problem: Problem, turns: [Size], senders: [Size?], turn: Int) -> Bool {
+  turns.size == senders.size and every other: List<Size?> {
+    if flow.is_possible(problem, other) {
+      any piece in 0..turns.size {
+        piece < other.size
+          and other[piece] is none
+          and (turns[piece] == turn or (turns[piece] < turn and senders[piece] is not none))
+      }
+    }
+  }
+}
+
 // Pieces that have the same turn are a group. A group gets senders if the phones can cover all of
 // it together with the earlier groups that did, and otherwise none of its pieces does.
 pub fn choose(problem: Problem, turns: [Size], turn_count: Size) -> List<Size?> {
+  proved require turns.size == problem.holders.size and every turn in turns { turn < turn_count }
+  claim flow.is_possible(problem, result)
+  claim every a, first in turns {
+    every b, second in turns {
+      first != second or (result[a] is none) == (result[b] is none)
+    }
+  }
+
+  claim every piece, turn in turns {
+    result[piece] is not none or is_blocked(problem, turns, result, turn)
+  }
+
   var matching = Matching(problem)
-  for group in flow.shares_of(turns.map(turn => some(turn)), turn_count) {
+  groups = flow.shares_of(turns.map(turn => some(turn)), turn_count)
+  prove every turn, group in groups {
+    every piece in 0..turns.size { group.has(piece) == (turns[piece] == turn) }
+  }
+
+  for now, group in groups {
+    invariant is_sound(problem, matching)
+    invariant every piece, turn in turns { turn < now or matching.senders[piece] is none }
+    invariant every a, first in turns {
+      every b, second in turns {
+        first != second or (matching.senders[a] is none) == (matching.senders[b] is none)
+      }
+    }
+
+    invariant every piece, turn in turns {
+      turn >= now
+        or matching.senders[piece] is not none
+        or is_blocked(problem, turns, matching.senders, turn)
+    }
+
+    spec earlier = matching.senders
     matching.add_group(problem, group)
+    prove every turn in 0..now {
+      if is_blocked(problem, turns, earlier, turn) {
+        is_blocked(problem, turns, matching.senders, turn)
+      }
+    }
+
+    prove if has_no_room_for(problem, earlier, group) {
+      is_blocked(problem, turns, matching.senders, now)
+    }
   }
 
   matching.senders
 }
 
 fn Matching.new(problem: Problem) -> Matching {
+  claim is_sound(problem, result) and every sender in result.senders { sender is none }
+
   count = problem.phones.size
   Matching {
     holders: problem.holders.map(listed => BitSet.of(listed)),
@@ -43,11 +101,37 @@ fn Matching.new(problem: Problem) -> Matching {
 }
 
 fn Matching.add_group(edit self, problem: Problem, group: [Size]) {
+  proved require is_sound(problem, self) and flow.has_no_repeats(group)
+  proved require every piece in group { piece < @senders.size and @senders[piece] is none }
+  claim is_sound(problem, self)
+  claim every piece in 0..@senders.size {
+    group.has(piece) or is_sent(@senders, piece) == is_sent(old @senders, piece)
+  }
+
+  claim (every piece in group { is_sent(@senders, piece) })
+    or (has_no_room_for(problem, old @senders, group)
+      and every piece in group { not is_sent(@senders, piece) })
+
   for at, piece in group {
+    invariant is_sound(problem, self)
+    invariant every other in 0..@senders.size {
+      is_sent(@senders, other) == (is_sent(old @senders, other) or group[..at].has(other))
+    }
+
     if @add(problem, piece) { continue }
 
     // The pieces that moved to make room can stay where they are.
-    for added in group[..at] { @release(added) }
+    prove has_no_room_for(problem, old @senders, group)
+    for done, added in group[..at] {
+      invariant is_sound(problem, self)
+      invariant every other in 0..@senders.size {
+        is_sent(@senders, other)
+          == (is_sent(old @senders, other) or any i in done..at { group[i] == other })
+      }
+
+      @release(proof_only(problem), added)
+    }
+
     return
   }
 }
@@ -55,33 +139,84 @@ fn Matching.add_group(edit self, problem: Problem, group: [Size]) {
 // Finds a sender for one more piece, by a breadth-first search from its holders for a phone with
 // room. `via[phone]` is the piece that this phone would take on.
 fn Matching.add(edit self, problem: Problem, piece: Size) -> Bool {
+  proved require is_sound(problem, self) and piece < @senders.size and @senders[piece] is none
+  claim is_sound(problem, self)
+  claim every other in 0..@senders.size {
+    is_sent(@senders, other) == (is_sent(old @senders, other) or (result and other == piece))
+  }
+
+  claim result or has_no_room_for(problem, old @senders, [piece])
+
   var reached = copy @holders[piece], queue = copy problem.holders[piece], done: Size = 0
   var via = List.filled(problem.phones.size, piece)
   while done < queue.size {
+    invariant is_sound(problem, self) and identical(@senders, old @senders)
+    invariant is_trail(problem, @senders, reached, via, piece)
+      and is_enclosed(problem, reached, piece)
+    invariant every other: Size { reached.has(other) == queue.has(other) }
+    invariant done <= queue.size
+      and every at in 0..done { is_dead_end(problem, @senders, reached, queue[at]) }
+
     phone = queue[done]
     if @loads[phone] < problem.phones[phone].room {
-      @pass_back(via, phone)
+      @pass_back(proof_only(problem), proof_only(reached), via, proof_only(piece), phone)
       return true
     }
 
     var unreached = copy @links[phone]
     unreached.remove_all(reached)
-    for taker in unreached.list() {
-      via[taker] = @piece_to_move(phone, taker) else continue
+    takers = unreached.list()
+    spec earlier = reached
+    for seen, taker in takers {
+      invariant is_sound(problem, self) and identical(@senders, old @senders)
+      invariant is_trail(problem, @senders, reached, via, piece)
+      invariant every other: Size { reached.has(other) == queue.has(other) }
+      invariant every other: Size {
+        if earlier.has(other) { reached.has(other) }
+      }
+
+      invariant done < queue.size and queue[done] == phone
+      invariant every at in 0..done { is_dead_end(problem, @senders, earlier, queue[at]) }
+      invariant every other, sender in @senders {
+        if sender == phone {
+          every holder in problem.holders[other] {
+            reached.has(holder) or any i in seen..takers.size { takers[i] == holder }
+          }
+        }
+      }
+
+      via[taker] = @piece_to_move(proof_only(problem), phone, taker) else continue
       reached.add(taker)
       queue.push(taker)
     }
 
+    prove is_dead_end(problem, @senders, reached, phone)
     done += 1
   }
 
+  proof dead_ends_leave_no_room(problem, @senders, reached, piece)
   false
 }
 
 // Returns one of the giver's pieces that the taker holds. It never looks again at one that it has
 // gone past, unless the giver is given that piece again.
-fn Matching.piece_to_move(edit self, giver: Size, taker: Size) -> Size? {
+fn Matching.piece_to_move(
+  edit self,
+  problem: ProofOnly<Problem>,
+  giver: Size,
+  taker: Size,
+) -> Size? {
+  proved require is_sound(problem, self)
+  claim is_sound(problem, self) and identical(@senders, old @senders)
+  claim if result is some(piece) {
+    piece < @senders.size and @senders[piece] == giver and problem.holders[piece].has(taker)
+  } else {
+    every piece, sender in @senders { sender != giver or not problem.holders[piece].has(taker) }
+  }
+
   while @cursors[giver][taker] < @given[giver].size {
+    invariant is_sound(problem, self)
+
     piece = @given[giver][@cursors[giver][taker]]
     if @senders[piece] == giver and @holders[piece].has(taker) { return piece }
     @cursors[giver][taker] += 1
@@ -92,25 +227,55 @@ fn Matching.piece_to_move(edit self, giver: Size, taker: Size) -> Size? {
 }
 
 // Each phone on the path takes a piece from the one before, and the first takes the new piece.
-fn Matching.pass_back(edit self, via: [Size], last: Size) {
+fn Matching.pass_back(
+  edit self,
+  problem: ProofOnly<Problem>,
+  reached: ProofOnly<BitSet>,
+  via: [Size],
+  new: ProofOnly<Size>,
+  last: Size,
+) {
+  proved require is_sound(problem, self) and is_trail(problem, @senders, reached, via, new)
+  proved require reached.has(last) and @loads[last] < problem.phones[last].room
+  claim is_sound(problem, self)
+  claim every other in 0..@senders.size {
+    is_sent(@senders, other) == (is_sent(old @senders, other) or other == new)
+  }
+
   var taker = last
   loop {
+    invariant is_sound(problem, self) and is_trail(problem, @senders, reached, via, new)
+    invariant reached.has(taker) and @loads[taker] < problem.phones[taker].room
+    invariant every other in 0..@senders.size {
+      is_sent(@senders, other) == is_sent(old @senders, other)
+    }
+
     piece = via[taker]
     giver = @senders[piece]
-    @give(piece, taker)
+    @give(problem, piece, taker)
     taker = giver else return
   }
 }
 
-fn Matching.give(edit self, piece: Size, taker: Size) {
-  @release(piece)
+fn Matching.give(edit self, problem: ProofOnly<Problem>, piece: Size, taker: Size) {
+  proved require is_sound(problem, self)
+    and piece < @senders.size
+    and problem.holders[piece].has(taker)
+  proved require @loads[taker] < problem.phones[taker].room
+  claim is_sound(problem, self) and @senders == (old @senders).with_item_at(piece, taker)
+  claim if (old @senders)[piece] is some(giver) { @loads[giver] < problem.phones[giver].room }
+
+  @release(problem, piece)
   @senders[piece] = taker
   @loads[taker] += 1
   @given[taker].push(piece)
   @links[taker].add_all(@holders[piece])
 }
 
-fn Matching.release(edit self, piece: Size) {
+fn Matching.release(edit self, problem: ProofOnly<Problem>, piece: Size) {
+  proved require is_sound(problem, self) and piece < @senders.size
+  claim is_sound(problem, self) and @senders == (old @senders).with_item_at(piece, none)
+
   if @senders[piece] is some(giver) { @loads[giver] -= 1 }
   @senders[piece] = none
 }

@@ -43,13 +43,57 @@ pub spec fn includes(state: State, group: Group, plan: Plan, other: Plan) -> Boo
   }
 }
 
-// However the shares were rearranged, the group couldn't take on another piece without dropping
-// one.
+// Under `whole`, a piece that the plan leaves out is one that it's meant to.
+pub spec fn is_aimed_at(state: State, plan: Plan, id: PieceId) -> Bool {
+  state.aim is :pieces or gives(state, plan, :everyone, id)
+}
+
+spec fn keeps_to(state: State, plan: Plan, other: Plan) -> Bool {
+  every id: PieceId {
+    if gives(state, other, :everyone, id) { is_aimed_at(state, plan, id) }
+  }
+}
+
+// However the shares were rearranged, the group couldn't take on another piece that's aimed at
+// without dropping one.
 pub spec fn is_full(state: State, plan: Plan, group: Group) -> Bool {
   opaque
   every other: Plan {
-    if fits(state, other) and includes(state, group, other, plan) {
+    if fits(state, other) and keeps_to(state, plan, other) and includes(state, group, other, plan) {
       includes(state, group, plan, other)
+    }
+  }
+}
+
+// The plan has all the wanted pieces of this piece's record.
+pub spec fn finishes(state: State, plan: Plan, id: PieceId) -> Bool {
+  every other: PieceId {
+    if state.is_wanted_with(id, other) { gives(state, plan, :everyone, other) }
+  }
+}
+
+// Any plan that finished this piece's record would have to drop a piece that comes before it.
+pub spec fn is_out_of_reach(state: State, plan: Plan, id: PieceId) -> Bool {
+  every other: Plan {
+    if fits(state, other) and finishes(state, other, id) {
+      any dropped: PieceId {
+        gives(state, plan, :everyone, dropped)
+          and not gives(state, other, :everyone, dropped)
+          and choice.is_no_later(state, dropped, id)
+      }
+    }
+  }
+}
+
+// The plan finishes each record that it has a piece of, and only passes over one that's out of
+// reach.
+pub spec fn has_chosen_records(state: State, plan: Plan) -> Bool {
+  opaque
+  every id: PieceId {
+    if gives(state, plan, :everyone, id) {
+      finishes(state, plan, id)
+    } else {
+      not state.is_wanted(id) or is_out_of_reach(state, plan, id)
     }
   }
 }
@@ -68,6 +112,7 @@ pub spec fn is_best(state: State, plan: Plan) -> Bool {
     and has_no_overlap(plan)
     and is_full(state, plan, :everyone)
     and is_full(state, plan, :those_present)
+    and (state.aim is :pieces or has_chosen_records(state, plan))
 }
 
 // A best plan never waits for a phone that can't sign in.
@@ -89,12 +134,35 @@ pub proof fn covers_all_if_any_does(state: State, plan: Plan, other: Plan) {
   }
 
   prove includes(state, :everyone, other, plan)
+  prove every id: PieceId { finishes(state, other, id) }
+  prove every id: PieceId { not is_out_of_reach(state, plan, id) }
 }
 
-// Each wanted piece that this phone offers is in the share of another phone that's present.
+// The phones can cover the rest of this piece's record.
+pub spec fn can_finish(state: State, id: PieceId) -> Bool {
+  any plan: Plan { fits(state, plan) and finishes(state, plan, id) }
+}
+
+// If the record that comes first can be finished at all, no other record takes its room.
+pub proof fn first_record_is_chosen(state: State, plan: Plan, id: PieceId) {
+  require is_best(state, plan), state.aim is :whole, state.is_wanted(id), can_finish(state, id)
+  require every other: PieceId {
+    if state.is_wanted(other) and choice.is_no_later(state, other, id) {
+      state.is_wanted_with(id, other)
+    }
+  }
+
+  claim finishes(state, plan, id)
+
+  prove fits(state, plan) and has_chosen_records(state, plan)
+  prove not is_out_of_reach(state, plan, id)
+}
+
+// Each wanted piece that's aimed at, and that this phone offers, is in the share of another phone
+// that's present.
 pub spec fn is_left_to_others(state: State, plan: Plan, phone: Str) -> Bool {
   every id: PieceId {
-    if state.is_wanted(id) and state.offers(phone, id) {
+    if state.is_wanted(id) and is_aimed_at(state, plan, id) and state.offers(phone, id) {
       any other: Text {
         other != phone and state.is_present(other) and share_of(plan, other).has(id)
       }
@@ -163,11 +231,15 @@ fn work_out(state: State) -> Map<Text, List<PieceId>> {
   phones =
     names.map(name => flow.Phone { room: state.room_of(name), is_present: state.present.has(name) })
   (ids, holders) = rarest_first(state)
-  var problem = flow.Problem { phones, holders }
-  if state.aim is :whole { problem = choice.narrow(state, ids, problem) }
-  senders = flow.assign(problem)
+  problem = flow.Problem { phones, holders }
+  spec posed = problem
+  senders = match state.aim {
+    :pieces => flow.assign(problem)
+    :whole => choice.assign(state, ids, problem)
+  }
+
   plan = shares_by_name(state, names, ids, senders)
-  proof best_flow_is_best_plan(state, names, ids, problem, senders, SpecMap.of(plan))
+  proof best_flow_is_best_plan(state, names, ids, posed, senders, SpecMap.of(plan))
   plan
 }
 
@@ -195,6 +267,7 @@ fn shares_by_name(
     }
 
     var share = positions[phone].reversed().map(at => ids[at])
+    prove is_share(ids, senders, phone, share)
     put_named_last(state, edit share)
     prove is_share(ids, senders, phone, share)
     plan[name] = share
@@ -205,6 +278,8 @@ fn shares_by_name(
 
 // This comes after the flow, which is several times slower if its pieces aren't in order of rarity.
 fn put_named_last(state: State, edit share: [PieceId]) {
+  claim is_permutation(share, old share)
+
   if state.ranks.size() == 0 { return }
   share.sort_by_int(id => -(state.ranks.get(state.record_of(id)) else pieces.max_pieces))
 }
@@ -233,7 +308,7 @@ pub fn has_work(state: State, phone: Str) -> Bool {
 // Returns the missing pieces that nobody is sending, and each one's holders, as positions in
 // `state.holdings`. The rarest come first, since they're the likeliest to go out of reach.
 fn rarest_first(state: State) -> (List<PieceId>, List<List<Size>>) {
-  claim lists_wanted(state, result.0) and result.1.size == result.0.size
+  claim choice.lists_wanted(state, result.0) and result.1.size == result.0.size
   claim every at, found in result.1 { are_holders(state, result.0[at], found) }
 
   holdings = state.counted_holdings().map(((_, counted)) => counted)

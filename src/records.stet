@@ -63,7 +63,10 @@ pub fn describe(
 ) -> Record {
   claim identical(state.allowances, old state.allowances)
   claim if succeeds and is_sound(old state) { is_sound(state) }
-  claim if succeeds and phones.hold_known_pieces(old state) and plan.is_never_stale(old state) {
+  claim if succeeds
+      and is_sound(old state)
+      and phones.hold_known_pieces(old state)
+      and plan.is_never_stale(old state) {
     plan.is_never_stale(state)
   }
 
@@ -109,7 +112,9 @@ pub fn describe(
   state.records.insert(name, record)
 
   // Nobody holds the new pieces yet, so the plan stands.
-  prove if phones.hold_known_pieces(old state) and plan.is_never_stale(old state) {
+  prove if is_sound(old state)
+      and phones.hold_known_pieces(old state)
+      and plan.is_never_stale(old state) {
     plan.is_never_stale(state)
   } by {
     plan.is_undisturbed(old state, state)

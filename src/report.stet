@@ -40,7 +40,10 @@ spec fn is_true(state: State, shares: Plan, id: PieceId, reason: Reason) -> Bool
       and not plan.gives(state, shares, :everyone, id)
       and phones.size > 0
       and (every phone: Text { phones.has(phone) == state.offers(phone, id) })
-      and (state.aim is :whole or every phone in phones { is_used_up(state, shares, phone) })
+      and match state.aim {
+        :pieces => every phone in phones { is_used_up(state, shares, phone) }
+        :whole => plan.is_out_of_reach(state, shares, id)
+      }
     :damaged | :unheld => state.is_wanted(id)
       and (phones.size > 0) == (reason.standing is :damaged)
       and every phone: Text {

@@ -81,7 +81,9 @@ pub State is saved_state.Stored {
     if not tx.skips_proof {
       proved require if records.is_sound(before) { records.is_sound(after) }
       proved require if phones.hold_known_pieces(before) { phones.hold_known_pieces(after) }
-      proved require if phones.hold_known_pieces(before) and plan.is_never_stale(before) {
+      proved require if records.is_sound(before)
+          and phones.hold_known_pieces(before)
+          and plan.is_never_stale(before) {
         plan.is_never_stale(after)
       }
     }
@@ -113,6 +115,8 @@ pub fn State.counted_holdings(self) -> List<(Text, Holdings)> {
 }
 
 pub fn State.record_of(self, missing_piece: PieceId) -> RecordName {
+  claim @missing.row(missing_piece)?.record == result
+
   @missing.get(missing_piece)?.record else panic("the piece isn't missing")
 }
 
@@ -159,4 +163,9 @@ pub spec fn State.is_sending(self, phone: Str, id: Int) -> Bool {
 // The piece is missing, and nobody is sending it.
 pub spec fn State.is_wanted(self, id: PieceId) -> Bool {
   @missing.row(id) is not none and every phone: Text { not @is_sending(phone, id) }
+}
+
+// `other` is wanted, and belongs to the same record as the missing piece `id`.
+pub spec fn State.is_wanted_with(self, id: PieceId, other: PieceId) -> Bool {
+  @is_wanted(other) and @missing.row(other)?.record == @missing.row(id)?.record
 }

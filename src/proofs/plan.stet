@@ -11,10 +11,6 @@ spec fn lists_phones(state: State, names: [Text], phones: [flow.Phone]) -> Bool 
     }
 }
 
-spec fn lists_wanted(state: State, ids: [PieceId]) -> Bool {
-  flow.has_no_repeats(ids) and every id: PieceId { ids.has(id) == state.is_wanted(id) }
-}
-
 spec fn are_holders(state: State, id: PieceId, found: [Size]) -> Bool {
   (every phone in found { phone < state.holdings.entries().size })
     and every phone, entry in state.holdings.entries() {
@@ -23,7 +19,7 @@ spec fn are_holders(state: State, id: PieceId, found: [Size]) -> Bool {
 }
 
 spec fn lists_holders(state: State, names: [Text], ids: [PieceId], holders: [List<Size>]) -> Bool {
-  lists_wanted(state, ids) and holders.size == ids.size and every at, found in holders {
+  choice.lists_wanted(state, ids) and holders.size == ids.size and every at, found in holders {
     every phone, name in names { found.has(phone) == state.offers(name, ids[at]) }
   }
 }
@@ -104,12 +100,87 @@ proof fn sent_is_covered(state: State, names: [Text], problem: flow.Problem, sen
   claim sent_in(state, :those_present, names, senders) == flow.covered_now(problem, senders)
 }
 
-spec fn is_best_flow(problem: flow.Problem, senders: [Size?]) -> Bool {
+spec fn is_best_flow(state: State, problem: flow.Problem, senders: [Size?]) -> Bool {
   flow.is_possible(problem, senders) and every other: List<Size?> {
-    if flow.is_possible(problem, other) {
+    if flow.is_possible(problem, other)
+        and (state.aim is :pieces or choice.is_within(other, senders)) {
       flow.covered(other) <= flow.covered(senders)
         and flow.covered_now(problem, other) <= flow.covered_now(problem, senders)
     }
+  }
+}
+
+// The flow that sends just what a plan gives to the group.
+spec fn flow_of(state: State, group: Group, names: [Text], ids: [PieceId], plan: Plan) -> [Size?] {
+  ids.map(id => sender_in(state, group, names, plan, id))
+}
+
+proof fn plan_is_a_flow(
+  state: State,
+  group: Group,
+  names: [Text],
+  ids: [PieceId],
+  problem: flow.Problem,
+  plan: Plan,
+  senders: [Size?],
+) {
+  require lists_phones(state, names, problem.phones),
+    lists_holders(state, names, ids, problem.holders)
+  require fits(state, plan), senders == flow_of(state, group, names, ids, plan)
+  claim flow.is_possible(problem, senders)
+  claim every at, id in ids {
+    gives(state, plan, group, id) == is_sent_in(state, group, names, senders[at])
+      and gives(state, plan, group, id) == (senders[at] is not none)
+  }
+
+  prove every phone, name in names { flow.load_of(senders, phone) <= state.room_left(name) } by {
+    load_is_within_share(ids, senders, phone, share_of(plan, name))
+  }
+}
+
+proof fn choice_has_chosen_records(
+  state: State,
+  names: [Text],
+  ids: [PieceId],
+  problem: flow.Problem,
+  senders: [Size?],
+  plan: Plan,
+) {
+  require lists_phones(state, names, problem.phones),
+    lists_holders(state, names, ids, problem.holders)
+  require choice.is_choice(state, ids, problem, senders), fits(state, plan)
+  require every at, id in ids {
+    gives(state, plan, :everyone, id) == (senders[at] is not none)
+  }
+
+  claim has_chosen_records(state, plan)
+
+  prove every at, id in ids {
+    if senders[at] is none { is_out_of_reach(state, plan, id) }
+  } by {
+    prove every other: Plan {
+      if fits(state, other) and finishes(state, other, id) {
+        any dropped: PieceId {
+          gives(state, plan, :everyone, dropped)
+            and not gives(state, other, :everyone, dropped)
+            and choice.is_no_later(state, dropped, id)
+        }
+      }
+    } by {
+      plan_is_a_flow(
+        state,
+        :everyone,
+        names,
+        ids,
+        problem,
+        other,
+        flow_of(state, :everyone, names, ids, other),
+      )
+    }
+  }
+
+  prove every at, id in ids {
+    if senders[at] is not none { finishes(state, plan, id) }
   }
 }
 
@@ -125,23 +196,17 @@ proof fn no_plan_adds_to_flow(
 ) {
   require lists_phones(state, names, problem.phones),
     lists_holders(state, names, ids, problem.holders)
-  require is_best_flow(problem, senders), is_named(names, ids, senders, plan)
-  require fits(state, other), includes(state, group, other, plan)
+  require is_best_flow(state, problem, senders), is_named(names, ids, senders, plan)
+  require fits(state, other), keeps_to(state, plan, other), includes(state, group, other, plan)
   claim includes(state, group, plan, other)
 
-  theirs = ids.map(id => sender_in(state, group, names, other, id))
-  prove every at, id in ids {
-    gives(state, other, group, id) == is_sent_in(state, group, names, theirs[at])
-  }
-
+  theirs = flow_of(state, group, names, ids, other)
+  plan_is_a_flow(state, group, names, ids, problem, other, theirs)
   prove every at, id in ids {
     gives(state, plan, group, id) == is_sent_in(state, group, names, senders[at])
   }
 
-  prove every phone, name in names { flow.load_of(theirs, phone) <= state.room_left(name) } by {
-    load_is_within_share(ids, theirs, phone, share_of(other, name))
-  }
-
+  prove state.aim is :pieces or choice.is_within(theirs, senders)
   sent_is_covered(state, names, problem, senders)
   sent_is_covered(state, names, problem, theirs)
 
@@ -160,14 +225,22 @@ proof fn best_flow_is_best_plan(
 ) {
   require lists_phones(state, names, problem.phones),
     lists_holders(state, names, ids, problem.holders)
-  require is_best_flow(problem, senders), is_named(names, ids, senders, plan)
+  require is_best_flow(state, problem, senders), is_named(names, ids, senders, plan)
+  require state.aim is :pieces or choice.is_choice(state, ids, problem, senders)
   claim is_best(state, plan)
 
   prove fits(state, plan)
   prove has_no_overlap(plan)
+
+  if state.aim is :whole {
+    choice_has_chosen_records(state, names, ids, problem, senders, plan)
+  }
+
   prove every group: Group { is_full(state, plan, group) } by {
     prove every other: Plan {
-      if fits(state, other) and includes(state, group, other, plan) {
+      if fits(state, other)
+          and keeps_to(state, plan, other)
+          and includes(state, group, other, plan) {
         includes(state, group, plan, other)
       }
     } by {
@@ -178,16 +251,35 @@ proof fn best_flow_is_best_plan(
 
 // The rest shows why a kept plan stays the best, and what follows from its being so.
 
+// The piece's record has the same rank and age.
+spec fn is_placed_alike(state: State, was: State, id: PieceId) -> Bool {
+  choice.rank_of(state, id) == choice.rank_of(was, id)
+    and choice.start_of(state, id) == choice.start_of(was, id)
+}
+
+// Each record that wanted pieces still wants the same ones, though there may be new records.
+spec fn has_same_order(state: State, was: State) -> Bool {
+  every id: PieceId {
+    if was.is_wanted(id) {
+      state.is_wanted(id) and is_placed_alike(state, was, id) and every other: PieceId {
+        state.is_wanted_with(id, other) == was.is_wanted_with(id, other)
+      }
+    }
+  }
+}
+
 // Nothing that a plan depends on is different.
 spec fn has_same_facts(state: State, was: State) -> Bool {
-  every phone: Text {
-    state.room_left(phone) == was.room_left(phone)
-      and state.is_present(phone) == was.is_present(phone)
-      and every id: PieceId {
-        (state.is_wanted(id) and state.offers(phone, id))
-          == (was.is_wanted(id) and was.offers(phone, id))
-      }
-  }
+  state.aim == was.aim
+    and (state.aim is :pieces or has_same_order(state, was))
+    and every phone: Text {
+      state.room_left(phone) == was.room_left(phone)
+        and state.is_present(phone) == was.is_present(phone)
+        and every id: PieceId {
+          (state.is_wanted(id) and state.offers(phone, id))
+            == (was.is_wanted(id) and was.offers(phone, id))
+        }
+    }
 }
 
 proof fn current_is_best(state: State) {
@@ -205,13 +297,61 @@ pub proof fn stays_best(was: State, earlier: Plan, state: State, plan: Plan) {
     if is_full(was, earlier, group) { is_full(state, plan, group) }
   } by {
     prove every other: Plan {
-      if fits(state, other) and includes(state, group, other, plan) {
+      if fits(state, other)
+          and keeps_to(state, plan, other)
+          and includes(state, group, other, plan) {
         includes(state, group, plan, other)
       }
     } by {
       prove fits(was, other) and includes(was, group, other, earlier)
+      prove keeps_to(was, earlier, other)
       prove includes(was, group, earlier, other)
     }
+  }
+
+  if is_best(was, earlier) and state.aim is :whole { choice_stands(was, earlier, state, plan) }
+}
+
+proof fn choice_stands(was: State, earlier: Plan, state: State, plan: Plan) {
+  require has_same_order(state, was), fits(was, earlier), has_chosen_records(was, earlier)
+  require every other: Plan { fits(state, other) == fits(was, other) }
+  require every id: PieceId {
+    gives(state, plan, :everyone, id) == gives(was, earlier, :everyone, id)
+  }
+
+  claim has_chosen_records(state, plan)
+
+  prove every id: PieceId {
+    if was.is_wanted(id) { choice.need_of(state, id) == choice.need_of(was, id) }
+  } by {
+    choice.needs_no_more(state, was, id)
+    choice.needs_no_more(was, state, id)
+  }
+
+  prove every id: PieceId {
+    if state.is_wanted(id) and not gives(state, plan, :everyone, id) {
+      is_out_of_reach(state, plan, id)
+    }
+  } by {
+    prove every other: Plan {
+      if fits(state, other) and finishes(state, other, id) {
+        any dropped: PieceId {
+          gives(state, plan, :everyone, dropped)
+            and not gives(state, other, :everyone, dropped)
+            and choice.is_no_later(state, dropped, id)
+        }
+      }
+    } by {
+      prove gives(state, other, :everyone, id) and fits(was, other)
+      prove was.is_wanted(id)
+      prove is_out_of_reach(was, earlier, id) and finishes(was, other, id)
+    }
+  }
+
+  prove every id: PieceId {
+    if gives(state, plan, :everyone, id) { finishes(state, plan, id) }
+  } by {
+    prove was.is_wanted(id) and finishes(was, earlier, id)
   }
 }
 
@@ -244,13 +384,14 @@ proof fn share_is_small(share: [PieceId]) {
 // group.
 pub proof fn leaves_no_room(state: State, plan: Plan, group: Group, phone: Text, id: PieceId) {
   require is_best(state, plan), is_member(state, group, phone)
-  require state.is_wanted(id) and state.offers(phone, id)
+  require state.is_wanted(id) and is_aimed_at(state, plan, id) and state.offers(phone, id)
   claim gives(state, plan, group, id) or share_of(plan, phone).size == state.room_left(phone)
 
   if not gives(state, plan, group, id) and share_of(plan, phone).size < state.room_left(phone) {
     share_is_small(share_of(plan, phone))
     other = with_piece(plan, phone, id)
     prove fits(state, other)
+    prove keeps_to(state, plan, other)
     prove includes(state, group, other, plan)
   }
 }
@@ -265,6 +406,7 @@ pub proof fn empty_share_is_fair(state: State, plan: Plan, phone: Text) {
     if is_best(state, plan)
         and state.room_left(phone) > 0
         and state.is_wanted(id)
+        and is_aimed_at(state, plan, id)
         and state.offers(phone, id) {
       gives(state, plan, :those_present, id)
     }
@@ -276,8 +418,11 @@ pub proof fn empty_share_is_fair(state: State, plan: Plan, phone: Text) {
 // `state` is `was` once this present phone has paid for the piece, and is sending it.
 spec fn has_begun(state: State, was: State, phone: Str, id: PieceId) -> Bool {
   was.is_present(phone)
+    and state.aim == was.aim
     and (every other: PieceId {
       state.is_wanted(other) == (was.is_wanted(other) and other != id)
+        and state.missing.row(other)?.record == was.missing.row(other)?.record
+        and is_placed_alike(state, was, other)
     })
     and every name: Text {
       state.room_left(name) == was.room_left(name) - (if name == phone { 1 } else { 0 })
@@ -302,6 +447,7 @@ pub proof fn rest_is_best(
   }
 
   claim is_best(state, plan)
+  claim if state.aim is :whole { can_finish(state, id) }
 
   prove fits(was, earlier) and has_no_overlap(earlier)
   prove share_of(earlier, phone).has(id) and flow.has_no_repeats(share_of(earlier, phone))
@@ -313,22 +459,101 @@ pub proof fn rest_is_best(
 
   prove every group: Group { is_full(state, plan, group) } by {
     prove every other: Plan {
-      if fits(state, other) and includes(state, group, other, plan) {
+      if fits(state, other)
+          and keeps_to(state, plan, other)
+          and includes(state, group, other, plan) {
         includes(state, group, plan, other)
       }
     } by {
       share_is_small(share_of(other, phone))
       larger = with_piece(other, phone, id)
-      prove every name: Text {
-        every piece: PieceId {
-          share_of(larger, name).has(piece)
-            == (share_of(other, name).has(piece) or (name == phone and piece == id))
-        }
-      }
-
-      prove fits(was, larger)
+      piece_goes_back(was, state, other, larger, phone, id)
+      prove keeps_to(was, earlier, larger)
       prove includes(was, group, larger, earlier)
       prove includes(was, group, earlier, larger)
+    }
+  }
+
+  prove fits(state, plan)
+
+  if state.aim is :whole { rest_is_chosen(was, earlier, state, plan, phone, id) }
+}
+
+proof fn piece_goes_back(
+  was: State,
+  state: State,
+  plan: Plan,
+  larger: Plan,
+  phone: Text,
+  id: PieceId,
+) {
+  require has_begun(state, was, phone, id), was.is_wanted(id), was.offers(phone, id)
+  require fits(state, plan), share_of(plan, phone).size <= pieces.max_pieces
+  require identical(larger, with_piece(plan, phone, id))
+  claim fits(was, larger)
+  claim every group: Group {
+    every piece: PieceId {
+      gives(was, larger, group, piece) == (gives(state, plan, group, piece) or piece == id)
+    }
+  }
+
+  prove every name: Text {
+    every piece: PieceId {
+      share_of(larger, name).has(piece)
+        == (share_of(plan, name).has(piece) or (name == phone and piece == id))
+    }
+  }
+}
+
+// The piece's record was chosen, and needing one piece fewer can only move it up the order. So each
+// record that was passed over still has the same ones before it, and perhaps one more.
+proof fn rest_is_chosen(
+  was: State,
+  earlier: Plan,
+  state: State,
+  plan: Plan,
+  phone: Text,
+  id: PieceId,
+) {
+  require has_begun(state, was, phone, id), was.is_wanted(id), was.offers(phone, id)
+  require has_chosen_records(was, earlier), gives(was, earlier, :everyone, id)
+  require every piece: PieceId {
+    gives(state, plan, :everyone, piece) == (gives(was, earlier, :everyone, piece) and piece != id)
+  }
+
+  claim has_chosen_records(state, plan) and finishes(state, plan, id)
+
+  prove every piece: PieceId { choice.need_of(state, piece) <= choice.need_of(was, piece) } by {
+    choice.needs_no_more(state, was, piece)
+  }
+
+  prove every piece: PieceId {
+    if gives(was, earlier, :everyone, piece) { finishes(state, plan, piece) }
+  } by {
+    prove finishes(was, earlier, piece)
+  }
+
+  prove every passed: PieceId {
+    if state.is_wanted(passed) and not gives(state, plan, :everyone, passed) {
+      is_out_of_reach(state, plan, passed)
+    }
+  } by {
+    prove finishes(was, earlier, id) and is_out_of_reach(was, earlier, passed)
+    prove not was.is_wanted_with(id, passed)
+    choice.needs_no_more(was, state, passed)
+    prove every other: Plan {
+      if fits(state, other) and finishes(state, other, passed) {
+        any dropped: PieceId {
+          gives(state, plan, :everyone, dropped)
+            and not gives(state, other, :everyone, dropped)
+            and choice.is_no_later(state, dropped, passed)
+        }
+      }
+    } by {
+      share_is_small(share_of(other, phone))
+      larger = with_piece(other, phone, id)
+      piece_goes_back(was, state, other, larger, phone, id)
+      prove finishes(was, larger, passed)
     }
   }
 }

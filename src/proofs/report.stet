@@ -16,13 +16,14 @@ spec fn is_assigned_truly(state: State, shares: Plan, assigned: Map<PieceId, Rea
 }
 
 spec fn is_survey_of(state: State, survey: Survey) -> Bool {
-  (every phone: Text {
-    every id: PieceId {
-      lists_holder(survey.holdings, phone, id) == state.offers(phone, id)
-        and lists_damage(survey.holdings, phone, id)
-          == (state.has_token(phone) and state.has_damaged(phone, id))
-    }
-  })
+  survey.aim == state.aim
+    and (every phone: Text {
+      every id: PieceId {
+        lists_holder(survey.holdings, phone, id) == state.offers(phone, id)
+          and lists_damage(survey.holdings, phone, id)
+            == (state.has_token(phone) and state.has_damaged(phone, id))
+      }
+    })
     and is_assigned_truly(state, survey.shares, survey.assigned)
     and every phone: Text {
       every id: PieceId {
@@ -44,9 +45,11 @@ spec fn lists_damage(holdings: [(Text, Holdings)], phone: Str, id: PieceId) -> B
 spec fn is_read_from(survey: Survey, id: PieceId, reason: Reason) -> Bool {
   if survey.assigned.get(id) is some(assigned) { return reason == assigned }
   match reason.standing {
-    :short => reason.phones.size > 0 and every phone: Text {
-      reason.phones.has(phone) == lists_holder(survey.holdings, phone, id)
-    }
+    :short | :deferred => reason.phones.size > 0
+      and (reason.standing is :deferred) == (survey.aim is :whole)
+      and every phone: Text {
+        reason.phones.has(phone) == lists_holder(survey.holdings, phone, id)
+      }
     :damaged | :unheld => (reason.phones.size > 0) == (reason.standing is :damaged)
       and every phone: Text {
         not lists_holder(survey.holdings, phone, id)
@@ -73,6 +76,11 @@ proof fn reason_is_true(state: State, survey: Survey, id: PieceId, reason: Reaso
       prove every phone in reason.phones { is_used_up(state, shares, phone) } by {
         plan.leaves_no_room(state, shares, :everyone, phone, id)
       }
+    }
+
+    if reason.standing is :deferred {
+      prove state.is_wanted(id) and not plan.gives(state, shares, :everyone, id)
+      prove plan.has_chosen_records(state, shares)
     }
 
     if reason.standing is :away {

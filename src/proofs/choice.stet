@@ -1,0 +1,179 @@
+// Why the records' turns follow the order, and why the flow covers all that was chosen.
+part of choice
+
+spec fn are_turns(state: State, ids: [PieceId], turns: [Size]) -> Bool {
+  turns.size == ids.size and every a, first in ids {
+    every b, second in ids {
+      (turns[a] == turns[b]) == state.is_wanted_with(first, second)
+        and if turns[a] <= turns[b] { is_no_later(state, first, second) }
+    }
+  }
+}
+
+spec fn key_for(state: State, name: RecordName, needed: Int) -> Int {
+  if state.ranks.row(name) is some(rank) { return rank - pieces.max_pieces }
+  needed * pieces.max_pieces + (state.records.row(name)?.first_piece else 0)
+}
+
+proof fn need_is_counted(state: State, id: PieceId, end: Int) {
+  claim need_below(state, id, end) >= 0
+  decreases end
+
+  if end > 0 { need_is_counted(state, id, end - 1) }
+}
+
+proof fn keys_are_in_order(
+  state: State,
+  first: PieceId,
+  second: PieceId,
+  name: RecordName,
+  other: RecordName,
+) {
+  require state.missing.row(first)?.record == name, state.missing.row(second)?.record == other
+  claim if key_for(state, name, need_of(state, first))
+      <= key_for(state, other, need_of(state, second)) {
+    is_no_later(state, first, second)
+  }
+
+  need_is_counted(state, first, pieces.max_pieces)
+  need_is_counted(state, second, pieces.max_pieces)
+}
+
+spec fn listed_below(state: State, ids: [PieceId], id: PieceId, end: Int) -> Int {
+  ids.count(other => other < end and state.is_wanted_with(id, other))
+}
+
+proof fn one_more_piece(state: State, ids: [PieceId], id: PieceId, last: PieceId) {
+  require flow.has_no_repeats(ids)
+  claim listed_below(state, ids, id, last + 1)
+    == listed_below(state, ids, id, last)
+      + if ids.has(last) and state.is_wanted_with(id, last) { 1 } else { 0 }
+
+  if ids.size > 0 { one_more_piece(state, ids[..ids.size - 1], id, last) }
+}
+
+proof fn all_are_listed(state: State, ids: [PieceId], id: PieceId, end: Int) {
+  require lists_wanted(state, ids), 0 <= end <= pieces.max_pieces
+  claim listed_below(state, ids, id, end) == need_below(state, id, end)
+  decreases end
+
+  if end > 0 {
+    all_are_listed(state, ids, id, end - 1)
+    one_more_piece(state, ids, id, end - 1)
+  }
+}
+
+proof fn names_are_listed(
+  state: State,
+  ids: [PieceId],
+  names: [RecordName],
+  id: PieceId,
+  name: RecordName,
+) {
+  require names.size == ids.size
+  require every at, other in ids { state.is_wanted_with(id, other) == (names[at] == name) }
+  claim names.count_of(name) == listed_below(state, ids, id, pieces.max_pieces)
+
+  if ids.size > 0 {
+    names_are_listed(state, ids[..ids.size - 1], names[..ids.size - 1], id, name)
+  }
+}
+
+proof fn count_is_need(
+  state: State,
+  ids: [PieceId],
+  names: [RecordName],
+  id: PieceId,
+  name: RecordName,
+) {
+  require lists_wanted(state, ids), names.size == ids.size, state.missing.row(id)?.record == name
+  require every at, other in ids { state.missing.row(other)?.record == names[at] }
+  claim names.count_of(name) == need_of(state, id)
+
+  names_are_listed(state, ids, names, id, name)
+  all_are_listed(state, ids, id, pieces.max_pieces)
+}
+
+// A record that wants only pieces that it wanted before needs no more than it did.
+pub proof fn needs_no_more(state: State, was: State, id: PieceId) {
+  require every other: PieceId {
+    if state.is_wanted_with(id, other) { was.is_wanted_with(id, other) }
+  }
+
+  claim need_of(state, id) <= need_of(was, id)
+
+  needs_no_more_below(state, was, id, pieces.max_pieces)
+}
+
+proof fn needs_no_more_below(state: State, was: State, id: PieceId, end: Int) {
+  require every other: PieceId {
+    if state.is_wanted_with(id, other) { was.is_wanted_with(id, other) }
+  }
+
+  claim need_below(state, id, end) <= need_below(was, id, end)
+  decreases end
+
+  if end > 0 { needs_no_more_below(state, was, id, end - 1) }
+}
+
+spec fn is_narrowed(full: Problem, narrowed: Problem, chosen: [Size?]) -> Bool {
+  narrowed.phones == full.phones
+    and narrowed.holders.size == chosen.size
+    and full.holders.size == chosen.size
+    and every at, sender in chosen {
+      if sender is none {
+        narrowed.holders[at].size == 0
+      } else {
+        narrowed.holders[at] == full.holders[at]
+      }
+    }
+}
+
+proof fn narrowing_keeps(full: Problem, narrowed: Problem, chosen: [Size?], senders: [Size?]) {
+  require is_narrowed(full, narrowed, chosen)
+  claim flow.is_possible(narrowed, senders)
+    == (flow.is_possible(full, senders) and is_within(senders, chosen))
+  claim flow.covered_now(narrowed, senders) == flow.covered_now(full, senders)
+  claim if flow.is_possible(narrowed, senders) and flow.is_about_even(narrowed, senders) {
+    flow.is_about_even(full, senders)
+  }
+}
+
+proof fn covers_as_many(senders: [Size?], chosen: [Size?]) {
+  require is_within(senders, chosen)
+  claim flow.covered(senders) <= flow.covered(chosen)
+  claim if flow.covered(chosen) <= flow.covered(senders) { is_within(chosen, senders) }
+
+  if senders.size > 0 {
+    covers_as_many(senders[..senders.size - 1], chosen[..senders.size - 1])
+  }
+}
+
+proof fn turns_give_choice(
+  state: State,
+  ids: [PieceId],
+  problem: Problem,
+  turns: [Size],
+  chosen: [Size?],
+  senders: [Size?],
+) {
+  require are_turns(state, ids, turns), chosen.size == ids.size
+  require is_within(senders, chosen), is_within(chosen, senders)
+  require every a, first in turns {
+    every b, second in turns {
+      first != second or (chosen[a] is none) == (chosen[b] is none)
+    }
+  }
+
+  require every at, turn in turns {
+    chosen[at] is not none or matching.is_blocked(problem, turns, chosen, turn)
+  }
+
+  claim is_choice(state, ids, problem, senders)
+
+  prove every at, id in ids {
+    if matching.is_blocked(problem, turns, chosen, turns[at]) {
+      is_blocked(state, ids, problem, senders, id)
+    }
+  }
+}
