@@ -23,7 +23,7 @@ pub spec fn is_sound(state: State) -> Bool {
     }
 }
 
-spec fn has_piece(record: Record, id: Int) -> Bool {
+pub spec fn has_piece(record: Record, id: Int) -> Bool {
   record.first_piece <= id < record.first_piece + record.digests.size
 }
 

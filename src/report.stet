@@ -2,8 +2,9 @@
 part outlook, proofs/report
 
 import server/store
-import ./pieces { PieceId, RecordName }
+import ./pieces { PieceId, Record, RecordName }
 import ./plan { Plan }
+import ./records
 import ./state { Aim, Holdings, State }
 
 type Standing =

@@ -104,3 +104,51 @@ proof fn longer_run_lists_more(shorter: [Run], runs: [Run], id: PieceId) {
     if is_listed(shorter, other) { is_listed(runs, other) }
   }
 }
+
+spec fn is_unoffered(survey: Survey, id: PieceId) -> Bool {
+  not survey.assigned.has(id) and every phone: Text { not lists_holder(survey.holdings, phone, id) }
+}
+
+spec fn has_only_senders(survey: Survey) -> Bool {
+  every id: PieceId {
+    if survey.assigned.get(id) is some(reason) { reason.standing is :sending | :planned | :away }
+  }
+}
+
+spec fn is_judged_from(survey: Survey, ids: [PieceId], verdict: Verdict) -> Bool {
+  if survey.aim is :whole and has_only_senders(survey) {
+    (verdict is :unheld) == (any id in ids { is_unoffered(survey, id) })
+      and (verdict is :chosen) == every id in ids { survey.assigned.has(id) }
+  }
+}
+
+proof fn verdict_is_true(
+  state: State,
+  survey: Survey,
+  record: Record,
+  ids: [PieceId],
+  verdict: Verdict,
+) {
+  require is_survey_of(state, survey), state.aim is :whole, is_judged_from(survey, ids, verdict)
+  require every id: PieceId {
+    ids.has(id) == (records.has_piece(record, id) and state.missing.row(id) is not none)
+  }
+
+  claim if plan.is_best(state, survey.shares) {
+    is_true_verdict(state, survey.shares, record, verdict)
+  }
+
+  shares: Plan = survey.shares
+  if plan.is_best(state, shares) {
+    prove plan.fits(state, shares) and has_only_senders(survey)
+    prove every id in ids {
+      survey.assigned.has(id)
+        == (not state.is_wanted(id) or plan.gives(state, shares, :everyone, id))
+    }
+
+    prove every id in ids {
+      is_unoffered(survey, id)
+        == (state.is_wanted(id) and every phone: Text { not state.offers(phone, id) })
+    }
+  }
+}
