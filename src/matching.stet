@@ -38,6 +38,7 @@ pub spec fn is_blocked(problem: Problem, turns: [Size], senders: [Size?], turn: 
 // it together with the earlier groups that did, and otherwise none of its pieces does.
 pub fn choose(problem: Problem, turns: [Size], turn_count: Size) -> List<Size?> {
   proved require turns.size == problem.holders.size and every turn in turns { turn < turn_count }
+  claim terminates
   claim flow.is_possible(problem, result)
   claim every a, first in turns {
     every b, second in turns {
@@ -147,8 +148,9 @@ fn Matching.add(edit self, problem: Problem, piece: Size) -> Bool {
 
   claim result or has_no_room_for(problem, old @senders, [piece])
 
-  var reached = copy @holders[piece], queue = copy problem.holders[piece], done: Size = 0
-  var via = List.filled(problem.phones.size, piece)
+  var reached = copy @holders[piece], done: Size = 0
+  var queue = reached.list(), via = List.filled(problem.phones.size, piece)
+  spec var depths = List.filled(problem.phones.size, 0)
   while done < queue.size {
     invariant is_sound(problem, self) and identical(@senders, old @senders)
     invariant is_trail(problem, @senders, reached, via, piece)
@@ -156,10 +158,14 @@ fn Matching.add(edit self, problem: Problem, piece: Size) -> Bool {
     invariant every other: Size { reached.has(other) == queue.has(other) }
     invariant done <= queue.size
       and every at in 0..done { is_dead_end(problem, @senders, reached, queue[at]) }
+    invariant flow.has_no_repeats(queue) and leads_back(@senders, reached, via, depths, done)
+    invariant every depth in depths { 0 <= depth <= done }
+    decreases problem.phones.size - done
 
+    proof pigeonhole_in_range(queue, phone => phone, 0, problem.phones.size)
     phone = queue[done]
     if @loads[phone] < problem.phones[phone].room {
-      @pass_back(proof_only(problem), proof_only(reached), via, proof_only(piece), phone)
+      @pass_back(proof_only(problem), proof_only(Trail { piece, reached, depths }), via, phone)
       return true
     }
 
@@ -175,7 +181,10 @@ fn Matching.add(edit self, problem: Problem, piece: Size) -> Bool {
         if earlier.has(other) { reached.has(other) }
       }
 
-      invariant done < queue.size and queue[done] == phone
+      invariant done < queue.size and queue[done] == phone and depths[phone] <= done
+      invariant flow.has_no_repeats(queue) and leads_back(@senders, reached, via, depths, done + 1)
+      invariant every depth in depths { 0 <= depth <= done + 1 }
+      invariant every i in seen..takers.size { not reached.has(takers[i]) }
       invariant every at in 0..done { is_dead_end(problem, @senders, earlier, queue[at]) }
       invariant every other, sender in @senders {
         if sender == phone {
@@ -186,6 +195,7 @@ fn Matching.add(edit self, problem: Problem, piece: Size) -> Bool {
       }
 
       via[taker] = @piece_to_move(proof_only(problem), phone, taker) else continue
+      spec depths[taker] = done + 1
       reached.add(taker)
       queue.push(taker)
     }
@@ -216,6 +226,7 @@ fn Matching.piece_to_move(
 
   while @cursors[giver][taker] < @given[giver].size {
     invariant is_sound(problem, self)
+    decreases @given[giver].size - @cursors[giver][taker]
 
     piece = @given[giver][@cursors[giver][taker]]
     if @senders[piece] == giver and @holders[piece].has(taker) { return piece }
@@ -230,25 +241,31 @@ fn Matching.piece_to_move(
 fn Matching.pass_back(
   edit self,
   problem: ProofOnly<Problem>,
-  reached: ProofOnly<BitSet>,
+  trail: ProofOnly<Trail>,
   via: [Size],
-  new: ProofOnly<Size>,
   last: Size,
 ) {
-  proved require is_sound(problem, self) and is_trail(problem, @senders, reached, via, new)
-  proved require reached.has(last) and @loads[last] < problem.phones[last].room
+  proved require is_sound(problem, self)
+    and is_trail(problem, @senders, trail.reached, via, trail.piece)
+  proved require trail.reached.has(last) and @loads[last] < problem.phones[last].room
+  proved require trail.depths.size == via.size
+    and leads_back(@senders, trail.reached, via, trail.depths, trail.depths[last])
   claim is_sound(problem, self)
   claim every other in 0..@senders.size {
-    is_sent(@senders, other) == (is_sent(old @senders, other) or other == new)
+    is_sent(@senders, other) == (is_sent(old @senders, other) or other == trail.piece)
   }
 
   var taker = last
   loop {
-    invariant is_sound(problem, self) and is_trail(problem, @senders, reached, via, new)
-    invariant reached.has(taker) and @loads[taker] < problem.phones[taker].room
+    invariant is_sound(problem, self)
+      and is_trail(problem, @senders, trail.reached, via, trail.piece)
+    invariant trail.reached.has(taker) and @loads[taker] < problem.phones[taker].room
     invariant every other in 0..@senders.size {
       is_sent(@senders, other) == is_sent(old @senders, other)
     }
+
+    invariant leads_back(@senders, trail.reached, via, trail.depths, trail.depths[taker])
+    decreases trail.depths[taker]
 
     piece = via[taker]
     giver = @senders[piece]

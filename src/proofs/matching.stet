@@ -86,6 +86,27 @@ spec fn is_trail(
   }
 }
 
+// What a search for room for `piece` has found. A phone is deeper than the one it was reached from.
+spec data Trail { piece: Int, reached: BitSet, depths: List<Int> }
+
+// From any phone that's no deeper than `limit`, following `via` leads to a shallower one.
+spec fn leads_back(
+  senders: [Size?],
+  reached: BitSet,
+  via: [Size],
+  depths: [Int],
+  limit: Int,
+) -> Bool {
+  depths.size == via.size and every phone, depth in depths {
+    depth >= 0
+      and if reached.has(phone)
+          and depth <= limit
+          and senders.get(via[phone]) is some(some(giver)) {
+            giver < depths.size and depths[giver] < depth
+          }
+  }
+}
+
 spec fn is_reached(reached: BitSet, end: Int, sender: Size?) -> Bool {
   sender is some(phone) and phone < end and reached.has(phone)
 }
