@@ -94,19 +94,12 @@ pub fn assign(state: State, ids: [PieceId], take problem: Problem) -> List<Size?
   (turns, turn_count) = turns_of(state, ids)
   chosen = matching.choose(problem, turns, turn_count)
   narrowed = narrow(problem, chosen)
+
+  // `chosen` shows that these pieces can all be covered, so the flow covers them too. It shares
+  // them out afresh, since the matching takes no account of who's present.
   senders = flow.assign(narrowed)
-  proof narrowing_keeps(full, narrowed, chosen, chosen)
   proof narrowing_keeps(full, narrowed, chosen, senders)
-  proof covers_as_many(senders, chosen)
   proof turns_give_choice(state, ids, full, turns, chosen, senders)
-  prove every other: List<Size?> {
-    if flow.is_possible(full, other) and is_within(other, senders) {
-      flow.covered(other) <= flow.covered(senders)
-        and flow.covered_now(full, other) <= flow.covered_now(full, senders)
-    }
-  } by {
-    narrowing_keeps(full, narrowed, chosen, other)
-  }
 
   senders
 }

@@ -57,13 +57,7 @@ pub fn choose(problem: Problem, turns: [Size], turn_count: Size) -> List<Size?> 
   }
 
   for now, group in groups {
-    invariant is_sound(problem, matching)
     invariant every piece, turn in turns { turn < now or matching.senders[piece] is none }
-    invariant every a, first in turns {
-      every b, second in turns {
-        first != second or (matching.senders[a] is none) == (matching.senders[b] is none)
-      }
-    }
 
     invariant every piece, turn in turns {
       turn >= now
@@ -77,10 +71,6 @@ pub fn choose(problem: Problem, turns: [Size], turn_count: Size) -> List<Size?> 
       if is_blocked(problem, turns, earlier, turn) {
         is_blocked(problem, turns, matching.senders, turn)
       }
-    }
-
-    prove if has_no_room_for(problem, earlier, group) {
-      is_blocked(problem, turns, matching.senders, now)
     }
   }
 
@@ -114,7 +104,6 @@ fn Matching.add_group(edit self, problem: Problem, group: [Size]) {
       and every piece in group { not is_sent(@senders, piece) })
 
   for at, piece in group {
-    invariant is_sound(problem, self)
     invariant every other in 0..@senders.size {
       is_sent(@senders, other) == (is_sent(old @senders, other) or group[..at].has(other))
     }
@@ -124,7 +113,6 @@ fn Matching.add_group(edit self, problem: Problem, group: [Size]) {
     // The pieces that moved to make room can stay where they are.
     prove has_no_room_for(problem, old @senders, group)
     for done, added in group[..at] {
-      invariant is_sound(problem, self)
       invariant every other in 0..@senders.size {
         is_sent(@senders, other)
           == (is_sent(old @senders, other) or any i in done..at { group[i] == other })
@@ -152,10 +140,7 @@ fn Matching.add(edit self, problem: Problem, piece: Size) -> Bool {
   var queue = reached.list(), via = List.filled(problem.phones.size, piece)
   spec var depths = List.filled(problem.phones.size, 0)
   while done < queue.size {
-    invariant is_sound(problem, self) and identical(@senders, old @senders)
-    invariant is_trail(problem, @senders, reached, via, piece)
-      and is_enclosed(problem, reached, piece)
-    invariant every other: Size { reached.has(other) == queue.has(other) }
+    // If the queue runs out, this is true of every phone that was reached, so there's no room.
     invariant done <= queue.size
       and every at in 0..done { is_dead_end(problem, @senders, reached, queue[at]) }
     invariant flow.has_no_repeats(queue) and leads_back(@senders, reached, via, depths, done)
@@ -183,7 +168,6 @@ fn Matching.add(edit self, problem: Problem, piece: Size) -> Bool {
 
       invariant done < queue.size and queue[done] == phone and depths[phone] <= done
       invariant flow.has_no_repeats(queue) and leads_back(@senders, reached, via, depths, done + 1)
-      invariant every depth in depths { 0 <= depth <= done + 1 }
       invariant every i in seen..takers.size { not reached.has(takers[i]) }
       invariant every at in 0..done { is_dead_end(problem, @senders, earlier, queue[at]) }
       invariant every other, sender in @senders {
@@ -200,7 +184,6 @@ fn Matching.add(edit self, problem: Problem, piece: Size) -> Bool {
       queue.push(taker)
     }
 
-    prove is_dead_end(problem, @senders, reached, phone)
     done += 1
   }
 
@@ -225,7 +208,6 @@ fn Matching.piece_to_move(
   }
 
   while @cursors[giver][taker] < @given[giver].size {
-    invariant is_sound(problem, self)
     decreases @given[giver].size - @cursors[giver][taker]
 
     piece = @given[giver][@cursors[giver][taker]]
@@ -259,7 +241,6 @@ fn Matching.pass_back(
   loop {
     invariant is_sound(problem, self)
       and is_trail(problem, @senders, trail.reached, via, trail.piece)
-    invariant trail.reached.has(taker) and @loads[taker] < problem.phones[taker].room
     invariant every other in 0..@senders.size {
       is_sent(@senders, other) == is_sent(old @senders, other)
     }

@@ -134,8 +134,6 @@ pub proof fn covers_all_if_any_does(state: State, plan: Plan, other: Plan) {
   }
 
   prove includes(state, :everyone, other, plan)
-  prove every id: PieceId { finishes(state, other, id) }
-  prove every id: PieceId { not is_out_of_reach(state, plan, id) }
 }
 
 // The phones can cover the rest of this piece's record.
@@ -154,7 +152,6 @@ pub proof fn first_record_is_chosen(state: State, plan: Plan, id: PieceId) {
 
   claim finishes(state, plan, id)
 
-  prove fits(state, plan) and has_chosen_records(state, plan)
   prove not is_out_of_reach(state, plan, id)
 }
 

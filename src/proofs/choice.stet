@@ -15,13 +15,6 @@ spec fn key_for(state: State, name: RecordName, needed: Int) -> Int {
   needed * pieces.max_pieces + (state.records.row(name)?.first_piece else 0)
 }
 
-proof fn need_is_counted(state: State, id: PieceId, end: Int) {
-  claim need_below(state, id, end) >= 0
-  decreases end
-
-  if end > 0 { need_is_counted(state, id, end - 1) }
-}
-
 proof fn keys_are_in_order(
   state: State,
   first: PieceId,
@@ -34,22 +27,10 @@ proof fn keys_are_in_order(
       <= key_for(state, other, need_of(state, second)) {
     is_no_later(state, first, second)
   }
-
-  need_is_counted(state, first, pieces.max_pieces)
-  need_is_counted(state, second, pieces.max_pieces)
 }
 
 spec fn listed_below(state: State, ids: [PieceId], id: PieceId, end: Int) -> Int {
   ids.count(other => other < end and state.is_wanted_with(id, other))
-}
-
-proof fn one_more_piece(state: State, ids: [PieceId], id: PieceId, last: PieceId) {
-  require flow.has_no_repeats(ids)
-  claim listed_below(state, ids, id, last + 1)
-    == listed_below(state, ids, id, last)
-      + if ids.has(last) and state.is_wanted_with(id, last) { 1 } else { 0 }
-
-  if ids.size > 0 { one_more_piece(state, ids[..ids.size - 1], id, last) }
 }
 
 proof fn all_are_listed(state: State, ids: [PieceId], id: PieceId, end: Int) {
@@ -57,10 +38,7 @@ proof fn all_are_listed(state: State, ids: [PieceId], id: PieceId, end: Int) {
   claim listed_below(state, ids, id, end) == need_below(state, id, end)
   decreases end
 
-  if end > 0 {
-    all_are_listed(state, ids, id, end - 1)
-    one_more_piece(state, ids, id, end - 1)
-  }
+  if end > 0 { all_are_listed(state, ids, id, end - 1) }
 }
 
 proof fn names_are_listed(
@@ -101,19 +79,6 @@ pub proof fn needs_no_more(state: State, was: State, id: PieceId) {
   }
 
   claim need_of(state, id) <= need_of(was, id)
-
-  needs_no_more_below(state, was, id, pieces.max_pieces)
-}
-
-proof fn needs_no_more_below(state: State, was: State, id: PieceId, end: Int) {
-  require every other: PieceId {
-    if state.is_wanted_with(id, other) { was.is_wanted_with(id, other) }
-  }
-
-  claim need_below(state, id, end) <= need_below(was, id, end)
-  decreases end
-
-  if end > 0 { needs_no_more_below(state, was, id, end - 1) }
 }
 
 spec fn is_narrowed(full: Problem, narrowed: Problem, chosen: [Size?]) -> Bool {
@@ -139,16 +104,6 @@ proof fn narrowing_keeps(full: Problem, narrowed: Problem, chosen: [Size?], send
   }
 }
 
-proof fn covers_as_many(senders: [Size?], chosen: [Size?]) {
-  require is_within(senders, chosen)
-  claim flow.covered(senders) <= flow.covered(chosen)
-  claim if flow.covered(chosen) <= flow.covered(senders) { is_within(chosen, senders) }
-
-  if senders.size > 0 {
-    covers_as_many(senders[..senders.size - 1], chosen[..senders.size - 1])
-  }
-}
-
 proof fn turns_give_choice(
   state: State,
   ids: [PieceId],
@@ -170,10 +125,4 @@ proof fn turns_give_choice(
   }
 
   claim is_choice(state, ids, problem, senders)
-
-  prove every at, id in ids {
-    if matching.is_blocked(problem, turns, chosen, turns[at]) {
-      is_blocked(state, ids, problem, senders, id)
-    }
-  }
 }

@@ -142,7 +142,6 @@ proof fn full_phones_carry_most(
   if end > 0 {
     full_phones_carry_most(problem, reached, ours, other, end - 1)
     one_more_phone(reached, end - 1, ours)
-    one_more_phone(reached, end - 1, other)
   }
 }
 

@@ -178,10 +178,6 @@ proof fn choice_has_chosen_records(
       )
     }
   }
-
-  prove every at, id in ids {
-    if senders[at] is not none { finishes(state, plan, id) }
-  }
 }
 
 proof fn no_plan_adds_to_flow(
@@ -323,9 +319,6 @@ proof fn choice_stands(was: State, earlier: Plan, state: State, plan: Plan) {
 
   prove every id: PieceId {
     if was.is_wanted(id) { choice.need_of(state, id) == choice.need_of(was, id) }
-  } by {
-    choice.needs_no_more(state, was, id)
-    choice.needs_no_more(was, state, id)
   }
 
   prove every id: PieceId {
@@ -342,16 +335,9 @@ proof fn choice_stands(was: State, earlier: Plan, state: State, plan: Plan) {
         }
       }
     } by {
-      prove gives(state, other, :everyone, id) and fits(was, other)
       prove was.is_wanted(id)
       prove is_out_of_reach(was, earlier, id) and finishes(was, other, id)
     }
-  }
-
-  prove every id: PieceId {
-    if gives(state, plan, :everyone, id) { finishes(state, plan, id) }
-  } by {
-    prove was.is_wanted(id) and finishes(was, earlier, id)
   }
 }
 
@@ -390,9 +376,7 @@ pub proof fn leaves_no_room(state: State, plan: Plan, group: Group, phone: Text,
   if not gives(state, plan, group, id) and share_of(plan, phone).size < state.room_left(phone) {
     share_is_small(share_of(plan, phone))
     other = with_piece(plan, phone, id)
-    prove fits(state, other)
     prove keeps_to(state, plan, other)
-    prove includes(state, group, other, plan)
   }
 }
 

@@ -78,11 +78,6 @@ proof fn reason_is_true(state: State, survey: Survey, id: PieceId, reason: Reaso
       }
     }
 
-    if reason.standing is :deferred {
-      prove state.is_wanted(id) and not plan.gives(state, shares, :everyone, id)
-      prove plan.has_chosen_records(state, shares)
-    }
-
     if reason.standing is :away {
       prove every phone: Text {
         if state.is_present(phone) and state.offers(phone, id) { is_used_up(state, shares, phone) }
