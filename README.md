@@ -8,7 +8,7 @@ A TCP server that collects a district's receipt photographs from the clerks' pho
     TOKENS=office:office-secret-0123456,ama:ama-secret-0123456,kofi:kofi-secret-0123456 \
       tmp/main --listen 127.0.0.1:7070 --piece-size 4
 
-`TOKENS` has a name and a token for each phone, and for `office`, which alone may read the records. Use random tokens, and put a TLS proxy or a VPN in front, since nothing is encrypted. `--data` is the folder that holds one upload (`data` by default). `--piece-size` is 16384 by default, and can't change once there's a record. Slow links need a smaller piece size, because a piece that's still arriving two minutes after its `SEND` is late, and another owner may pay for it too.
+`TOKENS` has a name and a token for each phone, and for `office`, which alone may read the records and set the aim. Use random tokens, and put a TLS proxy or a VPN in front, since nothing is encrypted. `--data` is the folder that holds one upload (`data` by default). `--piece-size` is 16384 by default, and can't change once there's a record. Slow links need a smaller piece size, because a piece that's still arriving two minutes after its `SEND` is late, and another owner may pay for it too.
 
 If a phone is lost, take its name out of `TOKENS` and restart. It then has no part in the plan, and `MISSING` and `STATUS` go by the other phones alone, so a piece that only it held is `unheld`. The records that it described and the pieces that it sent stay. So do what it holds, its damaged copies, its limit and what it has spent. If its name comes back, with the old token or a new one, it counts again from that startup and carries on from where it was.
 
@@ -28,6 +28,14 @@ call office 'GET a.jpg'                           # OK 10, 62kg cocoa
 
 Piece 0 moves from Ama to Kofi, because only Ama has piece 2. `Phone` in test/district.py is a whole client.
 
+## Choosing an aim
+
+An upload starts with the aim `pieces`, which brings in as many pieces as the allowances can pay for. That serves better when the phones can cover everything, or soon will: if more clerks or more allowance are on the way, no room sits idle meanwhile, and a phone that calls just once gives all that it can.
+
+`whole` serves better when the allowances won't stretch, or the office needs certain receipts first. It only asks for pieces of records that can be finished, even if that leaves allowance unspent. In one trial, 30 clerks could spare half the bytes of 600 photographs, and `pieces` finished 268 where `whole` finished 397. It counts on phones that are away, so a record can still be left unfinished if one of them never returns. `OUTLOOK` shows what it would choose, before the office decides.
+
+A piece is *needed* if it's missing and isn't on its way. Under `whole`, the unfinished records are taken in order: the named ones as given, then those with the fewest needed pieces, with a tie going to the one described first. A record is *chosen* if the phones that have tokens can cover its needed pieces together with those of every record chosen before it. Otherwise it's passed over. The plan has just the chosen records' needed pieces, and a phone sends those of the named records first.
+
 ## The protocol
 
 A request is a line of words, and gets one reply. After `HELLO`, empty lines are skipped. `pieces` are numbers and runs, as in `0-11 40`.
@@ -43,9 +51,12 @@ A request is a line of words, and gets one reply. After `HELLO`, empty lines are
 | | `AGAIN` | There was none. This comes when that changes, or after 30 seconds. Send `NEXT` again, or leave. |
 | | `DONE` | No piece is missing. |
 | `PIECE`, and then `size` bytes | `OK remaining` or `DAMAGED remaining` | Answers a `SEND`. After `OK`, the piece is on disk. |
-| `STATUS` | `OK received=2 sending=1 …` | Counts the pieces. |
+| `STATUS` | `OK received=2 sending=1 …` | Counts the pieces. Under `whole`, it ends with `deferred=n`. |
 | `MISSING [from-piece]` | `OK n`, and n lines of `pieces record standing phone…` | Explains the missing pieces. |
 | `LIST [after-name]` | `OK n`, and n lines of `record size pieces-missing` | Lists the records. |
+| `AIM pieces`, `AIM whole [name…]` | `OK` | Lets the office set the aim, and replaces any earlier names. It's kept through a restart. |
+| `AIM` | `OK pieces` or `OK whole name…` | Shows the aim. |
+| `OUTLOOK [after-name]` | `OK n`, and n lines of `record pieces-missing verdict` | Lists the unfinished records. The verdict is `chosen`, or `unheld` if nobody offers one of its needed pieces, or else `short`. Under `pieces`, it's what a bare `AIM whole` would give. |
 | `GET name` | `OK size`, the bytes and a newline | Gives the office an assembled record. |
 | `BYE` | `OK` | Closes the connection. |
 
@@ -56,7 +67,8 @@ After `DAMAGED`, a phone isn't asked for that piece until it offers it again, ev
 | `sending` | It's on its way. | Its sender |
 | `planned` | It's in the share of a phone that's asking for work. | That phone |
 | `away` | It's in the share of a phone that isn't, and no phone that's here can take it on. | That phone |
-| `short` | Its holders have spent their allowances, or need the rest for other pieces. | Its holders |
+| `short` | Under `pieces`, its holders have spent their allowances, or need the rest for other pieces. | Its holders |
+| `deferred` | Under `whole`, its record is passed over. | Its holders |
 | `damaged` | Nobody offers it now, and a copy came damaged. | Those that sent one |
 | `unheld` | Nobody offers it. | |
 
@@ -64,7 +76,9 @@ If any holder of a `short` piece makes room for one piece more, the plan covers 
 
 A rejection is `ERR word`, and src/rejection.stet explains each word. The connection closes after `bad`, `token`, `busy`, `replaced`, `unasked` or `down`. After `down` or no reply, the request may or may not have taken effect, so connect again and carry on.
 
-An upload has at most 100,000 pieces of up to 256 KiB. A record is at most 16 MiB, and a line 256 KiB, which is about 4,000 digests. A listing stops at 1,000 lines. With 200 phones that each hold most of 100,000 pieces, the server needs about 300 MB, and each new plan holds other requests up for as much as a second or so. Each phone that arrives and each new `HAVE` can cause one, so if all 200 arrive at once, the last waits over a minute. There's no limit on a phone's pace, so one that keeps sending short `HAVE` lines or `STATUS` slows the others down.
+An upload has at most 100,000 pieces of up to 256 KiB. A record is at most 16 MiB, and a line 256 KiB, which is about 4,000 digests. A listing stops at 1,000 lines. With 200 phones that each hold most of 100,000 pieces, the server needs about 300 MB, and each new plan holds other requests up for as much as a second or so. A plan under `whole` took 0.1 to 0.7 seconds at that size, even with 50,000 records passed over. A page of `OUTLOOK` can cost as much, since it makes such a plan unless there's a current one. Each phone that arrives and each new `HAVE` can cause one, so if all 200 arrive at once, the last waits over a minute. There's no limit on a phone's pace, so one that keeps sending short `HAVE` lines, `STATUS` or `OUTLOOK` slows the others down.
+
+An upload that was begun before there were aims opens with the aim `pieces`. An earlier release may refuse the folder after that, so keep a copy if you might go back.
 
 ## What's proved
 
@@ -72,12 +86,14 @@ The numbers are those of the rules in NOTES.md. What's said of "every change" al
 
 - **What a phone is asked for (1, 2).** It's only asked for a missing piece that the server has it down as holding, and that its owner can still pay for. That's checked on every `NEXT` as well. `HAVE` and `LACK` change just the pieces that they name, and a damaged copy stops counting as held.
 - **Charges (2, 3).** Being asked costs exactly one piece, and a damaged piece gets nothing back. The only refund is of one piece, for a `LACK` of the piece that's still owed. `SPARE`, signing in and leaving forgive nothing, and no request touches another owner's allowance. The server only asks for a piece after checking that it isn't shutting down. Every change moves what's spent by one piece at most, and never raises it past the limit. That's checked on every save as well.
-- **The plan (4).** It gives each phone only missing pieces that it holds and can pay for, and gives no piece to two. It gives nothing to a phone that has no token. If the phones that have tokens can cover all the pieces that aren't already on their way, the plan covers them all. However it were rearranged, it couldn't take in another piece without dropping one, and nor could the shares of the phones that are present. That's true of a new plan, and every change either keeps it true or discards the plan. The flow calculation always finishes, without a panic, and leaves the present phones' shares about even.
-- **Work is handed out (4, 5).** A phone that has a token, and can pay for a piece that it holds, is only turned away if that piece has arrived, is on its way, or is in the share of another phone that's present. Signing out, signing in again or being found late ends a phone's presence, so its work is planned again.
+- **The plan (4).** It gives each phone only missing pieces that it holds and can pay for, and gives no piece to two. It gives nothing to a phone that has no token. If the phones that have tokens can cover all the pieces that aren't already on their way, the plan covers them all. However it were rearranged, it couldn't take in another piece without dropping one, and nor could the shares of the phones that are present. Under `whole`, that last sentence is about the chosen records' pieces. That's true of a new plan, and every change either keeps it true or discards the plan. The flow calculation always finishes, without a panic, and leaves the present phones' shares about even.
+- **Whole records (9, 10).** Under `whole`, the plan has all of a record's needed pieces or none. It only passes over a record if no plan could cover it together with the chosen records that come before it in the order. A phone is only asked for a piece if the phones can cover the rest of that record. All that is true of a kept plan too. The search that chooses the records always finishes.
+- **The aim.** Only a connection whose token was the office's sets it. It's accepted just if each name is a record's and none is repeated, and those names then come first, in the order given. A rejection changes nothing, and a new aim changes no charge, holding or piece, nor who is sending what.
+- **Work is handed out (4, 5).** A phone that has a token, and can pay for a piece that it holds, is only turned away if that piece has arrived, is on its way, is in the share of another phone that's present, or under `whole` belongs to a record that's passed over. Signing out, signing in again or being found late ends a phone's presence, so its work is planned again.
 - **Records (6).** A valid description is accepted if there's room for it. Every change leaves each piece either missing, with the digest, offset and size that its record gives it, or received, with that digest and size. Intact bytes for a missing piece are saved, and damaged ones never are. A record is assembled only when none of it is missing, and then has the size and all the digests that were described. A description or a saved piece is never changed or removed, which is checked on every save as well.
-- **Explanations (7).** The runs of pieces that `MISSING` works out give each piece its true record, standing and phones, and leave none out unless the page is full. A phone that has no token is never named as a holder, as having a share or for a damaged copy, and the standings leave it out. The holders of a `short` piece, and the present holders of an `away` one, have no room beyond their shares.
+- **Explanations (7).** The runs of pieces that `MISSING` works out give each piece its true record, standing and phones, and leave none out unless the page is full. A phone that has no token is never named as a holder, as having a share or for a damaged copy, and the standings leave it out. The holders of a `short` piece, and the present holders of an `away` one, have no room beyond their shares. A `deferred` piece's record can't be finished without dropping a piece of one that comes before it. Each verdict that `OUTLOOK` works out is true.
 - **Tokens (8).** Noting which names have tokens changes no limit, charge, holding, damaged copy, record or piece.
-- **Privacy.** A record is only assembled for a connection whose token was the office's. `STATUS`, `MISSING` and `LIST` can't read a photograph.
+- **Privacy.** A record is only assembled for a connection whose token was the office's. `STATUS`, `MISSING`, `LIST` and `OUTLOOK` can't read a photograph.
 
 These assume that Stet's store and its check of a token work as they say, and a digest only identifies a piece as well as SHA-256 does. The proofs about pieces and plans start from an empty upload, and nothing checks the saved rows again at startup. If the disk later damages a piece, `LIST` still calls its record whole, `GET` gets `ERR down`, and no phone is asked for it again. So keep a backup, or have the clerks keep their copies until the office has fetched them.
 
@@ -85,12 +101,13 @@ These assume that Stet's store and its check of a token work as they say, and a 
 
 The proofs stop at the connection. These are only tested:
 
-- Reading a request and writing its reply, including the words of a `SEND`, the lines and pages of a listing, and the counts in `STATUS`.
-- That a reply waits until its change is on disk, and that charges and pieces survive a crash, a power cut or a full disk.
+- Reading a request and writing its reply, including the words of a `SEND`, the lines and pages of a listing, the counts in `STATUS`, the reply to a bare `AIM`, and which records `OUTLOOK` lists, with their counts.
+- That a reply waits until its change is on disk, and that charges, pieces and the aim survive a crash, a power cut or a full disk.
 - That a paid-for piece is waited for during a shutdown, and that nobody is asked for more while the store can't save one.
 - That the phones which the server has down as having tokens are those in `TOKENS`, from each startup on.
 - Noticing that a phone has gone or is late, and waking one that's waiting for work.
-- That rare pieces go first, that a phone which finishes early helps the others, and that room for one piece more brings a `short` piece into the plan.
+- That the named records' pieces go first and then the rare ones, that a phone which finishes early helps the others, and that room for one piece more brings a `short` piece into the plan.
+- That choosing the records doesn't panic, and how long it takes.
 - That no other reply to a phone gives away what a photograph shows. `RECORD` and `PIECE` do tell it whether a guess is right.
 
-The commands are also compared with a model that tries every assignment, through random steps that include restarts, changes to `TOKENS` and pieces on replaced connections.
+The commands are also compared with a model that tries every assignment, through random steps that include restarts, changes to `TOKENS` and to the aim, and pieces on replaced connections.
