@@ -941,3 +941,18 @@ test "a look at the outlook leaves the plan for pieces as it is" {
     expect upload_one("ama") == "OK 0"
   })
 }
+
+test "phones that ask as the aim changes finish one record between them, and not half of each" {
+  with_receipts(() => {
+    for name in ["ama", "kofi"] { hold(name, "3-6", 4) }
+    sign_in("office")
+    expect send("office", "AIM whole b.jpg") == "OK"
+    replies = simulate(only: [], () => tasks.map(["ama", "office", "kofi"], name => {
+      send(name, if name == "office" { "AIM whole c.jpg" } else { "NEXT" })
+    }))
+
+    // Once a piece of b.jpg is paid for, there's no room left to finish c.jpg.
+    expect replies.sorted() == ["OK", "SEND 3 b.jpg 0 4", "SEND 4 b.jpg 4 4"]
+      or replies.sorted() == ["OK", "SEND 5 c.jpg 0 4", "SEND 6 c.jpg 4 4"]
+  })
+}
