@@ -1,7 +1,7 @@
 # Notes
 
 ## Open questions
-- Under `whole`, when the present phones can't take on all of the chosen pieces, should they take the named records' first? The ticket orders each phone's share, but not who gets which piece. So a named record may wait for a phone that's away, while a present holder spends its allowance on another chosen record.
+None.
 
 ## Rules that must always hold
 1. My phone is never asked for a piece that it lacks.
@@ -14,6 +14,7 @@
 8. Taking my phone's token away and giving it back never changes what I have spent or may spend.
 9. Under `whole`, my phone is only asked for a piece of a photograph that the plan can finish.
 10. A record is never passed over for the sake of one that comes later in the order.
+11. No piece of an urgent receipt waits for a phone that's away, if the plan could give it to one that's here without holding up a piece that's at least as urgent.
 
 ## Other rules
 - Only pieces count against an allowance, and not the protocol's own lines. Describing a record takes 65 bytes a piece, asking for one about 50, and TCP adds its own, so a phone should offer a little less than its owner can spare.
@@ -27,6 +28,8 @@
 - Any caller who has signed in can see the records' names and sizes, and who holds a missing piece. `RECORD` also tells them whether a photograph that they have is the one with that name, and `PIECE` does the same for a missing piece.
 - Lowering an allowance or changing the aim takes effect at once, but doesn't undo a `SEND`.
 - Under `whole`, a record is chosen afresh after every change, however much has been paid toward it. So if a damaged or lost attempt leaves it out of reach, nobody is asked for the rest of it, even a phone that could take over that one piece.
+- A receipt is urgent if the office named it and it's chosen. The plan still covers every chosen record, so an urgent piece waits if a present phone needs its room for a chosen piece that nobody else can bring.
+- When the present phones can take only part of a named record, any part will do. The plan doesn't trade one of its pieces for another, even where that would let them take on more urgent pieces.
 - A phone that tries to set the aim gets `ERR denied`, even if it names a record twice. A line that isn't in the form of an `AIM` gets `ERR bad` from any caller. If the office both repeats a name and gives an unknown one, it gets `ERR bad`.
 - If the store is full or can't be written, the reply to a `PIECE`, or to a `LACK` of the piece that's owed, waits until it's saved. Meanwhile, and for up to five seconds more, `NEXT` gets `ERR down`.
 - Once a shutdown begins, `NEXT` gets `AGAIN` at no cost. The pieces that have been asked for get about three seconds to arrive.
