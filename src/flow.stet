@@ -122,6 +122,16 @@ pub fn assign(problem: Problem) -> List<Size?> {
   draft.senders
 }
 
+// Evens out the present phones' shares again, after pieces have changed hands.
+pub fn evened_out(problem: Problem, take senders: List<Size?>) -> List<Size?> {
+  proved require is_possible(problem, senders)
+
+  loads = shares_of(senders, problem.phones.size).map(share => Int(share.size))
+  var draft = Draft { senders, loads }
+  even_out(problem, edit draft)
+  draft.senders
+}
+
 // Gives the phones in `group` as many pieces as they can take between them. A piece may change
 // hands, but one that has a sender never loses it.
 fn saturate(problem: Problem, group: [Bool], edit draft: Draft) {

@@ -4,7 +4,7 @@
 // A maximum flow for each group would take hours at the largest size. So this keeps one assignment,
 // and adds a piece at a time. Its search for room goes from phone to phone, so that one which fails
 // doesn't cost a pass over the pieces.
-part proofs/matching
+part urgency, proofs/matching
 
 import bitset { BitSet }
 import ./flow { Problem }
@@ -12,6 +12,7 @@ import ./flow { Problem }
 type Matching {
   holders: List<BitSet>,  // By piece.
   senders: List<Size?>,   // By piece. The rest are by phone.
+  phones: List<flow.Phone>,
   loads: List<Int>,
   given: List<List<Size>>,  // Each piece that it has been given, even if that has since left it.
 
@@ -84,6 +85,7 @@ fn Matching.new(problem: Problem) -> Matching {
   Matching {
     holders: problem.holders.map(listed => BitSet.of(listed)),
     senders: List.filled(problem.holders.size, none),
+    phones: problem.phones,
     loads: List.filled(count, 0),
     given: List.filled(count, List<Size>()),
     links: List.filled(count, BitSet()),
@@ -108,7 +110,7 @@ fn Matching.add_group(edit self, problem: Problem, group: [Size]) {
       is_sent(@senders, other) == (is_sent(old @senders, other) or group[..at].has(other))
     }
 
-    if @add(problem, piece) { continue }
+    if @add(proof_only(problem), piece) { continue }
 
     // The pieces that moved to make room can stay where they are.
     prove has_no_room_for(problem, old @senders, group)
@@ -127,7 +129,7 @@ fn Matching.add_group(edit self, problem: Problem, group: [Size]) {
 
 // Finds a sender for one more piece, by a breadth-first search from its holders for a phone with
 // room. `via[phone]` is the piece that this phone would take on.
-fn Matching.add(edit self, problem: Problem, piece: Size) -> Bool {
+fn Matching.add(edit self, problem: ProofOnly<Problem>, piece: Size) -> Bool {
   proved require is_sound(problem, self) and piece < @senders.size and @senders[piece] is none
   claim is_sound(problem, self)
   claim every other in 0..@senders.size {
@@ -137,7 +139,7 @@ fn Matching.add(edit self, problem: Problem, piece: Size) -> Bool {
   claim result or has_no_room_for(problem, old @senders, [piece])
 
   var reached = copy @holders[piece], done: Size = 0
-  var queue = reached.list(), via = List.filled(problem.phones.size, piece)
+  var queue = reached.list(), via = List.filled(@phones.size, piece)
   spec var depths = List.filled(problem.phones.size, 0)
   while done < queue.size {
     // If the queue runs out, this is true of every phone that was reached, so there's no room.
@@ -145,12 +147,12 @@ fn Matching.add(edit self, problem: Problem, piece: Size) -> Bool {
       and every at in 0..done { is_dead_end(problem, @senders, reached, queue[at]) }
     invariant flow.has_no_repeats(queue) and leads_back(@senders, reached, via, depths, done)
     invariant every depth in depths { 0 <= depth <= done }
-    decreases problem.phones.size - done
+    decreases @phones.size - done
 
     proof pigeonhole_in_range(queue, phone => phone, 0, problem.phones.size)
     phone = queue[done]
-    if @loads[phone] < problem.phones[phone].room {
-      @pass_back(proof_only(problem), proof_only(Trail { piece, reached, depths }), via, phone)
+    if @loads[phone] < @phones[phone].room {
+      @pass_back(problem, proof_only(Trail { piece, reached, depths }), via, phone)
       return true
     }
 
@@ -178,7 +180,7 @@ fn Matching.add(edit self, problem: Problem, piece: Size) -> Bool {
         }
       }
 
-      via[taker] = @piece_to_move(proof_only(problem), phone, taker) else continue
+      via[taker] = @piece_to_move(problem, phone, taker) else continue
       spec depths[taker] = done + 1
       reached.add(taker)
       queue.push(taker)

@@ -9,6 +9,7 @@ spec fn is_sound(problem: Problem, matching: Matching) -> Bool {
     and (every piece, held in matching.holders {
       every phone: Size { held.has(phone) == problem.holders[piece].has(phone) }
     })
+    and matching.phones == problem.phones
     and matching.loads.size == count
     and (every phone, load in matching.loads { load == flow.load_of(matching.senders, phone) })
     and matching.given.size == count
