@@ -228,13 +228,15 @@ fn World.aimed_at(self) -> List<Int> {
   if @is_whole { @chosen_records().flat_map(name => @needed_by(name)) } else { @needed() }
 }
 
-fn World.best_by_trial(self, wanted: [Int], edit budgets: [Int]) -> Int {
+// The pieces in `only_here` may only go to phones that are present.
+fn World.best_by_trial(self, wanted: [Int], edit budgets: [Int], only_here: [Int] = []) -> Int {
   if wanted.is_empty() { return 0 }
-  var best = @best_by_trial(wanted[1..], edit budgets)
+  var best = @best_by_trial(wanted[1..], edit budgets, only_here)
   for who, phone in @phones {
     if not phone.has_token or budgets[who] < cost or not phone.held.has(wanted[0]) { continue }
+    if only_here.has(wanted[0]) and not phone.is_present { continue }
     budgets[who] -= cost
-    best = max(best, 1 + @best_by_trial(wanted[1..], edit budgets))
+    best = max(best, 1 + @best_by_trial(wanted[1..], edit budgets, only_here))
     budgets[who] += cost
   }
 
@@ -263,8 +265,8 @@ fn World.check_report(self) {
     == List.filled_by(@pieces.size, id => id).filter(id => @pieces[id].is_missing)
 
   wanted = @aimed_at()
-  var promised = List.filled(names.size, 0), planned = 0, away = 0
-  var short_holders = Set<Int>()
+  var promised = List.filled(names.size, 0), away = 0
+  var short_holders = Set<Int>(), here = List<Int>()
   for (id, line) in lines {
     words = line.words().list()
     (standing, named) = (words[2], words[3..])
@@ -279,7 +281,7 @@ fn World.check_report(self) {
         expect holders.has(named[0]) and @phones[who].is_present == (standing == "planned")
         promised[who] += cost
         expect @phones[who].spent + promised[who] <= @phones[who].limit
-        if standing == "planned" { planned += 1 } else { away += 1 }
+        if standing == "planned" { here.push(id) } else { away += 1 }
       }
       "deferred" =>
         expect @is_whole and not wanted.has(id) and named == holders and holders.size > 0
@@ -297,10 +299,22 @@ fn World.check_report(self) {
   }
 
   var budgets = @phones.map(phone => phone.limit - phone.spent)
-  expect planned + away == @best_by_trial(wanted, edit budgets)
+  expect here.size + away == @best_by_trial(wanted, edit budgets)
   budgets = @phones.map(phone => if phone.is_present { phone.limit - phone.spent } else { 0 })
-  expect planned == @best_by_trial(wanted, edit budgets)
+  expect here.size == @best_by_trial(wanted, edit budgets)
   for who in short_holders { @check_one_piece_more(who) }
+  @check_urgent(wanted, here)
+}
+
+// No piece of a named record waits for a phone that's away, if a present one could have it without
+// holding up a piece that's at least as urgent.
+fn World.check_urgent(self, wanted: [Int], here: [Int]) {
+  for id in wanted {
+    if here.has(id) or not @named.has(@pieces[id].record) { continue }
+    kept = here.filter(other => @urgency(other).0 <= @urgency(id).0)
+    var budgets = @phones.map(phone => phone.limit - phone.spent)
+    expect @best_by_trial(wanted, edit budgets, only_here: kept + [id]) < wanted.size
+  }
 }
 
 fn short_count(state: State) -> Int {
@@ -364,7 +378,28 @@ test "after any steps, the charges, the plan, the report and the records are rig
   }
 }
 
-// The model above has too few phones and pieces for a share to be long.
+// The steps above seldom leave the phones competing for the pieces of several chosen records.
+test "urgent pieces follow the present phones, as those come and go and names change" (seed: u64) {
+  var rng = random.new(seed)
+  var world = World { state: State { piece_size: cost }, phones: List.filled(3, ModelPhone {}) }
+  world.restart()
+  for _ in 0..3 { world.describe(1 + rng.below(6)) }
+  for who in 0..3 {
+    world.take_step(:spare, who, cost * (1 + rng.below(4)))
+    for id in 0..world.pieces.size {
+      if rng.below(4) > 0 { world.take_step(:have, who, id) }
+    }
+  }
+
+  world.take_step(:aim, rng.below(3), 1 + rng.below(7))
+  steps: List<Step> = [:next, :next, :deliver, :leave, :aim, :spare]
+  for _ in 0..12 {
+    world.take_step(steps[rng.below(steps.size)], rng.below(3), rng.below(9))
+    world.check_report()
+  }
+}
+
+// The model has too few phones and pieces for a share to be long.
 test "a phone with room is only turned away while those it could help are nearly done" (seed: u64) {
   var rng = random.new(seed), state = State { piece_size: 1 }
   _ = records.describe(edit state, "a.jpg", 60, List.filled(60, sha256.sha256([0])))

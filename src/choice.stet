@@ -98,10 +98,25 @@ pub fn assign(state: State, ids: [PieceId], take problem: Problem) -> List<Size?
   // `chosen` shows that these pieces can all be covered, so the flow covers them too. It shares
   // them out afresh, since the matching takes no account of who's present.
   senders = flow.assign(narrowed)
-  proof narrowing_keeps(full, narrowed, chosen, senders)
-  proof turns_give_choice(state, ids, full, turns, chosen, senders)
+  favored = favor_named(state, ids, narrowed, senders)
+  proof narrowing_keeps(full, narrowed, chosen, favored)
+  proof turns_give_choice(state, ids, full, turns, chosen, favored)
 
-  senders
+  favored
+}
+
+// Gives the named records' pieces to the phones that are present, as far as that can be arranged.
+fn favor_named(
+  state: State,
+  ids: [PieceId],
+  problem: Problem,
+  take senders: List<Size?>,
+) -> List<Size?> {
+  proved require flow.is_possible(problem, senders) and senders.size == ids.size
+
+  if state.ranks.size() == 0 { return senders }
+  ranks = ids.map(id => state.ranks.get(state.record_of(id)).map(rank => Size(rank)))
+  matching.favor_urgent(problem, senders, ranks, state.ranks.size())
 }
 
 // Takes the holders away from each piece that wasn't chosen, so that the flow leaves it out.
