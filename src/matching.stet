@@ -156,6 +156,12 @@ fn Matching.add(edit self, problem: ProofOnly<Problem>, piece: Size) -> Bool {
       return true
     }
 
+    // Most phones lead nowhere new, and this saves making two lists to find that out.
+    if reached.has_all(@links[phone]) {
+      done += 1
+      continue
+    }
+
     var unreached = copy @links[phone]
     unreached.remove_all(reached)
     takers = unreached.list()
