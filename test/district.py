@@ -72,7 +72,7 @@ class Phone:
         await self.ok("HAVE " + " ".join([await self.describe(*item) for item in photos.items()]))
         await self.ok(f"SPARE {limit}")
 
-    async def upload(self, fault=None):
+    async def upload(self, fault=None, leaves_when_spent=False):
         """Sends what it's asked for until the upload is complete. A fault hits its first piece."""
         while (reply := await self.send("NEXT")) != ["DONE"]:
             if reply == ["AGAIN"]:
@@ -89,6 +89,8 @@ class Phone:
             verdict = await self.send("PIECE", piece)
             assert verdict == ["DAMAGED" if fault else "OK", str(self.remaining)], verdict
             fault = None
+            if leaves_when_spent and self.remaining < self.piece_size:
+                break
             await self.may_ask.wait()
         self.writer.close()
 
@@ -269,9 +271,63 @@ async def largest_choice():
             assert counts[-1] == f"deferred={100_000 - 20 * len(chosen)}"
 
 
+async def urgent_receipts():
+    """The office names 20 of 600 photographs, and 10 of the 30 clerks call, one after another.
+    Between them they hold every photograph, but can pay for less than half."""
+    rng = random.Random(6)
+    photos = {f"{n}.jpg": rng.randbytes(rng.randrange(1, 1_000)) for n in range(600)}
+    urgent = rng.sample(list(photos), 20)
+    with server(100):
+        office = await Phone.sign_in("office")
+        phones = [await Phone.sign_in(name) for name in CLERKS[:30]]
+        for who, phone in enumerate(phones):
+            held = {name: photos[name] for n, name in enumerate(photos) if (n - who) % 30 < 3}
+            await phone.offer(held, sum(map(len, photos.values())) // 25)
+        await office.ok(" ".join(["AIM whole", *urgent]))
+
+        for phone in phones[::3]:
+            await phone.upload(leaves_when_spent=True)
+        await check_assembled({name: photos[name] for name in urgent})
+        assert (await office.ok("STATUS"))[-1] == "deferred=0"
+
+
+async def largest_urgency():
+    """Each of 200 phones holds all 100,000 pieces and has room for 500, and half of them are
+    present. The office names thousands of records, and those phones take the first 2,500."""
+    names = [f"{n}.jpg" for n in range(4_995)]
+    with server(1):
+        office = await Phone.sign_in("office")
+        phones = [await Phone.sign_in(name) for name in CLERKS]
+
+        # They arrive while a plan is still cheap, and each sends one piece.
+        await office.describe("first.jpg", bytes(100))
+        for piece, phone in enumerate(phones[::2]):
+            await phone.ok(f"HAVE {piece}")
+            await phone.ok("SPARE 501")
+            assert (await phone.send("NEXT"))[:2] == ["SEND", str(piece)]
+            await phone.ok("PIECE", bytes(1))
+        for name in names:
+            await office.describe(name, bytes(20))
+        for phone in phones[1::2]:
+            await phone.ok("SPARE 500")
+        for phone in phones:
+            await phone.ok("HAVE 0-99999")
+
+        for order in [names[::-1], random.Random(7).sample(names, 3_000)]:
+            await office.ok(" ".join(["AIM whole", *order]))
+            started = time.monotonic()
+            counts = await office.ok("STATUS")
+            assert time.monotonic() - started < 10  # It may wait for the background's plan too.
+            assert counts[2:4] == ["planned=50000", "away=49900"]
+            first = set(order[:2_500])
+            for piece in range(0, 100_000, 24_750):
+                for _, name, standing, _ in await office.listing(f"MISSING {piece}"):
+                    assert standing == ("planned" if name in first else "away")
+
+
 if __name__ == "__main__":
     checks = [district, largest_record, lost_folder, largest_plan, lost_phones]
-    for check in [*checks, half_enough, largest_choice]:
+    for check in [*checks, half_enough, largest_choice, urgent_receipts, largest_urgency]:
         started = time.monotonic()
         asyncio.run(asyncio.wait_for(check(), 120))
         print(f"{check.__name__}: {time.monotonic() - started:.1f} s")
