@@ -98,6 +98,9 @@ pub fn assign(state: State, ids: [PieceId], take problem: Problem) -> List<Size?
   // `chosen` shows that these pieces can all be covered, so the flow covers them too. It shares
   // them out afresh, since the matching takes no account of who's present.
   senders = flow.assign(narrowed)
+  proof narrowing_keeps(full, narrowed, chosen, chosen)
+  proof narrowing_keeps(full, narrowed, chosen, senders)
+  prove is_within(chosen, senders)
   favored = favor_named(state, ids, narrowed, senders)
   proof narrowing_keeps(full, narrowed, chosen, favored)
   proof turns_give_choice(state, ids, full, turns, chosen, favored)
@@ -112,7 +115,12 @@ fn favor_named(
   problem: Problem,
   take senders: List<Size?>,
 ) -> List<Size?> {
-  proved require flow.is_possible(problem, senders) and senders.size == ids.size
+  proved require flow.is_possible(problem, senders) and flow.is_about_even(problem, senders)
+  proved require senders.size == ids.size
+  claim flow.is_possible(problem, result) and flow.is_about_even(problem, result)
+  claim matching.covers_alike(result, old senders)
+  claim flow.covered(result) == flow.covered(old senders)
+  claim flow.covered_now(problem, result) >= flow.covered_now(problem, old senders)
 
   if state.ranks.size() == 0 { return senders }
   ranks = ids.map(id => state.ranks.get(state.record_of(id)).map(rank => Size(rank)))

@@ -39,10 +39,12 @@ pub spec fn load_of(senders: [Size?], phone: Int) -> Int {
 
 pub spec fn covered(senders: [Size?]) -> Int { senders.count(sender => sender is not none) }
 
+pub spec fn is_here(problem: Problem, sender: Size?) -> Bool {
+  sender is some(at) and at < problem.phones.size and problem.phones[at].is_present
+}
+
 pub spec fn covered_now(problem: Problem, senders: [Size?]) -> Int {
-  senders.count(
-    sender => sender is some(at) and at < problem.phones.size and problem.phones[at].is_present
-  )
+  senders.count(sender => is_here(problem, sender))
 }
 
 // A present phone with room to spare has about half as many pieces, at the least, as any present
@@ -125,6 +127,8 @@ pub fn assign(problem: Problem) -> List<Size?> {
 // Evens out the present phones' shares again, after pieces have changed hands.
 pub fn evened_out(problem: Problem, take senders: List<Size?>) -> List<Size?> {
   proved require is_possible(problem, senders)
+  claim is_possible(problem, result) and is_about_even(problem, result)
+  claim covers_the_same(problem, old senders, result)
 
   loads = shares_of(senders, problem.phones.size).map(share => Int(share.size))
   var draft = Draft { senders, loads }
@@ -302,6 +306,7 @@ fn even_out(problem: Problem, edit draft: Draft) {
   claim covers_the_same(problem, old draft.senders, draft.senders)
 
   while any piece in 0..draft.senders.size { is_lopsided(problem, draft, piece) } {
+    invariant covers_the_same(problem, old draft.senders, draft.senders)
     decreases spread(draft.loads)
 
     pass_down(problem, edit draft)
@@ -325,6 +330,7 @@ fn pass_down(problem: Problem, edit draft: Draft) {
 
   for piece in 0..draft.senders.size {
     invariant is_sound(problem, draft)
+    invariant covers_the_same(problem, old draft.senders, draft.senders)
     invariant spread(draft.loads) < spread(old draft.loads)
       or (identical(draft, old draft)
         and every earlier in 0..piece { not is_lopsided(problem, old draft, earlier) })

@@ -4,7 +4,7 @@
 // A maximum flow for each group would take hours at the largest size. So this keeps one assignment,
 // and adds a piece at a time. Its search for room goes from phone to phone, so that one which fails
 // doesn't cost a pass over the pieces.
-part urgency, proofs/matching
+part urgency, proofs/matching, proofs/urgency
 
 import bitset { BitSet }
 import ./flow { Problem }
@@ -136,7 +136,8 @@ fn Matching.add(edit self, problem: ProofOnly<Problem>, piece: Size) -> Bool {
     is_sent(@senders, other) == (is_sent(old @senders, other) or (result and other == piece))
   }
 
-  claim result or has_no_room_for(problem, old @senders, [piece])
+  claim result or (has_no_room_for(problem, old @senders, [piece]) and @senders == old @senders)
+  claim flow.covered_now(problem, @senders) >= flow.covered_now(problem, old @senders)
 
   var reached = copy @holders[piece], done: Size = 0
   var queue = reached.list(), via = List.filled(@phones.size, piece)
@@ -156,15 +157,7 @@ fn Matching.add(edit self, problem: ProofOnly<Problem>, piece: Size) -> Bool {
       return true
     }
 
-    // Most phones lead nowhere new, and this saves making two lists to find that out.
-    if reached.has_all(@links[phone]) {
-      done += 1
-      continue
-    }
-
-    var unreached = copy @links[phone]
-    unreached.remove_all(reached)
-    takers = unreached.list()
+    takers = unreached(@links[phone], reached)
     spec earlier = reached
     for seen, taker in takers {
       invariant is_sound(problem, self) and identical(@senders, old @senders)
@@ -197,6 +190,19 @@ fn Matching.add(edit self, problem: ProofOnly<Problem>, piece: Size) -> Bool {
 
   proof dead_ends_leave_no_room(problem, @senders, reached, piece)
   false
+}
+
+fn unreached(phones: BitSet, reached: BitSet) -> List<Size> {
+  claim flow.has_no_repeats(result)
+  claim every phone: Size {
+    result.has(phone) == (phones.has(phone) and not reached.has(phone))
+  }
+
+  // Most phones lead nowhere new, and this saves making two lists to find that out.
+  if reached.has_all(phones) { return [] }
+  var rest = copy phones
+  rest.remove_all(reached)
+  rest.list()
 }
 
 // Returns one of the giver's pieces that the taker holds. It never looks again at one that it has
@@ -245,6 +251,8 @@ fn Matching.pass_back(
     is_sent(@senders, other) == (is_sent(old @senders, other) or other == trail.piece)
   }
 
+  claim flow.covered_now(problem, @senders) >= flow.covered_now(problem, old @senders)
+
   var taker = last
   loop {
     invariant is_sound(problem, self)
@@ -254,6 +262,8 @@ fn Matching.pass_back(
     }
 
     invariant leads_back(@senders, trail.reached, via, trail.depths, trail.depths[taker])
+    invariant flow.covered_now(problem, @senders) + Int(flow.is_here(problem, taker))
+      >= flow.covered_now(problem, old @senders)
     decreases trail.depths[taker]
 
     piece = via[taker]

@@ -103,6 +103,12 @@ proof fn carried_by_present(problem: Problem, group: [Bool], senders: [Size?]) {
   claim carried(group, senders) == covered_now(problem, senders)
 }
 
-spec fn covers_the_same(problem: Problem, was: [Size?], senders: [Size?]) -> Bool {
-  covered(senders) == covered(was) and covered_now(problem, senders) == covered_now(problem, was)
+pub spec fn covers_the_same(problem: Problem, was: [Size?], senders: [Size?]) -> Bool {
+  covered(senders) == covered(was)
+    and covered_now(problem, senders) == covered_now(problem, was)
+    and senders.size == was.size
+    and every piece, sender in senders {
+      (sender is none) == (was[piece] is none)
+        and is_here(problem, sender) == is_here(problem, was[piece])
+    }
 }
