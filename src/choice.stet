@@ -19,6 +19,11 @@ pub spec fn is_no_later(state: State, first: PieceId, second: PieceId) -> Bool {
   }
 }
 
+// Both pieces belong to named records, and the first's isn't named later than the second's.
+pub spec fn is_as_urgent(state: State, first: PieceId, second: PieceId) -> Bool {
+  rank_of(state, first) is some(rank) and rank_of(state, second) is some(other) and rank <= other
+}
+
 // These three describe the record that a missing piece belongs to.
 pub spec fn rank_of(state: State, id: PieceId) -> Int? {
   state.ranks.row((try state.missing.row(id)).record)
@@ -76,11 +81,32 @@ pub spec fn is_within(other: [Size?], senders: [Size?]) -> Bool {
     and every at, sender in senders { sender is not none or other[at] is none }
 }
 
+// Another assignment of the same pieces can only bring a named record's piece to a present phone by
+// holding up one that's at least as urgent.
+pub spec fn favors_named(state: State, ids: [PieceId], problem: Problem, senders: [Size?]) -> Bool {
+  opaque
+  senders.size == ids.size and every other: List<Size?> {
+    if flow.is_possible(problem, other) and matching.covers_alike(other, senders) {
+      every at, id in ids {
+        if rank_of(state, id) is not none
+            and flow.is_here(problem, other[at])
+            and not flow.is_here(problem, senders[at]) {
+          any held_up in 0..ids.size {
+            flow.is_here(problem, senders[held_up])
+              and not flow.is_here(problem, other[held_up])
+              and is_as_urgent(state, ids[held_up], id)
+          }
+        }
+      }
+    }
+  }
+}
+
 // Like `flow.assign`, but for the chosen records alone. `ids` has the problem's pieces.
 pub fn assign(state: State, ids: [PieceId], take problem: Problem) -> List<Size?> {
   proved require lists_wanted(state, ids) and problem.holders.size == ids.size
   claim flow.is_possible(old problem, result) and flow.is_about_even(old problem, result)
-  claim is_choice(state, ids, old problem, result)
+  claim is_choice(state, ids, old problem, result) and favors_named(state, ids, old problem, result)
 
   // No other way to share those pieces out gives more to the phones that are present.
   claim every other: List<Size?> {
@@ -104,6 +130,7 @@ pub fn assign(state: State, ids: [PieceId], take problem: Problem) -> List<Size?
   favored = favor_named(state, ids, narrowed, senders)
   proof narrowing_keeps(full, narrowed, chosen, favored)
   proof turns_give_choice(state, ids, full, turns, chosen, favored)
+  proof narrowing_keeps_favor(state, ids, full, narrowed, chosen, favored)
 
   favored
 }
@@ -118,13 +145,18 @@ fn favor_named(
   proved require flow.is_possible(problem, senders) and flow.is_about_even(problem, senders)
   proved require senders.size == ids.size
   claim flow.is_possible(problem, result) and flow.is_about_even(problem, result)
+  claim favors_named(state, ids, problem, result)
   claim matching.covers_alike(result, old senders)
   claim flow.covered(result) == flow.covered(old senders)
   claim flow.covered_now(problem, result) >= flow.covered_now(problem, old senders)
 
   if state.ranks.size() == 0 { return senders }
   ranks = ids.map(id => state.ranks.get(state.record_of(id)).map(rank => Size(rank)))
-  matching.favor_urgent(problem, senders, ranks, state.ranks.size())
+  prove every at, id in ids { ranks[at] == rank_of(state, id) }
+  favored = matching.favor_urgent(problem, senders, ranks, state.ranks.size())
+  proof ranks_give_favor(state, ids, problem, ranks, favored)
+
+  favored
 }
 
 // Takes the holders away from each piece that wasn't chosen, so that the flow leaves it out.

@@ -1,10 +1,11 @@
 // The current plan, which is a share of the missing pieces for each phone. Anything that could
 // change it discards it, and it's worked out again when it's next needed.
-part proofs/plan
+part proofs/plan, proofs/named
 
 import bitset { BitSet }
 import ./choice
 import ./flow
+import ./matching
 import ./pieces { PieceId }
 import ./state { Holdings, State }
 
@@ -106,13 +107,47 @@ spec fn has_no_overlap(plan: Plan) -> Bool {
   }
 }
 
+// `other` is another way to share out just the pieces that the plan has.
+spec fn rearranges(state: State, plan: Plan, other: Plan) -> Bool {
+  fits(state, other)
+    and has_no_overlap(other)
+    and includes(state, :everyone, plan, other)
+    and includes(state, :everyone, other, plan)
+}
+
+// The plan gives this piece to a phone that's present, and `other` doesn't.
+spec fn holds_up(state: State, plan: Plan, other: Plan, id: PieceId) -> Bool {
+  gives(state, plan, :those_present, id) and not gives(state, other, :those_present, id)
+}
+
+// If the plan holds up a named record's piece that `other` doesn't, then `other` holds up one
+// that's at least as urgent.
+spec fn is_as_prompt(state: State, plan: Plan, other: Plan) -> Bool {
+  every id: PieceId {
+    if choice.rank_of(state, id) is not none and holds_up(state, other, plan, id) {
+      any urgent: PieceId {
+        holds_up(state, plan, other, urgent) and choice.is_as_urgent(state, urgent, id)
+      }
+    }
+  }
+}
+
+// No piece of a named record waits for a phone that's away, if the plan could give it to one that's
+// present without holding up a piece that's at least as urgent.
+pub spec fn favors_named(state: State, plan: Plan) -> Bool {
+  opaque
+  every other: Plan {
+    if rearranges(state, plan, other) { is_as_prompt(state, plan, other) }
+  }
+}
+
 pub spec fn is_best(state: State, plan: Plan) -> Bool {
   opaque
   fits(state, plan)
     and has_no_overlap(plan)
     and is_full(state, plan, :everyone)
     and is_full(state, plan, :those_present)
-    and (state.aim is :pieces or has_chosen_records(state, plan))
+    and (state.aim is :pieces or (has_chosen_records(state, plan) and favors_named(state, plan)))
 }
 
 // A best plan never waits for a phone that can't sign in.
@@ -153,6 +188,22 @@ pub proof fn first_record_is_chosen(state: State, plan: Plan, id: PieceId) {
   claim finishes(state, plan, id)
 
   prove not is_out_of_reach(state, plan, id)
+}
+
+// If the present phones could send all of the first named record, with every other piece still
+// covered, none of it is left to a phone that's away.
+pub proof fn first_named_is_here(state: State, plan: Plan, other: Plan, id: PieceId) {
+  require is_best(state, plan), state.aim is :whole, rearranges(state, plan, other)
+  require state.is_wanted(id), choice.rank_of(state, id) == 0
+  require every piece: PieceId {
+    if state.is_wanted(piece) and choice.rank_of(state, piece) == 0 {
+      gives(state, other, :those_present, piece)
+    }
+  }
+
+  claim gives(state, plan, :those_present, id)
+
+  prove is_as_prompt(state, plan, other)
 }
 
 // Each wanted piece that's aimed at, and that this phone offers, is in the share of another phone

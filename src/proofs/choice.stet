@@ -126,3 +126,36 @@ proof fn turns_give_choice(
 
   claim is_choice(state, ids, problem, senders)
 }
+
+proof fn ranks_give_favor(
+  state: State,
+  ids: [PieceId],
+  problem: Problem,
+  ranks: [Size?],
+  senders: [Size?],
+) {
+  require ranks.size == ids.size, matching.favors_urgent(problem, ranks, senders)
+  require every at, id in ids { ranks[at] == rank_of(state, id) }
+  claim favors_named(state, ids, problem, senders)
+}
+
+proof fn narrowing_keeps_favor(
+  state: State,
+  ids: [PieceId],
+  full: Problem,
+  narrowed: Problem,
+  chosen: [Size?],
+  senders: [Size?],
+) {
+  require is_narrowed(full, narrowed, chosen), is_within(senders, chosen)
+  require favors_named(state, ids, narrowed, senders)
+  claim favors_named(state, ids, full, senders)
+
+  prove every other: List<Size?> {
+    if flow.is_possible(full, other) and matching.covers_alike(other, senders) {
+      flow.is_possible(narrowed, other)
+    }
+  } by {
+    narrowing_keeps(full, narrowed, chosen, other)
+  }
+}

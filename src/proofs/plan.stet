@@ -223,6 +223,7 @@ proof fn best_flow_is_best_plan(
     lists_holders(state, names, ids, problem.holders)
   require is_best_flow(state, problem, senders), is_named(names, ids, senders, plan)
   require state.aim is :pieces or choice.is_choice(state, ids, problem, senders)
+  require state.aim is :pieces or choice.favors_named(state, ids, problem, senders)
   claim is_best(state, plan)
 
   prove fits(state, plan)
@@ -230,6 +231,7 @@ proof fn best_flow_is_best_plan(
 
   if state.aim is :whole {
     choice_has_chosen_records(state, names, ids, problem, senders, plan)
+    flow_favors_named(state, names, ids, problem, senders, plan)
   }
 
   prove every group: Group { is_full(state, plan, group) } by {
@@ -305,7 +307,10 @@ pub proof fn stays_best(was: State, earlier: Plan, state: State, plan: Plan) {
     }
   }
 
-  if is_best(was, earlier) and state.aim is :whole { choice_stands(was, earlier, state, plan) }
+  if is_best(was, earlier) and state.aim is :whole {
+    choice_stands(was, earlier, state, plan)
+    favor_stands(was, earlier, state, plan)
+  }
 }
 
 proof fn choice_stands(was: State, earlier: Plan, state: State, plan: Plan) {
@@ -460,7 +465,10 @@ pub proof fn rest_is_best(
 
   prove fits(state, plan)
 
-  if state.aim is :whole { rest_is_chosen(was, earlier, state, plan, phone, id) }
+  if state.aim is :whole {
+    rest_is_chosen(was, earlier, state, plan, phone, id)
+    rest_favors_named(was, earlier, state, plan, phone, id)
+  }
 }
 
 proof fn piece_goes_back(
