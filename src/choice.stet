@@ -124,7 +124,6 @@ pub fn assign(state: State, ids: [PieceId], take problem: Problem) -> List<Size?
   // `chosen` shows that these pieces can all be covered, so the flow covers them too. It shares
   // them out afresh, since the matching takes no account of who's present.
   senders = flow.assign(narrowed)
-  proof narrowing_keeps(full, narrowed, chosen, chosen)
   proof narrowing_keeps(full, narrowed, chosen, senders)
   prove is_within(chosen, senders)
   favored = favor_named(state, ids, narrowed, senders)
@@ -152,7 +151,6 @@ fn favor_named(
 
   if state.ranks.size() == 0 { return senders }
   ranks = ids.map(id => state.ranks.get(state.record_of(id)).map(rank => Size(rank)))
-  prove every at, id in ids { ranks[at] == rank_of(state, id) }
   favored = matching.favor_urgent(problem, senders, ranks, state.ranks.size())
   proof ranks_give_favor(state, ids, problem, ranks, favored)
 

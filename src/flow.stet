@@ -306,7 +306,6 @@ fn even_out(problem: Problem, edit draft: Draft) {
   claim covers_the_same(problem, old draft.senders, draft.senders)
 
   while any piece in 0..draft.senders.size { is_lopsided(problem, draft, piece) } {
-    invariant covers_the_same(problem, old draft.senders, draft.senders)
     decreases spread(draft.loads)
 
     pass_down(problem, edit draft)

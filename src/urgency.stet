@@ -59,9 +59,9 @@ pub fn favor_urgent(
   spec var pinned = problem
   groups = flow.shares_of(ranks, rank_count)
   for rank, group in groups {
+    // The matching solves a narrower problem, in which the pinned pieces have no holder that's
+    // away.
     invariant is_sound(pinned, matching) and is_pinned(problem, pins, pinned)
-    invariant covers_alike(matching.senders, senders)
-    invariant flow.covered_now(problem, matching.senders) >= flow.covered_now(problem, senders)
     invariant are_pinned_up_to(ranks, senders, pins, rank)
     invariant every piece in 0..ranks.size {
       if ranks[piece] is some(its) and its < rank {
@@ -72,12 +72,8 @@ pub fn favor_urgent(
     // Those that are here already go first, so that none is handed on for another of its own rank.
     order = group.sorted_by(piece => not matching.is_sent_by(here, piece))
     prove every piece in order { piece < ranks.size and ranks[piece] == rank }
-    prove every piece in 0..ranks.size {
-      if ranks[piece] == rank { order.has(piece) }
-    }
 
     for at, piece in order {
-      invariant is_sound(pinned, matching) and is_pinned(problem, pins, pinned)
       invariant covers_alike(matching.senders, senders)
       invariant flow.covered_now(problem, matching.senders) >= flow.covered_now(problem, senders)
       invariant are_pinned_up_to(ranks, senders, pins, rank)
@@ -87,10 +83,7 @@ pub fn favor_urgent(
         }
       }
 
-      spec earlier = matching.senders
       matching.pin(proof_only(pinned), here, piece)
-      proof same_count_now(problem, pinned, earlier)
-      proof same_count_now(problem, pinned, matching.senders)
       spec is_here = flow.is_here(problem, matching.senders[piece])
       proof pin_settles(problem, ranks, senders, pins, pinned, matching.senders, piece)
       spec pins = if is_here { pins.with_item_at(piece, true) } else { pins }
@@ -110,15 +103,11 @@ fn Matching.of(problem: Problem, senders: [Size?]) -> Matching {
 
   var matching = Matching(problem)
   for piece, sender in senders {
-    invariant is_sound(problem, matching)
     invariant every other, given in matching.senders {
       given == if other < piece { senders[other] } else { none }
     }
 
-    if sender is some(phone) {
-      proof part_has_less(matching.senders, senders, phone, piece)
-      matching.give(proof_only(problem), piece, phone)
-    }
+    if sender is some(phone) { matching.give(proof_only(problem), piece, phone) }
   }
 
   matching
@@ -129,10 +118,6 @@ fn present_phones(problem: Problem) -> BitSet {
 
   var here = BitSet()
   for at, phone in problem.phones {
-    invariant every other: Size {
-      here.has(other) == (other < at and flow.is_here(problem, other))
-    }
-
     if phone.is_present { here.add(at) }
   }
 
@@ -164,13 +149,8 @@ fn Matching.pin(edit self, problem: ProofOnly<Problem>, here: BitSet, piece: Siz
 
   holders = copy @holders[piece]
   @release(problem, piece)
-  spec released = @senders
   @holders[piece].retain_all(here)
-  if @add(proof_only(with_pin(problem, piece)), piece) {
-    proof same_count_now(problem, with_pin(problem, piece), released)
-    proof same_count_now(problem, with_pin(problem, piece), @senders)
-    return
-  }
+  if @add(proof_only(with_pin(problem, piece)), piece) { return }
 
   @holders[piece] = holders
   @give(problem, piece, sender)

@@ -150,12 +150,4 @@ proof fn narrowing_keeps_favor(
   require is_narrowed(full, narrowed, chosen), is_within(senders, chosen)
   require favors_named(state, ids, narrowed, senders)
   claim favors_named(state, ids, full, senders)
-
-  prove every other: List<Size?> {
-    if flow.is_possible(full, other) and matching.covers_alike(other, senders) {
-      flow.is_possible(narrowed, other)
-    }
-  } by {
-    narrowing_keeps(full, narrowed, chosen, other)
-  }
 }

@@ -55,10 +55,6 @@ proof fn flow_has_same_present(
   }
 
   claim is_flow_of(state, ids, problem, senders, plan)
-
-  prove every at, id in ids {
-    if senders[at] is some(phone) { phone < names.size and share_of(plan, names[phone]).has(id) }
-  }
 }
 
 proof fn flows_compare(

@@ -67,25 +67,6 @@ spec fn is_settled(
   }
 }
 
-proof fn same_count_now(problem: Problem, pinned: Problem, senders: [Size?]) {
-  require pinned.phones == problem.phones
-  claim flow.covered_now(pinned, senders) == flow.covered_now(problem, senders)
-}
-
-proof fn part_has_less(some_of: [Size?], senders: [Size?], phone: Size, extra: Int) {
-  require some_of.size == senders.size
-  require every at, sender in some_of { sender is none or sender == senders[at] }
-  claim flow.load_of(some_of, phone) <= flow.load_of(senders, phone)
-  claim if 0 <= extra < senders.size and some_of[extra] is none and senders[extra] == phone {
-    flow.load_of(some_of, phone) < flow.load_of(senders, phone)
-  }
-
-  last = senders.size - 1
-  if last >= 0 {
-    part_has_less(some_of[..last], senders[..last], phone, extra)
-  }
-}
-
 proof fn pins_hold(problem: Problem, pins: [Bool], pinned: Problem, senders: [Size?]) {
   require is_pinned(problem, pins, pinned)
   claim flow.is_possible(pinned, senders)
@@ -118,24 +99,6 @@ proof fn pin_settles(
   claim every other in 0..pins.size {
     if is_settled(problem, ranks, senders, pins, other) {
       is_settled(problem, ranks, senders, more, other)
-    }
-  }
-
-  prove is_pinned(problem, more, with_pin(pinned, piece))
-  if not flow.is_here(problem, now[piece]) and now[piece] is not none {
-    prove every other: List<Size?> {
-      if flow.is_possible(problem, other)
-          and covers_alike(other, senders)
-          and flow.is_here(problem, other[piece]) {
-        any held_up in 0..pins.size {
-          pins[held_up]
-            and not flow.is_here(problem, other[held_up])
-            and is_as_urgent(ranks[held_up], ranks[piece])
-        }
-      }
-    } by {
-      pins_hold(problem, more, with_pin(pinned, piece), other)
-      prove not flow.is_possible(with_pin(pinned, piece), other)
     }
   }
 }
