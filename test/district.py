@@ -323,6 +323,8 @@ async def largest_urgency():
             for piece in range(0, 100_000, 24_750):
                 for _, name, standing, _ in await office.listing(f"MISSING {piece}"):
                     assert standing == ("planned" if name in first else "away")
+        assert (await phones[0].send("NEXT"))[2] in first
+        assert {verdict for _, _, verdict in await office.listing("OUTLOOK")} == {"chosen"}
 
 
 if __name__ == "__main__":
