@@ -36,6 +36,8 @@ An upload starts with the aim `pieces`, which brings in as many pieces as the al
 
 A piece is *needed* if it's missing and isn't on its way. Under `whole`, the unfinished records are taken in order: the named ones as given, then those with the fewest needed pieces, with a tie going to the one described first. A record is *chosen* if the phones that have tokens can cover its needed pieces together with those of every record chosen before it. Otherwise it's passed over. The plan has just the chosen records' needed pieces, and a phone sends those of the named records first.
 
+When the present phones can't take on all of those pieces, they take the named records' first, in the office's order, and hand the others on to phones that are away. That goes piece by piece, and is worked out afresh when a phone comes or goes or the names change. The plan still covers every chosen record, so a named piece waits if its present holders need their room for pieces that nobody else can bring.
+
 ## The protocol
 
 A request is a line of words, and gets one reply. After `HELLO`, empty lines are skipped. `pieces` are numbers and runs, as in `0-11 40`.
@@ -66,7 +68,7 @@ After `DAMAGED`, a phone isn't asked for that piece until it offers it again, ev
 |-|-|-|
 | `sending` | It's on its way. | Its sender |
 | `planned` | It's in the share of a phone that's asking for work. | That phone |
-| `away` | It's in the share of a phone that isn't, and no phone that's here can take it on. | That phone |
+| `away` | It's in the share of a phone that isn't, and no phone that's here has room to spare for it. | That phone |
 | `short` | Under `pieces`, its holders have spent their allowances, or need the rest for other pieces. | Its holders |
 | `deferred` | Under `whole`, its record is passed over. | Its holders |
 | `damaged` | Nobody offers it now, and a copy came damaged. | Those that sent one |
@@ -76,7 +78,7 @@ If any holder of a `short` piece makes room for one piece more, the plan covers 
 
 A rejection is `ERR word`, and src/rejection.stet explains each word. The connection closes after `bad`, `token`, `busy`, `replaced`, `unasked` or `down`. After `down` or no reply, the request may or may not have taken effect, so connect again and carry on.
 
-An upload has at most 100,000 pieces of up to 256 KiB. A record is at most 16 MiB, and a line 256 KiB, which is about 4,000 digests. A listing stops at 1,000 lines. With 200 phones that each hold most of 100,000 pieces, the server needs about 300 MB, and each new plan holds other requests up for as much as a second or so. A plan under `whole` took 0.1 to 0.7 seconds at that size, even with 50,000 records passed over. A page of `OUTLOOK` can cost as much, since it makes such a plan unless there's a current one. Each phone that arrives and each new `HAVE` can cause one, so if all 200 arrive at once, the last waits over a minute. There's no limit on a phone's pace, so one that keeps sending short `HAVE` lines, `STATUS` or `OUTLOOK` slows the others down.
+An upload has at most 100,000 pieces of up to 256 KiB. A record is at most 16 MiB, and a line 256 KiB, which is about 4,000 digests. A listing stops at 1,000 lines. With 200 phones that each hold most of 100,000 pieces, the server needs about 300 MB, and each new plan holds other requests up for as much as a second or so. A plan under `whole` took 0.1 to 0.7 seconds at that size, even with 50,000 records passed over, and up to about two seconds with thousands of records named and half the phones present. A page of `OUTLOOK` can cost as much, since it makes such a plan unless there's a current one. Each phone that arrives and each new `HAVE` can cause one, so if all 200 arrive at once, the last waits over a minute. There's no limit on a phone's pace, so one that keeps sending short `HAVE` lines, `STATUS` or `OUTLOOK` slows the others down.
 
 An upload that was begun before there were aims opens with the aim `pieces`. An earlier release may refuse the folder after that, so keep a copy if you might go back.
 
@@ -88,6 +90,7 @@ The numbers are those of the rules in NOTES.md. What's said of "every change" al
 - **Charges (2, 3).** Being asked costs exactly one piece, and a damaged piece gets nothing back. The only refund is of one piece, for a `LACK` of the piece that's still owed. `SPARE`, signing in and leaving forgive nothing, and no request touches another owner's allowance. The server only asks for a piece after checking that it isn't shutting down. Every change moves what's spent by one piece at most, and never raises it past the limit. That's checked on every save as well.
 - **The plan (4).** It gives each phone only missing pieces that it holds and can pay for, and gives no piece to two. It gives nothing to a phone that has no token. If the phones that have tokens can cover all the pieces that aren't already on their way, the plan covers them all. However it were rearranged, it couldn't take in another piece without dropping one, and nor could the shares of the phones that are present. Under `whole`, that last sentence is about the chosen records' pieces. That's true of a new plan, and every change either keeps it true or discards the plan. The flow calculation always finishes, without a panic, and leaves the present phones' shares about even.
 - **Whole records (9, 10).** Under `whole`, the plan has all of a record's needed pieces or none. It only passes over a record if no plan could cover it together with the chosen records that come before it in the order. A phone is only asked for a piece if the phones can cover the rest of that record. All that is true of a kept plan too. The search that chooses the records always finishes.
+- **Urgent receipts (11).** Under `whole`, a piece of a chosen, named record is only left to a phone that's away if every other way to share out the chosen pieces that gives it to a present phone would take from the present phones a piece of the same record, or of one named earlier. So if they could send all that the first named record needs, with the other chosen pieces still covered, they're given all of it. That's true of a kept plan too, and moving the pieces always finishes.
 - **The aim.** Only a connection whose token was the office's sets it. It's accepted just if each name is a record's and none is repeated, and those names then come first, in the order given. A rejection changes nothing, and a new aim changes no charge, holding or piece, nor who is sending what.
 - **Work is handed out (4, 5).** A phone that has a token, and can pay for a piece that it holds, is only turned away if that piece has arrived, is on its way, is in the share of another phone that's present, or under `whole` belongs to a record that's passed over. Signing out, signing in again or being found late ends a phone's presence, so its work is planned again.
 - **Records (6).** A valid description is accepted if there's room for it. Every change leaves each piece either missing, with the digest, offset and size that its record gives it, or received, with that digest and size. Intact bytes for a missing piece are saved, and damaged ones never are. A record is assembled only when none of it is missing, and then has the size and all the digests that were described. A description or a saved piece is never changed or removed, which is checked on every save as well.
@@ -106,8 +109,8 @@ The proofs stop at the connection. These are only tested:
 - That a paid-for piece is waited for during a shutdown, and that nobody is asked for more while the store can't save one.
 - That the phones which the server has down as having tokens are those in `TOKENS`, from each startup on.
 - Noticing that a phone has gone or is late, and waking one that's waiting for work.
-- That the named records' pieces go first and then the rare ones, that a phone which finishes early helps the others, and that room for one piece more brings a `short` piece into the plan.
-- That choosing the records doesn't panic, and how long it takes.
+- That a phone sends its share with the named records' pieces first and then the rare ones, that a phone which finishes early helps the others, and that room for one piece more brings a `short` piece into the plan.
+- That choosing the records and moving the urgent pieces don't panic, and how long they take.
 - That no other reply to a phone gives away what a photograph shows. `RECORD` and `PIECE` do tell it whether a guess is right.
 
 The commands are also compared with a model that tries every assignment, through random steps that include restarts, changes to `TOKENS` and to the aim, and pieces on replaced connections.
