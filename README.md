@@ -84,18 +84,21 @@ An upload that was begun before there were aims opens with the aim `pieces`. An 
 
 ## What's proved
 
-The numbers are those of the rules in NOTES.md. What's said of "every change" also binds commands that are added later.
+The numbers are those of the rules in NOTES.md. A *needed* piece is missing and isn't on its way. What's said of "every change" also binds commands that are added later.
+
+The proofs go by what the server has down about who is present and which pieces are on their way. They don't show that it's right about that, or that a plan gets carried out. If it takes a phone to be late, another owner may pay for the same piece, and the allowances may then fall short.
 
 - **What a phone is asked for (1, 2).** It's only asked for a missing piece that the server has it down as holding, and that its owner can still pay for. That's checked on every `NEXT` as well. `HAVE` and `LACK` change just the pieces that they name, and a damaged copy stops counting as held.
 - **Charges (2, 3).** Being asked costs exactly one piece, and a damaged piece gets nothing back. The only refund is of one piece, for a `LACK` of the piece that's still owed. `SPARE`, signing in and leaving forgive nothing, and no request touches another owner's allowance. The server only asks for a piece after checking that it isn't shutting down. Every change moves what's spent by one piece at most, and never raises it past the limit. That's checked on every save as well.
-- **The plan (4).** It gives each phone only missing pieces that it holds and can pay for, and gives no piece to two. It gives nothing to a phone that has no token. If the phones that have tokens can cover all the pieces that aren't already on their way, the plan covers them all. However it were rearranged, it couldn't take in another piece without dropping one, and nor could the shares of the phones that are present. Under `whole`, that last sentence is about the chosen records' pieces. That's true of a new plan, and every change either keeps it true or discards the plan. The flow calculation always finishes, without a panic, and leaves the present phones' shares about even.
-- **Whole records (9, 10).** Under `whole`, the plan has all of a record's needed pieces or none. It only passes over a record if no plan could cover it together with the chosen records that come before it in the order. A phone is only asked for a piece if the phones can cover the rest of that record. All that is true of a kept plan too. The search that chooses the records always finishes.
-- **Urgent receipts (11).** Under `whole`, a piece of a chosen, named record is only left to a phone that's away if every other way to share out the chosen pieces that gives it to a present phone would take from the present phones a piece of the same record, or of one named earlier. So if they could send all that the first named record needs, with the other chosen pieces still covered, they're given all of it. That's true of a kept plan too, and moving the pieces always finishes.
-- **The aim.** Only a connection whose token was the office's sets it. It's accepted just if each name is a record's and none is repeated, and those names then come first, in the order given. A rejection changes nothing, and a new aim changes no charge, holding or piece, nor who is sending what.
-- **Work is handed out (4, 5).** A phone that has a token, and can pay for a piece that it holds, is only turned away if that piece has arrived, is on its way, is in the share of another phone that's present, or under `whole` belongs to a record that's passed over. Signing out, signing in again or being found late ends a phone's presence, so its work is planned again.
-- **Records (6).** A valid description is accepted if there's room for it. Every change leaves each piece either missing, with the digest, offset and size that its record gives it, or received, with that digest and size. Intact bytes for a missing piece are saved, and damaged ones never are. A record is assembled only when none of it is missing, and then has the size and all the digests that were described. A description or a saved piece is never changed or removed, which is checked on every save as well.
-- **Explanations (7).** The runs of pieces that `MISSING` works out give each piece its true record, standing and phones, and leave none out unless the page is full. A phone that has no token is never named as a holder, as having a share or for a damaged copy, and the standings leave it out. The holders of a `short` piece, and the present holders of an `away` one, have no room beyond their shares. A `deferred` piece's record can't be finished without dropping a piece of one that comes before it. Each verdict that `OUTLOOK` works out is true.
-- **Tokens (8).** Noting which names have tokens changes no limit, charge, holding, damaged copy, record or piece.
+- **The plan (4).** It gives each phone only needed pieces that it holds and can pay for. It gives no piece to two phones, and nothing to a phone that has no token. If the phones that have tokens can cover all the needed pieces, the plan covers them all. No rearranging would fit in another piece without dropping one, either in the whole plan or in the present phones' shares. Under `whole`, only the chosen records' pieces count for that.
+- **Making a plan.** The flow calculation always finishes, without a panic. Choosing the records and moving the urgent pieces always finish too. A present phone with room starts with about half as many pieces, at the least, as any present phone that it could relieve. The other rules about a plan hold for as long as it's in use, since every change either keeps them true or discards it.
+- **Whole records (9, 10).** Under `whole`, the plan has all of a record's needed pieces or none. It only passes over a record if no plan could cover it together with the chosen records that come before it in the order. A phone is only asked for a piece if the phones, counting those that are away, can cover that record's other needed pieces.
+- **Urgent receipts (11).** A receipt is urgent if it's named and chosen. Its piece is only left to a phone that's away if the present phones can't take it on without holding up a piece that's at least as urgent, or leaving any chosen piece uncovered, even an unnamed record's. So they're given all of the first named record if they can send it with the rest still covered. When they can take only part of a record, it isn't always the largest part, or the one that leaves most room for the next.
+- **The aim.** An `AIM` that sets the aim is only carried out for a connection whose token was the office's. It's accepted just if each name is a record's and none is repeated, and those names then come first, in the order given. A rejection changes nothing, and a new aim changes no charge, holding or piece, nor who is sending what.
+- **Work is handed out (4, 5).** When a phone with a token and room for a piece asks for work, the plan has some for it, unless each piece that it holds has arrived, is on its way, is in another present phone's share, or belongs to a record that's passed over. `NEXT` still turns it away during a shutdown, or while the store can't save. Signing out, signing in again or being found late ends a phone's presence, so its work is planned again.
+- **Records (6).** A description that fits on a line, with a digest for each piece, is accepted if its name is free and the upload has room. Every change leaves each of a record's pieces either missing or received, with the digest and size that were described. Intact bytes for a missing piece are saved, and damaged ones never are. A record is assembled only when none of it is missing, and then has the size and all the digests that were described. A description or a saved piece is never changed or removed, which is checked on every save as well.
+- **Explanations (7).** `MISSING` works out each piece's true record, standing and phones, and leaves no piece out unless the page is full. It never names a phone that has no token as a holder, as having a share or for a damaged copy, and the standings leave that phone out. The holders of a `short` piece, and the present holders of an `away` one, have no room beyond their shares. A `deferred` piece's record can't be finished without dropping a piece of one that comes before it. Each verdict that `OUTLOOK` works out is true.
+- **Tokens (8).** Taking a token away or giving it back changes no limit, charge, holding, damaged copy, record or piece.
 - **Privacy.** A record is only assembled for a connection whose token was the office's. `STATUS`, `MISSING`, `LIST` and `OUTLOOK` can't read a photograph.
 
 These assume that Stet's store and its check of a token work as they say, and a digest only identifies a piece as well as SHA-256 does. The proofs about pieces and plans start from an empty upload, and nothing checks the saved rows again at startup. If the disk later damages a piece, `LIST` still calls its record whole, `GET` gets `ERR down`, and no phone is asked for it again. So keep a backup, or have the clerks keep their copies until the office has fetched them.
