@@ -35,10 +35,12 @@ fn receive(connection: Str, timeout: Duration) -> Text {
 }
 
 // Opens a new connection, which is named after its caller.
-fn sign_in(name: Str) { expect send(name, "HELLO {token_of(name)}") == "OK {name} 4" }
+fn sign_in(name: Str, piece_size: PieceSize = 4) {
+  expect send(name, "HELLO {token_of(name)}") == "OK {name} {piece_size}"
+}
 
-fn record_line(name: Str, contents: Str) -> Text {
-  digests = contents.bytes.chunks(4).map(piece => codec.hex(sha256.sha256(piece)))
+fn record_line(name: Str, contents: Str, piece_size: PieceSize = 4) -> Text {
+  digests = contents.bytes.chunks(piece_size).map(piece => codec.hex(sha256.sha256(piece)))
   "RECORD {name} {contents.size} {digests.join(" ")}"
 }
 
@@ -189,6 +191,69 @@ test "a phone that chats without sending loses its piece, but may still deliver 
     expect send("kofi", "NEXT") == request
     order = if is_first { ["ama", "kofi"] } else { ["kofi", "ama"] }
     for name in order { expect deliver(name, request) == "OK 0" }
+  })
+}
+
+test "a phone isn't late while its piece waits for the server" {
+  with_server(() => {
+    offer("ama", "0", 4)
+    request = send("ama", "NEXT")
+    set_disk_fault(:full)
+    expect deliver("ama", request) == ""
+    wait(3m)
+    expect ask_office("MISSING").lines().has("0 a.jpg sending ama")
+    set_disk_fault(:ok)
+    expect receive("ama", 30s) == "OK 0"
+  })
+}
+
+const long_piece: Text = "62kg".repeat(4_096)
+
+// Ama and Kofi can each pay for d.jpg, which is one long piece. She has just begun to send it.
+fn with_long_piece(scenario: fn()) {
+  scenarios.run(main, settings: [tokens_for(clerks), "--listen", "127.0.0.1:8090"], () => {
+    for name in ["ama", "kofi"] {
+      sign_in(name, 16_384)
+      expect send(name, record_line("d.jpg", long_piece, 16_384)) == "OK 0"
+      expect send(name, "HAVE 0\nSPARE 16384") == "OK\nOK 16384"
+    }
+
+    close("kofi")
+    expect send("ama", "NEXT\nPIECE") == "SEND 0 d.jpg 0 16384"
+    scenario()
+  })
+}
+
+test "a piece that's still arriving after two minutes isn't given to another phone" {
+  with_long_piece(() => {
+    for at in 0..26 {
+      expect write_bytes("ama", long_piece[at * 600..(at + 1) * 600], 5s).bytes() == ""
+    }
+
+    sign_in("office", 16_384)
+    expect send("office", "MISSING") == "OK 1\n0 d.jpg sending ama"
+    sign_in("kofi", 16_384)
+    expect send("kofi", "NEXT") == ""
+    expect send("ama", long_piece[26 * 600..]) == "OK 0"
+    expect receive("kofi", 1s) == "AGAIN"
+    expect send("kofi", "NEXT\nSPARE 16384") == "DONE\nOK 16384"
+  })
+}
+
+test "a piece that stops arriving goes to another phone after a minute, and stays paid for" {
+  with_long_piece(() => {
+    expect write_bytes("ama", long_piece[..8_192], 5s).bytes() == ""
+    sign_in("kofi", 16_384)
+    for _ in 0..2 {
+      expect send("kofi", "NEXT") == "" and receive("kofi", 26s) == "AGAIN"
+    }
+
+    expect send("kofi", "NEXT") == "SEND 0 d.jpg 0 16384"
+    expect send("kofi", "PIECE\n{long_piece}") == "OK 0"
+
+    close("ama")
+    sign_in("ama", 16_384)
+    expect send("ama", "SPARE 16384") == "OK 0"
   })
 }
 

@@ -26,7 +26,7 @@ def server_on(data, piece_size, clerks):
     )
     try:
         assert process.stdout.readline().startswith(b"listening")
-        yield
+        yield process
     finally:
         process.terminate()
         code = process.wait()
@@ -327,9 +327,13 @@ async def largest_urgency():
         assert {verdict for _, _, verdict in await office.listing("OUTLOOK")} == {"chosen"}
 
 
-if __name__ == "__main__":
-    checks = [district, largest_record, lost_folder, largest_plan, lost_phones]
-    for check in [*checks, half_enough, largest_choice, urgent_receipts, largest_urgency]:
+def run(checks, seconds=120):
+    for check in checks:
         started = time.monotonic()
-        asyncio.run(asyncio.wait_for(check(), 120))
+        asyncio.run(asyncio.wait_for(check(), seconds))
         print(f"{check.__name__}: {time.monotonic() - started:.1f} s")
+
+
+if __name__ == "__main__":
+    run([district, largest_record, lost_folder, largest_plan, lost_phones])
+    run([half_enough, largest_choice, urgent_receipts, largest_urgency])
