@@ -207,6 +207,61 @@ test "a phone isn't late while its piece waits for the server" {
   })
 }
 
+// Where the server keeps a phone waiting, each time for longer than the phone itself may take.
+data Holdups { at_next: Bool, at_chat: Bool, at_answer: Bool }
+
+type Thirds = Int where 0 <= it <= 3  // Each is a little over a third of a phone's two minutes.
+type Chat = status | have | next | blank
+
+// Sends Ama's request, and waits for as long as the server takes.
+fn send_held_up(request: Str, is_held_up: Bool) -> Text {
+  if not is_held_up { return send("ama", request) }
+  set_disk_fault(:slow(1h))
+  expect send("ama", request) == "" and receive("ama", 2m) == ""
+  set_disk_fault(:ok)
+  receive("ama", 1m)
+}
+
+fn dawdle(thirds: Thirds, line: Str) {
+  for _ in 0..thirds {
+    wait(41s)
+    _ = write_bytes("ama", "{line}\n", 200ms)
+  }
+}
+
+test "a phone is late just if it takes two minutes of its own, to begin an answer or to ask again" (
+  holdups: Holdups,
+  chat: Chat,
+  before_answer: Thirds,
+  slow_bytes: Thirds?,
+  before_next: Thirds,
+) {
+  with_server(() => {
+    offer("ama", "0-1", 8)
+    expect send_held_up("NEXT", holdups.at_next) == "SEND 0 a.jpg 0 4"
+    expect send_held_up("SPARE 9", holdups.at_chat) == "OK 5"
+    dawdle(before_answer, match chat {
+      :status => "STATUS"
+      :have => "HAVE 0"
+      :next => "NEXT"
+      :blank => ""
+    })
+
+    if slow_bytes is some(count) {
+      _ = write_bytes("ama", "PIECE\n", 200ms)
+      for at in 0..count { _ = write_bytes("ama", photo[at..at + 1], 50s) }
+    }
+
+    is_in_time = before_answer < 3
+    expect ask_office("MISSING").lines().has("0 a.jpg sending ama") == is_in_time
+    answer = if slow_bytes is some(count) { photo[count..4] } else { "LACK 0" }
+    expect send_held_up(answer, holdups.at_answer).starts_with("OK")
+    dawdle(before_next, "STATUS")
+    expect ask_office("MISSING").lines().has("1 a.jpg planned ama")
+      == (is_in_time and before_next < 3)
+  })
+}
+
 const long_piece: Text = "62kg".repeat(4_096)
 
 // Ama and Kofi can each pay for d.jpg, which is one long piece. She has just begun to send it.
