@@ -1,7 +1,7 @@
 # Notes
 
 ## Open questions
-None.
+- If a phone signs in again while its piece is still arriving on the old connection, is it "still sending" (rule 13)? It's taken not to be, since that's what a phone does after losing its signal. So the piece is planned again at once, though it's still kept if it does arrive.
 
 ## Rules that must always hold
 1. My phone is never asked for a piece that it lacks.
@@ -15,6 +15,8 @@ None.
 9. Under `whole`, my phone is only asked for a piece of a photograph that the plan can finish.
 10. A record is never passed over for the sake of one that comes later in the order.
 11. No piece of an urgent receipt waits for a phone that's away, if the plan could give it to one that's here without holding up a piece that's at least as urgent.
+12. If I answer a `SEND` promptly with the right bytes, my piece is kept and nobody else pays for it, however busy the server is, and even if it's being shut down.
+13. Nobody else is asked for a piece that I began sending in time and am still sending.
 
 ## Other rules
 - Only pieces count against an allowance, and not the protocol's own lines. Describing a record takes 65 bytes a piece, asking for one about 50, and TCP adds its own, so a phone should offer a little less than its owner can spare.
@@ -22,7 +24,9 @@ None.
 - Any caller who has signed in may describe a record. The first description of a name stands for good, even if it's wrong, and another photograph needs another name. So one faulty phone can use up all 100,000 pieces, after which a new record gets `ERR full` and nobody gets `DONE`.
 - What a phone holds and what its owner has spent are kept while it's away, and through a restart.
 - The plan counts on phones that are away, but only for what the present ones can't do. It can't count on one that has never called, so a piece that's already paid for may turn out to have been a poor choice.
-- A phone is present from its first `NEXT`. It stops being so when its connection ends, or when two minutes pass without a `NEXT` or an answer to its `SEND`. A minute of silence closes the connection, and so does a piece that takes over ten.
+- A phone is present from its first `NEXT`. It stops being so when its connection ends or is replaced, or when it's late. It has two minutes to begin its answer to a `SEND`, and two more after the reply, or after `AGAIN`, to send `NEXT`.
+- Waiting for the server doesn't count toward those two minutes. Other lines don't renew them, and the first second of each does count, so a phone that chats without a break is still late.
+- A phone that begins its `PIECE` in time stays present, and its piece `sending`, until the reply or the end of the connection. A minute of silence closes the connection, and so does a piece that takes over ten.
 - A late piece is still accepted, even if another phone has been asked for it meanwhile.
 - Each phone sends its pieces of named records first, in the office's order, and otherwise its rarest first. Shared pieces are divided about evenly, so a new plan gives a present phone with room about half as many, at the least, as any other that it could relieve. A phone that finishes early takes over part of the slower ones' shares.
 - Any caller who has signed in can see the records' names and sizes, and who holds a missing piece. `RECORD` also tells them whether a photograph that they have is the one with that name, and `PIECE` does the same for a missing piece.

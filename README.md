@@ -8,7 +8,7 @@ A TCP server that collects a district's receipt photographs from the clerks' pho
     TOKENS=office:office-secret-0123456,ama:ama-secret-0123456,kofi:kofi-secret-0123456 \
       tmp/main --listen 127.0.0.1:7070 --piece-size 4
 
-`TOKENS` has a name and a token for each phone, and for `office`, which alone may read the records and set the aim. Use random tokens, and put a TLS proxy or a VPN in front, since nothing is encrypted. `--data` is the folder that holds one upload (`data` by default). `--piece-size` is 16384 by default, and can't change once there's a record. Slow links need a smaller piece size, because a piece that's still arriving two minutes after its `SEND` is late, and another owner may pay for it too.
+`TOKENS` has a name and a token for each phone, and for `office`, which alone may read the records and set the aim. Use random tokens, and put a TLS proxy or a VPN in front, since nothing is encrypted. `--data` is the folder that holds one upload (`data` by default). `--piece-size` is 16384 by default, and can't change once there's a record. A very slow link needs a smaller piece size, because a piece that takes over ten minutes is cut off, and stays paid for. But a record has at most about 4,000 pieces, so a small piece size limits a photograph's size: at 1024, to about 4 MB.
 
 If a phone is lost, take its name out of `TOKENS` and restart. It then has no part in the plan, and `MISSING` and `STATUS` go by the other phones alone, so a piece that only it held is `unheld`. The records that it described and the pieces that it sent stay. So do what it holds, its damaged copies, its limit and what it has spent. If its name comes back, with the old token or a new one, it counts again from that startup and carries on from where it was.
 

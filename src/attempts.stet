@@ -10,7 +10,7 @@ pub data Attempt { id: PieceId, piece: Piece }
 pub type Verdict = intact | damaged
 
 // Picks the next piece for a phone to send, and charges its owner for it.
-pub fn begin(edit state: State, phone: Str, now: MonotonicTime) -> Attempt? {
+pub fn begin(edit state: State, phone: Str) -> Attempt? {
   // A phone is only asked for a missing piece that it holds, and that its owner can still spare.
   claim if result is some(attempt) {
     (old state).missing.row(attempt.id) == attempt.piece
@@ -41,7 +41,7 @@ pub fn begin(edit state: State, phone: Str, now: MonotonicTime) -> Attempt? {
 
   // Any piece that it hadn't finished is free again.
   if state.present.get(phone)?.sending is not none { plan.discard(edit state) }
-  presence.renew(edit state, phone, none, now)
+  presence.mark(edit state, phone, none)
   proof plan.is_undisturbed(old state, state)
   plan.refresh(edit state)
   spec planned = state
@@ -57,7 +57,7 @@ pub fn begin(edit state: State, phone: Str, now: MonotonicTime) -> Attempt? {
   }
 
   attempt = pay_for(edit state, phone, id)
-  presence.renew(edit state, phone, id, now)
+  presence.mark(edit state, phone, id)
   prove if plan.is_never_stale(old state) {
     plan.is_best(state, plan.kept(state)) and (state.aim is :pieces or plan.can_finish(state, id))
   } by {
@@ -86,13 +86,7 @@ fn pay_for(edit state: State, phone: Str, id: PieceId) -> Attempt {
 
 // Keeps the bytes if they're the piece that was asked for, however late they come. Either way, the
 // charge stands.
-pub fn finish(
-  edit state: State,
-  caller: Caller,
-  attempt: Attempt,
-  bytes: [u8],
-  now: MonotonicTime,
-) -> Verdict {
+pub fn finish(edit state: State, caller: Caller, attempt: Attempt, bytes: [u8]) -> Verdict {
   spec asked = (old state).missing.row(attempt.id) else attempt.piece
   claim (result is :intact) == pieces.is_copy(bytes, asked.size, asked.digest)
 
@@ -127,7 +121,7 @@ pub fn finish(
 
   // If the server had given up on it, the piece may be in another share.
   if state.present.get(caller.name)?.sending != attempt.id { plan.discard(edit state) }
-  stop_sending(edit state, caller, now)
+  stop_sending(edit state, caller)
   piece = state.missing.get(attempt.id) else attempt.piece
   if not piece.matches(bytes) {
     set_copy_aside(edit state, caller.name, attempt.id)
@@ -145,19 +139,19 @@ pub fn finish(
 
 // Ends an attempt whose piece the phone turns out not to have. Nothing was sent, so nothing is
 // owed.
-pub fn cancel(edit state: State, caller: Caller, now: MonotonicTime) {
+pub fn cancel(edit state: State, caller: Caller) {
   claim state.has_charged(old state, caller.name, -old state.piece_size)
 
-  stop_sending(edit state, caller, now)
+  stop_sending(edit state, caller)
   var allowance = state.allowance_of(caller.name)
   allowance.refund(state.piece_size)
   state.allowances.put(caller.name, allowance)
   plan.discard(edit state)
 }
 
-fn stop_sending(edit state: State, caller: Caller, now: MonotonicTime) {
+fn stop_sending(edit state: State, caller: Caller) {
   if presence.is_latest(state, caller) and state.present.has(caller.name) {
-    presence.renew(edit state, caller.name, none, now)
+    presence.mark(edit state, caller.name, none)
   }
 }
 

@@ -83,7 +83,7 @@ fn World.ask(edit self, who: Size) {
   if @phones[who].attempt is not none { return }
   aimed_at = @aimed_at()
   edit phone = @phones[who]
-  (phone.is_present, phone.attempt) = (true, begin(edit @state, names[who], Clock.monotonic()))
+  (phone.is_present, phone.attempt) = (true, begin(edit @state, names[who]))
   Attempt { id, piece } = phone.attempt else {
     // It's only turned away if the report has nothing for it.
     expect not report.missing(@state, 0, 100).any(line => line.ends_with("planned {names[who]}"))
@@ -107,7 +107,7 @@ fn World.urgency(self, id: Int) -> (Int, Int) {
 fn World.send(edit self, who: Size, caller: Caller, attempt: Attempt, verdict: Verdict) {
   var bytes = copy @pieces[attempt.id].bytes
   if verdict is :damaged { bytes[bytes.size - 1] += 1 }
-  expect finish(edit @state, caller, attempt, bytes, Clock.monotonic()) == verdict
+  expect finish(edit @state, caller, attempt, bytes) == verdict
   match verdict {
     :intact => @pieces[attempt.id].is_missing = false
     :damaged => {
@@ -132,7 +132,7 @@ fn World.restart(edit self) {
 }
 
 fn World.take_step(edit self, step: Step, who: Size, number: Size) {
-  (caller, id, now) = (@caller(who), number % @pieces.size, Clock.monotonic())
+  (caller, id) = (@caller(who), number % @pieces.size)
   if not @phones[who].has_token and step is not :stall | :restart | :change_tokens { return }
   match step {
     :describe => if @pieces.size < 6 { @describe(1 + number % 6) }
@@ -144,7 +144,7 @@ fn World.take_step(edit self, step: Step, who: Size, number: Size) {
       phones.lack(edit @state, caller.name, BitSet.of([id]))
       @phones[who].held.swap_remove(id)
       if @phones[who].attempt?.id != id { return }
-      cancel(edit @state, caller, now)
+      cancel(edit @state, caller)
       @phones[who].attempt = none
       @phones[who].spent -= cost
     }
@@ -173,7 +173,7 @@ fn World.take_step(edit self, step: Step, who: Size, number: Size) {
     }
     :reconnect => @connect(who)
     :stall => {
-      presence.withdraw_late(edit @state, now + 2m)
+      presence.withdraw_late(edit @state, presence.late_phones(@state, Set()))
       for edit phone in @phones { phone.is_present = false }
     }
     :restart => @restart()
@@ -420,8 +420,8 @@ test "a phone with room is only turned away while those it could help are nearly
   // The first phone stays away.
   for _ in 0..80 {
     caller = callers[1 + rng.below(5)]
-    if begin(edit state, caller.name, Clock.monotonic()) is some(attempt) {
-      expect finish(edit state, caller, attempt, [0], Clock.monotonic()) is :intact
+    if begin(edit state, caller.name) is some(attempt) {
+      expect finish(edit state, caller, attempt, [0]) is :intact
     } else if state.room_of(caller.name) > 0 {
       held = state.holdings_of(caller.name).held
       for _, share in plan.shares(state) {

@@ -312,6 +312,16 @@ test "a piece that stops arriving goes to another phone after a minute, and stay
   })
 }
 
+test "a piece that takes over ten minutes is cut off, and is only then planned again" {
+  with_long_piece(() => {
+    for _ in 0..11 { expect not write_bytes("ama", "62kg", 54s).is_closed() }
+    sign_in("office", 16_384)
+    expect send("office", "MISSING") == "OK 1\n0 d.jpg sending ama"
+    expect write_bytes("ama", "62kg", 10s).is_closed()
+    expect send("office", "MISSING") == "OK 1\n0 d.jpg away kofi"
+  })
+}
+
 test "a phone's new connection replaces its old one" {
   with_server(() => {
     offer("ama", "0", 8)

@@ -6,10 +6,6 @@ import ./plan
 import ./rejection { Rejection }
 import ./state { Presence, State }
 
-// How long a phone may take to send a piece, or to ask for the next. Other commands don't count, so
-// a phone can't keep its share by chatting.
-const patience = 2m
-
 // One connection of a phone's. After a lost signal, the server may have the old one open too.
 pub data Caller { name: Text, session: uuid.Uuid }
 
@@ -47,31 +43,34 @@ pub fn check_latest(state: State, caller: Caller) {
   if not is_latest(state, caller) { fail Rejection.replaced }
 }
 
-pub fn renew(edit state: State, phone: Str, sending: PieceId?, now: MonotonicTime) {
+pub fn mark(edit state: State, phone: Str, sending: PieceId?) {
   if not state.present.has(phone) { plan.discard(edit state) }
-  state.present.put(phone, Presence { sending, until: now + patience })
+  state.present.put(phone, Presence { sending })
 }
 
-spec fn is_late(state: State, phone: Str, now: MonotonicTime) -> Bool {
-  state.present.row(phone) is some(presence) and presence.until <= now
+spec fn is_late(state: State, phone: Str, in_time: Set<uuid.Uuid>) -> Bool {
+  state.is_present(phone)
+    and not (state.sessions.row(phone) is some(session) and in_time.has(session))
 }
 
-pub fn late_phones(state: State, now: MonotonicTime) -> List<Text> {
-  claim every phone: Text { result.has(phone) == is_late(state, phone, now) }
+// `in_time` has the sessions that still have some of their time left.
+pub fn late_phones(state: State, in_time: Set<uuid.Uuid>) -> List<Text> {
+  claim every phone: Text { result.has(phone) == is_late(state, phone, in_time) }
 
-  state.present.all().to_map().filter((_, presence) => presence.until <= now).keys()
+  state.present.all()
+    .keys()
+    .filter(phone => not (state.sessions.get(phone) is some(session) and in_time.has(session)))
 }
 
-pub fn withdraw_late(edit state: State, now: MonotonicTime) {
+pub fn withdraw_late(edit state: State, late: [Text]) {
   claim every phone: Text {
-    state.present.row(phone)
-      == if is_late(old state, phone, now) { none } else { (old state).present.row(phone) }
+    state.present.row(phone) == if late.has(phone) { none } else { (old state).present.row(phone) }
   }
 
   claim identical(state.allowances, old state.allowances)
   claim if plan.is_never_stale(old state) { plan.is_never_stale(state) }
 
-  for phone in late_phones(state, now) { withdraw(edit state, phone) }
+  for phone in late { withdraw(edit state, phone) }
 }
 
 // Puts the phone's share, and any piece that it was sending, back to be planned again.

@@ -13,7 +13,7 @@ import ./records
 pub data Holdings { held: BitSet = BitSet(), damaged: BitSet = BitSet() }
 
 // A phone is present while it's asking for work.
-pub data Presence { sending: PieceId?, until: MonotonicTime }
+pub data Presence { sending: PieceId? }
 
 // Whether the plan goes for the most pieces, or only for records that it can finish.
 pub type Aim = pieces | whole

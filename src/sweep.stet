@@ -2,6 +2,7 @@
 // that the ones who are waiting hear of new work.
 import tasks
 import server/rules
+import ./patience { Patience }
 import ./plan
 import ./presence
 import ./state { database, State }
@@ -13,14 +14,13 @@ pub fn run() {
 }
 
 fn sweep(now: MonotonicTime) {
-  if not is_due(database.state(), now) { return }
+  // Changes run in order, so a late phone that asks for work after this is withdrawn first.
+  late = presence.late_phones(database.state(), Patience.sessions_in_time(now))
+  if late.is_empty() and not needs_plan(database.state()) { return }
   database.change(rules.no_caller(), (state, _) => {
-    presence.withdraw_late(edit state, now)
+    presence.withdraw_late(edit state, late)
     plan.refresh(edit state)
   })
 }
 
-fn is_due(state: State, now: MonotonicTime) -> Bool {
-  state.present.size() > 0
-    and (not plan.is_current(state) or presence.late_phones(state, now).size > 0)
-}
+fn needs_plan(state: State) -> Bool { state.present.size() > 0 and not plan.is_current(state) }

@@ -10,6 +10,7 @@ import server/rules
 import server/store
 import ./aims
 import ./attempts { Attempt }
+import ./patience { Patience }
 import ./phones
 import ./pieces
 import ./plan
@@ -39,7 +40,9 @@ pub const options: listener.Options = listener.Options {
 unique type Session { caller: Caller, attempt: Attempt? = none } cleanup sign_out(caller)
 
 fn sign_out(caller: Caller) {
-  // If this fails, the sweep withdraws the phone once it's late.
+  Patience.forget(caller.session)
+
+  // If this fails, the sweep withdraws the phone, since it has no timer.
   change(state => presence.sign_out(edit state, caller)) catch e {
     Log.line("can't sign {caller.name} out: {e}")
   }
@@ -81,12 +84,12 @@ fn converse(edit connection: listener.Connection, tokens: config.Tokens) {
   claim before phones.spare(_, phone, _) { identify returned phone }
   claim before phones.have(_, phone, _) { identify returned phone }
   claim before phones.lack(_, phone, _) { identify returned phone }
-  claim before attempts.begin(_, phone, _) { identify returned phone }
-  claim before attempts.cancel(_, payer, _) {
+  claim before attempts.begin(_, phone) { identify returned phone }
+  claim before attempts.cancel(_, payer) {
     any identify(_, _) returned name { name == payer.name }
   }
 
-  claim before attempts.finish(_, sender, _, _, _) {
+  claim before attempts.finish(_, sender, _, _) {
     any identify(_, _) returned name { name == sender.name }
   }
 
@@ -105,12 +108,15 @@ fn converse(edit connection: listener.Connection, tokens: config.Tokens) {
     if line.is_empty() { continue }
 
     request = protocol.parse(line)
+    Patience.pause(caller.session, Clock.monotonic())
     reply = session.respond(edit connection, request) catch Rejection(reason) {
       if reason.ends_connection() { fail reason }
       "ERR {reason.name}"
     }
 
+    Patience.resume(caller.session, Clock.monotonic())
     connection.send("{reply}\n")
+    connection.flush()  // Or it would be held back for as long as the next request takes.
     if request is :bye { return }
   }
 }
@@ -154,7 +160,7 @@ fn Session.respond(
 
 fn Session.lack(edit self, lost: BitSet) -> Text {
   // A charge is only given back for the piece that's still owed, and then it's no longer owed.
-  claim before attempts.cancel(_, payer, _) {
+  claim before attempts.cancel(_, payer) {
     payer.name == old @caller.name and old @attempt is some(attempt) and lost.has(attempt.id)
   }
 
@@ -163,10 +169,11 @@ fn Session.lack(edit self, lost: BitSet) -> Text {
   if @attempt is some(attempt) and lost.has(attempt.id) {
     saving.keep_trying(() => @change_if_latest(state => {
       phones.lack(edit state, @caller.name, lost)
-      attempts.cancel(edit state, @caller, Clock.monotonic())
+      attempts.cancel(edit state, @caller)
     }))
 
     @attempt = none
+    @renew_timer()
   } else {
     @change_if_latest(state => phones.lack(edit state, @caller.name, lost))
   }
@@ -176,14 +183,15 @@ fn Session.lack(edit self, lost: BitSet) -> Text {
 
 fn Session.ask(edit self, edit connection: listener.Connection) -> Text {
   // Nobody is charged for a piece that the server isn't staying to receive.
-  claim before attempts.begin(_, _, _) { listener.is_draining returned false }
-  claim before attempts.begin(_, phone, _) { phone == old @caller.name }
+  claim before attempts.begin(_, _) { listener.is_draining returned false }
+  claim before attempts.begin(_, phone) { phone == old @caller.name }
 
   if @attempt is not none { fail Rejection.owed }
+  @renew_timer()
   if database.state().is_complete() { return "DONE" }
   if listener.is_draining() { return "AGAIN" }
   if Saving.is_stalled(Clock.monotonic()) { fail Rejection.down }
-  @attempt = @change_if_latest(state => attempts.begin(edit state, @caller.name, Clock.monotonic()))
+  @attempt = @change_if_latest(state => attempts.begin(edit state, @caller.name))
   if @attempt is some(Attempt { id, piece }) {
     return "SEND {id} {piece.record} {piece.offset} {piece.size}"
   }
@@ -213,10 +221,10 @@ fn Session.receive(edit self, edit connection: listener.Connection) -> Text {
   claim @attempt is none
 
   attempt = @attempt.take() else fail Rejection.unasked
+  @renew_timer()  // From here, only the listener's timeouts limit how long the bytes may take.
   bytes = connection.read_exact(attempt.piece.size)
-  verdict = saving.keep_trying(
-    () => change(state => attempts.finish(edit state, @caller, attempt, bytes, Clock.monotonic()))
-  )
+  verdict =
+    saving.keep_trying(() => change(state => attempts.finish(edit state, @caller, attempt, bytes)))
   remaining = database.state().allowance_of(@caller.name).remaining()
   match verdict {
     :intact => "OK {remaining}"
@@ -230,6 +238,8 @@ fn Session.send_record(self, edit connection: listener.Connection, name: pieces.
   connection.send("OK {contents.size}\n")
   connection.send(contents)
 }
+
+fn Session.renew_timer(self) { Patience.renew(@caller.session, Clock.monotonic()) }
 
 fn listing(lines: [Text]) -> Text { "OK {lines.size}" + lines.map(line => "\n{line}").join("") }
 
