@@ -186,6 +186,11 @@ fn Session.ask(edit self, edit connection: listener.Connection) -> Text {
   claim before attempts.begin(_, _) { listener.is_draining returned false }
   claim before attempts.begin(_, phone) { phone == old @caller.name }
 
+  // Nor is anyone asked for one, however long their charge had to wait its turn.
+  claim if old @attempt is none and @attempt is not none {
+    after Session.change_if_latest(_, _) returned _ { listener.is_draining returned false }
+  }
+
   if @attempt is not none { fail Rejection.owed }
   @renew_timer()
   if database.state().is_complete() { return "DONE" }

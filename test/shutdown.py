@@ -2,22 +2,33 @@
 """Stops the built server while it's busy with the large upload."""
 import asyncio
 import contextlib
+import random
 
 from district import CLERKS, Phone, run, server_on
 from large_upload import large_upload
 
 
-async def send_until_stopped(phone):
-    """Returns how many pieces it was asked for. Each has to get OK."""
+async def send_until_stopped(phone, most=500, upsets_plan=False, report=None):
+    """Returns how many pieces it was asked for. Each has to get OK, even behind a report."""
     count = 0
-    while count < 500:
+    while count < most:
         reply = []
         with contextlib.suppress(ConnectionError):
+            if upsets_plan:
+                await phone.send("LACK 99999")
+                await phone.send("HAVE 99999")
             reply = await phone.send("NEXT")
         if reply in ([], ["AGAIN"]):
             break
         assert reply[0] == "SEND", reply
-        await phone.ok("PIECE", bytes(phone.piece_size))
+        piece = b"PIECE\n" + bytes(phone.piece_size)
+        if not report:
+            phone.writer.write(piece)
+        elif (reply := await phone.send(report, piece)) != ["ERR", "down"]:
+            assert reply[:1] == ["OK"], reply
+            for _ in range(int(reply[1])):
+                await phone.reader.readline()
+        assert (reply := await phone.reader.readline()).startswith(b"OK "), reply
         count += 1
     return count
 
@@ -43,5 +54,26 @@ async def while_phones_arrive():
             await check_nothing_wasted(sum(counts))
 
 
+async def however_busy():
+    """Each round draws when the signal comes, and when each phone arrives."""
+    rng, received = random.Random(1), 0
+
+    async def arrive(phone, upsets_plan, report):
+        await asyncio.sleep(rng.random())
+        return await send_until_stopped(phone, 50, upsets_plan, report.format(rng.randrange(5_000)))
+
+    async with large_upload() as (process, data, _, _):
+        await stop_during(process, 0, [])
+        for upsets_plan in [False, True]:
+            for report in ["", "MISSING {}", "OUTLOOK {}.jpg"]:
+                with server_on(data, 1, CLERKS) as process:
+                    phones = [await Phone.sign_in(name) for name in CLERKS]
+                    work = [arrive(phone, upsets_plan, report) for phone in phones]
+                    received += sum(await stop_during(process, rng.uniform(1, 3), work))
+                with server_on(data, 1, CLERKS):
+                    await check_nothing_wasted(received)
+    assert received > 0
+
+
 if __name__ == "__main__":
-    run([while_phones_arrive])
+    run([while_phones_arrive, however_busy])
