@@ -36,4 +36,5 @@
 - When the present phones can take only part of a named record, any part will do. The plan doesn't trade one of its pieces for another, even where that would let them take on more urgent pieces.
 - A phone that tries to set the aim gets `ERR denied`, even if it names a record twice. A line that isn't in the form of an `AIM` gets `ERR bad` from any caller. If the office both repeats a name and gives an unknown one, it gets `ERR bad`.
 - If the store is full or can't be written, the reply to a `PIECE`, or to a `LACK` of the piece that's owed, waits until it's saved. Meanwhile, and for up to five seconds more, `NEXT` gets `ERR down`.
-- Once a shutdown begins, `NEXT` gets `AGAIN` at no cost. The pieces that have been asked for get about three seconds to arrive.
+- Once a shutdown begins, `NEXT` gets `AGAIN` at no cost, even if it was already waiting its turn. The pieces that have been asked for get about three seconds to arrive, and the server stays until it has saved those that do, however slow the disk is.
+- During a shutdown, a `STATUS`, `MISSING` or `OUTLOOK` that takes over a quarter of a second gets `ERR down`. If the phone owes a piece, its connection stays open for that.

@@ -19,9 +19,9 @@ import ./state { database }
 import ./sweep
 import ./talk
 
-// The claims on these two functions cover every refund.
+// The claims on these functions cover every refund.
 claim never uses allowance.Allowance.refund except [attempts.cancel]
-claim never uses attempts.cancel except [talk.Session.lack]
+claim never uses attempts.cancel except [talk.Session.lack, talk.Session.take_turn]
 
 data Options is cli.Cli {
   listen: net.Address,     // where phones connect

@@ -459,6 +459,22 @@ test "nobody is asked for a piece during a shutdown" {
   })
 }
 
+test "a NEXT that's still waiting for the store when a shutdown begins costs nothing" {
+  with_server(() => {
+    for name in ["ama", "kofi"] { offer(name, "0-2", 12) }
+    restart_during(300ms, () => {
+      set_disk_fault(:slow(1s))
+      _ = tasks.map(["ama", "kofi"], name => write_bytes(name, "NEXT\n", 500ms))
+      set_disk_fault(:ok)
+      expect tasks.map(["ama", "kofi"], name => receive(name, 30s)) == ["AGAIN", "AGAIN"]
+    })
+
+    for name in ["ama", "kofi"] {
+      expect send("{name} again", "HELLO {token_of(name)}\nSPARE 12") == "OK {name} 4\nOK 12"
+    }
+  })
+}
+
 type Pause = Int where 0 <= it <= 8  // In tenths of a second.
 
 // How a phone goes about its upload.

@@ -7,7 +7,7 @@ import ./choice
 import ./flow
 import ./matching
 import ./pieces { PieceId }
-import ./state { Holdings, State }
+import ./state { Effort, Holdings, State }
 
 // How claims see a plan: each phone's share, by its name.
 pub type Plan = SpecMap<Text, List<PieceId>>
@@ -238,6 +238,8 @@ pub fn discard(edit state: State) {
 // A plan has a share for every phone that has said what it holds, even if that share is empty.
 pub fn is_current(state: State) -> Bool { state.shares.size() == state.holdings.size() }
 
+pub fn effort(state: State) -> Effort { state.effort.get(0) else Effort {} }
+
 pub fn refresh(edit state: State) {
   claim identical(state.allowances, old state.allowances)
   claim if is_never_stale(old state) { is_best(state, kept(state)) }
@@ -248,6 +250,7 @@ pub fn refresh(edit state: State) {
   }
 
   plan = work_out(state)
+  state.effort.put(0, Effort { plans_made: effort(state).plans_made + 1 })
   discard(edit state)
   for phone, share in plan {
     invariant every other: Text {

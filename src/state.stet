@@ -15,6 +15,9 @@ pub data Holdings { held: BitSet = BitSet(), damaged: BitSet = BitSet() }
 // A phone is present while it's asking for work.
 pub data Presence { sending: PieceId? }
 
+// The work that has gone into plans since startup.
+pub data Effort { plans_made: Int = 0 }
+
 // Whether the plan goes for the most pieces, or only for records that it can finish.
 pub type Aim = pieces | whole
 
@@ -29,6 +32,7 @@ pub type State {
   pub received: store.Table<PieceId, List<u8>, store.OnDisk> = store.Table(),
   pub aim: Aim = :pieces,
   pub ranks: store.Table<RecordName, Rank> = store.Table(),
+  pub effort: store.Table<Int, Effort, store.Unsaved> = store.Table(),  // It has just one row.
 
   // The rest are by the phone's name.
   pub allowances: store.Table<Text, Allowance> = store.Table(),

@@ -1,6 +1,7 @@
 // Background work. It withdraws the phones that have fallen behind, and keeps the plan current, so
 // that the ones who are waiting hear of new work.
 import tasks
+import server/listener
 import server/rules
 import ./patience { Patience }
 import ./plan
@@ -8,7 +9,7 @@ import ./presence
 import ./state { database, State }
 
 pub fn run() {
-  while tasks.sleep(1s) is :woke {
+  while tasks.sleep(1s) is :woke and not listener.is_draining() {
     tasks.isolated(() => sweep(Clock.monotonic())) catch e { Log.line("a sweep failed: {e}") }
   }
 }

@@ -2,6 +2,7 @@
 import bitset { BitSet }
 import error
 import net
+import tasks
 import uuid
 import server/auth_throttle
 import server/config
@@ -21,6 +22,7 @@ import ./rejection { Rejection }
 import ./report
 import ./saving { Saving }
 import ./state { database, State }
+import ./turns { Turn }
 
 const max_hello_size = 1 << 10
 const max_line_size = 256 << 10
@@ -110,7 +112,9 @@ fn converse(edit connection: listener.Connection, tokens: config.Tokens) {
     request = protocol.parse(line)
     Patience.pause(caller.session, Clock.monotonic())
     reply = session.respond(edit connection, request) catch Rejection(reason) {
-      if reason.ends_connection() { fail reason }
+      // A report that a shutdown cut short may have a paid-for piece behind it.
+      awaits_piece = reason is :down and session.attempt is not none
+      if reason.ends_connection() and not awaits_piece { fail reason }
       "ERR {reason.name}"
     }
 
@@ -140,14 +144,15 @@ fn Session.respond(
       "OK {@change_if_latest(state => phones.spare(edit state, @caller.name, limit))}"
     :next => @ask(edit connection)
     :piece => @receive(edit connection)
-    :status => "OK {read(report.status)}"
-    :missing(from) => listing(read(state => report.missing(state, from, max_listing_lines)))
+    :status => "OK {read_report(report.status)}"
+    :missing(from) => listing(read_report(state => report.missing(state, from, max_listing_lines)))
     :list(after) => listing(read(state => records.list(state, after, max_listing_lines)))
     :get(name) => {
       @send_record(edit connection, name)
       ""  // A newline follows the record's bytes.
     }
-    :outlook(after) => listing(read(state => report.outlook(state, after, max_listing_lines)))
+    :outlook(after) =>
+      listing(read_report(state => report.outlook(state, after, max_listing_lines)))
     :aim => "OK {read(aims.text)}"
     :set_aim(aim, names) => {
       if @caller.name != office { fail Rejection.denied }
@@ -194,9 +199,19 @@ fn Session.ask(edit self, edit connection: listener.Connection) -> Text {
   if @attempt is not none { fail Rejection.owed }
   @renew_timer()
   if database.state().is_complete() { return "DONE" }
-  if listener.is_draining() { return "AGAIN" }
-  if Saving.is_stalled(Clock.monotonic()) { fail Rejection.down }
-  @attempt = @change_if_latest(state => attempts.begin(edit state, @caller.name))
+  var plans_seen = plan.effort(database.state()).plans_made
+  loop {
+    if listener.is_draining() { return "AGAIN" }
+    if Saving.is_stalled(Clock.monotonic()) { fail Rejection.down }
+    match @take_turn(plans_seen) {
+      :again(plans_made) => plans_seen = plans_made
+      :served(attempt) => {
+        @attempt = attempt
+        break
+      }
+    }
+  }
+
   if @attempt is some(Attempt { id, piece }) {
     return "SEND {id} {piece.record} {piece.offset} {piece.size}"
   }
@@ -205,6 +220,26 @@ fn Session.ask(edit self, edit connection: listener.Connection) -> Text {
   // charged.
   wait_for_work(edit connection, @caller.name)
   "AGAIN"
+}
+
+fn Session.take_turn(self, plans_seen: Int) -> Turn {
+  // A charge is only given back here if it was just made, and its SEND is never sent.
+  claim before attempts.cancel(_, payer) {
+    payer.name == @caller.name
+      and listener.is_draining returned true
+      and Session.change_if_latest<Turn> returned :served(some(_))
+  }
+
+  claim if succeeds and saving.keep_trying called { result is :served(none) }
+
+  turn = @change_if_latest(state => turns.serve(edit state, @caller.name, plans_seen))
+  if turn is :served(some(_)) and listener.is_draining() {
+    // The shutdown began while the change was waiting or running, and a change can't look for one.
+    saving.keep_trying(() => change(state => attempts.cancel(edit state, @caller)))
+    return :served(none)
+  }
+
+  turn
 }
 
 // Holding the reply back saves an idle phone from spending its data on asking.
@@ -258,13 +293,28 @@ fn Session.change_if_latest<T: Copy + Owned, E: Copy + Owned>(
   })
 }
 
+// In a shutdown, a slow report gives way to the pieces that are owed.
+fn read_report<T: Copy + Owned>(query: fn(State) -> T) -> T {
+  tasks.cancel_when(() => read(query), wait_for_shutdown) catch e {
+    if listener.is_draining() { fail Rejection.down }
+    fail e
+  }
+}
+
+fn wait_for_shutdown() {
+  while tasks.sleep(250ms) is :woke and not listener.is_draining() {}
+}
+
 fn read<T: Copy + Owned, E: Copy>(query: fn(State) -> T fails E) -> T {
   store.read_state(database.state(), query)
 }
 
-// Runs `apply` on a draft of the State, and waits until its edits are on disk.
+// Runs `apply` on a draft of the State, and waits until its edits are on disk. A shutdown waits for
+// it too, since what's paid for may be in line behind a plan that takes seconds.
 fn change<T: Copy + Owned, E: Copy + Owned>(apply: fn(edit State) -> T fails E) -> T {
-  database.change(rules.no_caller(), (state, _) => apply(edit state))
+  tasks.uncanceled(forever, () => {
+    database.change(rules.no_caller(), (state, _) => apply(edit state))
+  })
 }
 
 pub fn send_goodbye(socket: net.Conn, reason: listener.EndReason) {

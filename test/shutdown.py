@@ -3,9 +3,10 @@
 import asyncio
 import contextlib
 import random
+import signal
 
 from district import CLERKS, Phone, run, server_on
-from large_upload import large_upload
+from large_upload import large_upload, next_piece
 
 
 async def send_until_stopped(phone, most=500, upsets_plan=False, report=None):
@@ -54,6 +55,23 @@ async def while_phones_arrive():
             await check_nothing_wasted(sum(counts))
 
 
+async def behind_a_slow_plan():
+    """A piece waits behind a plan that outlasts the shutdown's three seconds."""
+    async with large_upload() as (process, data, _, (sender, newcomer, *_)):
+
+        async def stretch_plan():
+            await asyncio.sleep(0.2)
+            process.send_signal(signal.SIGSTOP)
+            await asyncio.sleep(5)
+            process.send_signal(signal.SIGCONT)
+
+        await next_piece(sender)
+        work = [send_until_stopped(newcomer), sender.ok("PIECE", bytes(1)), stretch_plan()]
+        count, _, _ = await stop_during(process, 0.1, work)
+        with server_on(data, 1, CLERKS):
+            await check_nothing_wasted(count + 1)
+
+
 async def however_busy():
     """Each round draws when the signal comes, and when each phone arrives."""
     rng, received = random.Random(1), 0
@@ -76,4 +94,4 @@ async def however_busy():
 
 
 if __name__ == "__main__":
-    run([while_phones_arrive, however_busy])
+    run([while_phones_arrive, behind_a_slow_plan, however_busy])

@@ -1,0 +1,25 @@
+// What becomes of a NEXT when its turn at the store comes. Changes run one at a time, and a plan
+// can take seconds, so a line of NEXTs that each made one would hold up every piece behind them.
+import ./attempts { Attempt }
+import ./plan
+import ./presence
+import ./state { State }
+
+// After `again`, the NEXT goes to the back of the line.
+pub type Turn = served(Attempt?) | again(plans_seen: Int)
+
+// Only makes a plan if none has been made since the NEXT joined the line, when there had been
+// `plans_seen`. The phone is present either way, so those that arrive together share one plan.
+pub fn serve(edit state: State, phone: Str, plans_seen: Int) -> Turn {
+  claim state.has_charged(
+    old state,
+    phone,
+    if result is :served(some(_)) { old state.piece_size } else { 0 },
+  )
+  claim if plan.is_never_stale(old state) { plan.is_never_stale(state) }
+
+  if not state.present.has(phone) { presence.mark(edit state, phone, none) }
+  plans_made = plan.effort(state).plans_made
+  if not plan.is_current(state) and plans_made > plans_seen { return :again(plans_made) }
+  :served(attempts.begin(edit state, phone))
+}
