@@ -1,11 +1,8 @@
 #!/usr/bin/env python3
-"""Brings in the whole of the large upload. Run it with PROGRAM and PORT set, as in test/."""
+"""Brings in the whole of the large upload."""
 import asyncio
-import pathlib
 import random
-import sys
 
-sys.path.insert(0, str(pathlib.Path(__file__).resolve().parent.parent / "test"))
 from district import Phone, run
 from large_upload import RECORDS, large_upload, spend_allowance
 
@@ -26,4 +23,4 @@ async def all_arrive_at_once():
 
 
 if __name__ == "__main__":
-    run([all_arrive_at_once], seconds=480)
+    run([all_arrive_at_once], seconds=240)
