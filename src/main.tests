@@ -145,6 +145,19 @@ test "a damaged copy is asked for again once its phone offers it again" {
   })
 }
 
+test "a phone that keeps failing is never shut out" {
+  with_server(() => {
+    sign_in("ama")
+    expect send("ama", record_line("a.jpg", "62kg") + "\nHAVE 0\nSPARE 16") == "OK 0\nOK\nOK 16"
+    for left in [12, 8, 4] {
+      expect send("ama", "NEXT") == "SEND 0 a.jpg 0 4"
+      expect send("ama", "PIECE\nxxxx\nHAVE 0") == "DAMAGED {left}\nOK"
+    }
+
+    expect upload_one("ama") == "OK 0" and send("ama", "NEXT") == "DONE"
+  })
+}
+
 test "the bytes of a piece that wasn't asked for aren't run as commands" {
   with_server(() => {
     sign_in("ama")
