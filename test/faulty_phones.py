@@ -1,8 +1,9 @@
 #!/usr/bin/env python3
 """Times a good phone's part of the large upload, beside phones that keep failing."""
 import asyncio
+import random
 
-from district import run
+from district import CLERKS, Phone, run
 from large_upload import large_upload, next_piece, spend_allowance
 
 
@@ -40,5 +41,42 @@ async def one_faulty_phone():
             await beside([keep_answering(faulty, answer)], spend_allowance(good), 10)
 
 
+async def any_faulty_phones():
+    """Draws how each attempt ends, and how soon. The good phone joins once they're all at it."""
+    rng = random.Random(1)
+
+    async def damage_and_offer(phone, piece):
+        await damage(phone, piece)
+        await phone.ok(f"HAVE {piece}")
+
+    async def deliver(phone, piece):
+        await phone.ok("PIECE", bytes(1))
+
+    async def keep_failing(name, has_failed_often):
+        phone, failures = await Phone.sign_in(name), 0
+        while True:
+            piece = await next_piece(phone)
+            await asyncio.sleep(rng.uniform(0, 0.5))
+            answer = rng.choice([damage, damage_and_offer, lack, deliver, None])
+            if answer:
+                await answer(phone, piece)
+            else:
+                phone.writer.close()
+                phone = await Phone.sign_in(name)
+            failures += answer is not deliver
+            if failures == 3:
+                has_failed_often.set()
+
+    async def join(events):
+        for event in events:
+            await event.wait()  # So none of them is shut out.
+        await asyncio.wait_for(spend_allowance(await Phone.sign_in(CLERKS[0])), 20)
+
+    for count in [1, 30]:
+        async with large_upload():
+            events = [asyncio.Event() for _ in range(count)]
+            await beside(map(keep_failing, CLERKS[1:], events), join(events), 80)
+
+
 if __name__ == "__main__":
-    run([one_faulty_phone])
+    run([one_faulty_phone, any_faulty_phones])
