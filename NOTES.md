@@ -17,6 +17,7 @@
 11. No piece of an urgent receipt waits for a phone that's away, if the plan could give it to one that's here without holding up a piece that's at least as urgent.
 12. If I answer a `SEND` promptly with the right bytes, my piece is kept and nobody else pays for it, however busy the server is, and even if it's being shut down.
 13. Nobody else is asked for a piece that I began sending in time and am still sending.
+14. Another phone's bad copies don't turn my upload from seconds into minutes.
 
 ## Other rules
 - Only pieces count against an allowance, and not the protocol's own lines. Describing a record takes 65 bytes a piece, asking for one about 50, and TCP adds its own, so a phone should offer a little less than its owner can spare.
@@ -27,6 +28,7 @@
 - A phone is present from its first `NEXT`. It stops being so when its connection ends or is replaced, or when it's late. It has two minutes to begin its answer to a `SEND`, and two more after the reply, or after `AGAIN`, to send `NEXT`.
 - Waiting for the server doesn't count toward those two minutes. Other lines don't renew them, and the first second of each does count, so a phone that chats without a break is still late.
 - A phone that begins its `PIECE` in time stays present, and its piece `sending`, until the reply or the end of the connection. A minute of silence closes the connection, and so does a piece that takes over ten.
+- An attempt fails if its piece is damaged, lacking or cut off. After each of a phone's failures but the first since startup, its `NEXT` waits for the new plan, and then rests for ten times as long as that took, or five seconds at most. Resting phones go on together. A rest costs nothing, and the phone keeps its share.
 - A late piece is still accepted, even if another phone has been asked for it meanwhile.
 - Each phone sends its pieces of named records first, in the office's order, and otherwise its rarest first. Shared pieces are divided about evenly, so a new plan gives a present phone with room about half as many, at the least, as any other that it could relieve. A phone that finishes early takes over part of the slower ones' shares.
 - Any caller who has signed in can see the records' names and sizes, and who holds a missing piece. `RECORD` also tells them whether a photograph that they have is the one with that name, and `PIECE` does the same for a missing piece.

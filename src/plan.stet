@@ -249,8 +249,10 @@ pub fn refresh(edit state: State) {
     return
   }
 
+  start = Clock.monotonic()
   plan = work_out(state)
-  state.effort.put(0, Effort { plans_made: effort(state).plans_made + 1 })
+  latest_time = Clock.monotonic() - start
+  state.effort.put(0, Effort { plans_made: effort(state).plans_made + 1, latest_time })
   discard(edit state)
   for phone, share in plan {
     invariant every other: Text {

@@ -16,7 +16,7 @@ pub data Holdings { held: BitSet = BitSet(), damaged: BitSet = BitSet() }
 pub data Presence { sending: PieceId? }
 
 // The work that has gone into plans since startup.
-pub data Effort { plans_made: Int = 0 }
+pub data Effort { plans_made: Int = 0, latest_time: Duration = 0s }
 
 // Whether the plan goes for the most pieces, or only for records that it can finish.
 pub type Aim = pieces | whole

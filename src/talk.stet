@@ -11,6 +11,7 @@ import server/rules
 import server/store
 import ./aims
 import ./attempts { Attempt }
+import ./faults { Faults }
 import ./patience { Patience }
 import ./phones
 import ./pieces
@@ -205,6 +206,11 @@ fn Session.ask(edit self, edit connection: listener.Connection) -> Text {
     if Saving.is_stalled(Clock.monotonic()) { fail Rejection.down }
     match @take_turn(plans_seen) {
       :again(plans_made) => plans_seen = plans_made
+      :rest(plan_time) => {
+        rest_end = Faults.join_rest(Clock.monotonic(), plan_time)
+        wait_until(edit connection, rest_end, State.is_complete)
+        Faults.note_rested(@caller.name)
+      }
       :served(attempt) => {
         @attempt = attempt
         break
@@ -213,12 +219,14 @@ fn Session.ask(edit self, edit connection: listener.Connection) -> Text {
   }
 
   if @attempt is some(Attempt { id, piece }) {
+    Faults.note_asked(@caller.name)
     return "SEND {id} {piece.record} {piece.offset} {piece.size}"
   }
 
-  // Even if work turns up, the phone has to ask again, so one that has vanished meanwhile isn't
-  // charged.
-  wait_for_work(edit connection, @caller.name)
+  // Holding the reply back saves an idle phone from spending its data on asking. Even if work turns
+  // up, it has to ask again, so one that has vanished meanwhile isn't charged.
+  deadline = Clock.monotonic() + max_wait_for_work
+  wait_until(edit connection, deadline, state => has_news(state, @caller.name))
   "AGAIN"
 }
 
@@ -232,7 +240,8 @@ fn Session.take_turn(self, plans_seen: Int) -> Turn {
 
   claim if succeeds and saving.keep_trying called { result is :served(none) }
 
-  turn = @change_if_latest(state => turns.serve(edit state, @caller.name, plans_seen))
+  must_rest = Faults.must_rest(@caller.name)
+  turn = @change_if_latest(state => turns.serve(edit state, @caller.name, plans_seen, must_rest))
   if turn is :served(some(_)) and listener.is_draining() {
     // The shutdown began while the change was waiting or running, and a change can't look for one.
     saving.keep_trying(() => change(state => attempts.cancel(edit state, @caller)))
@@ -242,13 +251,17 @@ fn Session.take_turn(self, plans_seen: Int) -> Turn {
   turn
 }
 
-// Holding the reply back saves an idle phone from spending its data on asking.
-fn wait_for_work(edit connection: listener.Connection, phone: Str) {
-  deadline = Clock.monotonic() + max_wait_for_work
-  while not has_news(database.state(), phone) {
-    if listener.is_draining() or Clock.monotonic() >= deadline { return }
-    news = database.watch(state => has_news(state, phone))
-    if connection.wait_for(news.key, 1s, () => news.is_due()) is :peer_closed {
+// Also returns at the deadline, or in a shutdown.
+fn wait_until(
+  edit connection: listener.Connection,
+  deadline: MonotonicTime,
+  is_over: pure fn(State) -> Bool,
+) {
+  while not is_over(database.state()) {
+    left = deadline - Clock.monotonic()
+    if listener.is_draining() or left <= 0s { return }
+    news = database.watch(state => is_over(state))
+    if connection.wait_for(news.key, min(left, 1s), () => news.is_due()) is :peer_closed {
       fail listener.EndReason.closed
     }
   }
@@ -265,6 +278,7 @@ fn Session.receive(edit self, edit connection: listener.Connection) -> Text {
   bytes = connection.read_exact(attempt.piece.size)
   verdict =
     saving.keep_trying(() => change(state => attempts.finish(edit state, @caller, attempt, bytes)))
+  if verdict is :intact { Faults.note_delivered(@caller.name) }
   remaining = database.state().allowance_of(@caller.name).remaining()
   match verdict {
     :intact => "OK {remaining}"

@@ -5,12 +5,15 @@ import ./plan
 import ./presence
 import ./state { State }
 
-// After `again`, the NEXT goes to the back of the line.
-pub type Turn = served(Attempt?) | again(plans_seen: Int)
+// A plan that's quicker than this holds nobody up.
+const quick_plan = 1ms
+
+// Unless it's served, the NEXT goes to the back of the line, either at once or after a rest.
+pub type Turn = served(Attempt?) | again(plans_seen: Int) | rest(plan_time: Duration)
 
 // Only makes a plan if none has been made since the NEXT joined the line, when there had been
 // `plans_seen`. The phone is present either way, so those that arrive together share one plan.
-pub fn serve(edit state: State, phone: Str, plans_seen: Int) -> Turn {
+pub fn serve(edit state: State, phone: Str, plans_seen: Int, must_rest: Bool = false) -> Turn {
   claim state.has_charged(
     old state,
     phone,
@@ -21,5 +24,12 @@ pub fn serve(edit state: State, phone: Str, plans_seen: Int) -> Turn {
   if not state.present.has(phone) { presence.mark(edit state, phone, none) }
   plans_made = plan.effort(state).plans_made
   if not plan.is_current(state) and plans_made > plans_seen { return :again(plans_made) }
+  if must_rest {
+    // The plan comes first, or making it could take up the whole rest.
+    plan.refresh(edit state)
+    plan_time = plan.effort(state).latest_time
+    if plan_time > quick_plan { return :rest(plan_time) }
+  }
+
   :served(attempts.begin(edit state, phone))
 }
