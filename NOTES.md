@@ -32,6 +32,7 @@
 - A late piece is still accepted, even if another phone has been asked for it meanwhile.
 - Each phone sends its pieces of named records first, in the office's order, and otherwise its rarest first. Shared pieces are divided about evenly, so a new plan gives a present phone with room about half as many, at the least, as any other that it could relieve. A phone that finishes early takes over part of the slower ones' shares.
 - Any caller who has signed in can see the records' names and sizes, and who holds a missing piece. `RECORD` also tells them whether a photograph that they have is the one with that name, and `PIECE` does the same for a missing piece.
+- `STATUS`, `MISSING` and `OUTLOOK` wait their turn, in the order that they came. A reply is never older than its request.
 - Lowering an allowance or changing the aim takes effect at once, but doesn't undo a `SEND`.
 - Under `whole`, a record is chosen afresh after every change, however much has been paid toward it. So if a damaged or lost attempt leaves it out of reach, nobody is asked for the rest of it, even a phone that could take over that one piece.
 - A receipt is urgent if the office named it and it's chosen. The plan still covers every chosen record, so an urgent piece waits if a present phone needs its room for a chosen piece that nobody else can bring.

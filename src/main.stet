@@ -3,6 +3,7 @@
 // Shares out one upload among the phones that hold its pieces. README.md has the protocol.
 import cli
 import net
+import semaphore
 import system
 import tasks
 import server/config
@@ -12,6 +13,7 @@ import server/saved_state
 import server/saved_state_disk
 import ./allowance
 import ./attempts
+import ./inquiries
 import ./phones
 import ./pieces { PieceSize }
 import ./plan
@@ -22,6 +24,9 @@ import ./talk
 // The claims on these functions cover every refund.
 claim never uses allowance.Allowance.refund except [attempts.cancel]
 claim never uses attempts.cancel except [talk.Session.lack, talk.Session.take_turn]
+
+// No report gets past the line that limits their memory.
+claim never uses plan.shares except [inquiries.answer_in_turn]
 
 data Options is cli.Cli {
   listen: net.Address,     // where phones connect
@@ -78,7 +83,7 @@ fn main() {
   with saved_state.Store = saved_state_disk.open_in(database, data) {
     database.upkeep().run(() => {
       if options.piece_size is some(size) { set_piece_size(size) }
-      serve(options.listen, tokens)
+      with inquiries.Line = semaphore.Semaphore.new(1) { serve(options.listen, tokens) }
     })
   }
 }

@@ -573,6 +573,20 @@ test "the report follows an assignment as it moves, and explains what's out of r
   })
 }
 
+test "phones that ask for the same report at once each see their own latest change" {
+  with_server(() => {
+    for name in clerks { offer(name, "0", 0) }
+    replies = simulate(
+      only: [],
+      () => tasks.map(clerks, name => send(name, "MISSING 2\nHAVE 2\nMISSING 2")),
+    )
+    for at, name in clerks {
+      lines = replies[at].lines()
+      expect lines.size == 5 and not lines[1].contains(name) and lines[4].contains(name)
+    }
+  })
+}
+
 test "a short piece comes within reach once its holder's limit is a piece above what's spent" {
   with_server(() => {
     offer("ama", "0-2", 8)

@@ -1,4 +1,4 @@
-// Parses a line into a request. README.md lists the commands.
+// Parses a line into a request, and writes a listing. README.md lists the commands.
 import bitset { BitSet }
 import codec
 import ./allowance { ByteCount }
@@ -21,6 +21,10 @@ pub type Request =
   | aim
   | set_aim(Aim, List<RecordName>)
   | bye
+
+pub const max_listing_lines = 1_000
+
+pub fn listing(lines: [Text]) -> Text { "OK {lines.size}" + lines.map(line => "\n{line}").join("") }
 
 // Returns the token from a connection's first line.
 pub fn parse_hello(line: [u8]) -> Str? { (try line.utf8()).strip_prefix("HELLO ") }

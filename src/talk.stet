@@ -12,6 +12,7 @@ import server/store
 import ./aims
 import ./attempts { Attempt }
 import ./faults { Faults }
+import ./inquiries { Inquiry }
 import ./patience { Patience }
 import ./phones
 import ./pieces
@@ -20,7 +21,6 @@ import ./presence { Caller }
 import ./protocol
 import ./records
 import ./rejection { Rejection }
-import ./report
 import ./saving { Saving }
 import ./state { database, State }
 import ./turns { Turn }
@@ -28,7 +28,6 @@ import ./turns { Turn }
 const max_hello_size = 1 << 10
 const max_line_size = 256 << 10
 const max_wait_for_work = 30s
-const max_listing_lines = 1_000
 const office = "office"  // The one caller who may read the receipts and set the aim.
 
 pub const options: listener.Options = listener.Options {
@@ -145,15 +144,15 @@ fn Session.respond(
       "OK {@change_if_latest(state => phones.spare(edit state, @caller.name, limit))}"
     :next => @ask(edit connection)
     :piece => @receive(edit connection)
-    :status => "OK {read_report(report.status)}"
-    :missing(from) => listing(read_report(state => report.missing(state, from, max_listing_lines)))
-    :list(after) => listing(read(state => records.list(state, after, max_listing_lines)))
+    :status => @send_report(edit connection, :status)
+    :missing(from) => @send_report(edit connection, :missing(from))
+    :list(after) =>
+      protocol.listing(read(state => records.list(state, after, protocol.max_listing_lines)))
     :get(name) => {
       @send_record(edit connection, name)
       ""  // A newline follows the record's bytes.
     }
-    :outlook(after) =>
-      listing(read_report(state => report.outlook(state, after, max_listing_lines)))
+    :outlook(after) => @send_report(edit connection, :outlook(after))
     :aim => "OK {read(aims.text)}"
     :set_aim(aim, names) => {
       if @caller.name != office { fail Rejection.denied }
@@ -293,9 +292,16 @@ fn Session.send_record(self, edit connection: listener.Connection, name: pieces.
   connection.send(contents)
 }
 
-fn Session.renew_timer(self) { Patience.renew(@caller.session, Clock.monotonic()) }
+// Sends a report without copying it, since it may be megabytes long and shared by many callers.
+// Returns the rest of the reply, which is empty.
+fn Session.send_report(self, edit connection: listener.Connection, inquiry: Inquiry) -> Text {
+  reply = inquiries.answer(inquiry)
+  Patience.resume(@caller.session, Clock.monotonic())  // Reading it takes the phone's own time.
+  for chunk in reply.value.bytes.chunks(32 << 10) { connection.send(chunk) }
+  ""
+}
 
-fn listing(lines: [Text]) -> Text { "OK {lines.size}" + lines.map(line => "\n{line}").join("") }
+fn Session.renew_timer(self) { Patience.renew(@caller.session, Clock.monotonic()) }
 
 fn Session.change_if_latest<T: Copy + Owned, E: Copy + Owned>(
   self,
@@ -305,18 +311,6 @@ fn Session.change_if_latest<T: Copy + Owned, E: Copy + Owned>(
     presence.check_latest(state, @caller)
     apply(edit state)
   })
-}
-
-// In a shutdown, a slow report gives way to the pieces that are owed.
-fn read_report<T: Copy + Owned>(query: fn(State) -> T) -> T {
-  tasks.cancel_when(() => read(query), wait_for_shutdown) catch e {
-    if listener.is_draining() { fail Rejection.down }
-    fail e
-  }
-}
-
-fn wait_for_shutdown() {
-  while tasks.sleep(250ms) is :woke and not listener.is_draining() {}
 }
 
 fn read<T: Copy + Owned, E: Copy>(query: fn(State) -> T fails E) -> T {
