@@ -2,6 +2,7 @@
 
 ## Open questions
 - If a phone signs in again while its piece is still arriving on the old connection, is it "still sending" (rule 13)? It's taken not to be, since that's what a phone does after losing its signal. So the piece is planned again at once, though it's still kept if it does arrive.
+- Waiting for the server must never count toward a phone's two minutes, but a phone is late whatever other lines it sends. One that chats without a break is nearly always waiting, so the first second of each such line is counted. Is that the right line to draw?
 
 ## Rules that must always hold
 1. My phone is never asked for a piece that it lacks.
@@ -28,7 +29,7 @@
 - A phone is present from its first `NEXT`. It stops being so when its connection ends or is replaced, or when it's late. It has two minutes to begin its answer to a `SEND`, and two more after the reply, or after `AGAIN`, to send `NEXT`.
 - Waiting for the server doesn't count toward those two minutes. Other lines don't renew them, and the first second of each does count, so a phone that chats without a break is still late.
 - A phone that begins its `PIECE` in time stays present, and its piece `sending`, until the reply or the end of the connection. A minute of silence closes the connection, and so does a piece that takes over ten.
-- An attempt fails if its piece is damaged, lacking or cut off. After each of a phone's failures but the first since startup, its `NEXT` waits for the new plan, and then rests for ten times as long as that took, or five seconds at most. Resting phones go on together. A rest costs nothing, and the phone keeps its share.
+- An attempt fails if its piece is damaged, lacking or cut off. After each of a phone's failures but the first since startup, its `NEXT` waits for the new plan, and then rests for ten times as long as that took, or five seconds at most. Resting phones go on together, and there's no rest if the plan took under a millisecond. A rest costs nothing, and the phone keeps its share.
 - A late piece is still accepted, even if another phone has been asked for it meanwhile.
 - Each phone sends its pieces of named records first, in the office's order, and otherwise its rarest first. Shared pieces are divided about evenly, so a new plan gives a present phone with room about half as many, at the least, as any other that it could relieve. A phone that finishes early takes over part of the slower ones' shares.
 - Any caller who has signed in can see the records' names and sizes, and who holds a missing piece. `RECORD` also tells them whether a photograph that they have is the one with that name, and `PIECE` does the same for a missing piece.

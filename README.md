@@ -38,6 +38,8 @@ A piece is *needed* if it's missing and isn't on its way. Under `whole`, the unf
 
 When the present phones can't take on all of those pieces, they take the named records' first, in the office's order, and hand the others on to phones that are away. That goes piece by piece, and is worked out afresh when a phone comes or goes or the names change. The plan still covers every chosen record, so a named piece waits if its present holders need their room for pieces that nobody else can bring.
 
+An upload that was begun before there were aims opens with the aim `pieces`. An earlier release may refuse the folder after that, so keep a copy if you might go back.
+
 ## The protocol
 
 A request is a line of words, and gets one reply. After `HELLO`, empty lines are skipped. `pieces` are numbers and runs, as in `0-11 40`.
@@ -51,7 +53,7 @@ A request is a line of words, and gets one reply. After `HELLO`, empty lines are
 | `SPARE bytes` | `OK remaining` | Sets the total for the whole upload, **including what's already spent**. It starts at 0. |
 | `NEXT` | `SEND piece record offset size` | Asks for work. A `SEND` costs one piece of the allowance. |
 | | `AGAIN` | There was none. This comes when that changes, or after 30 seconds. Send `NEXT` again, or leave. |
-| | `DONE` | No piece is missing. |
+| | `DONE` | No piece is missing. Clerks should still keep their copies until the office has fetched the records, since a piece that the server's disk damages isn't asked for again. |
 | `PIECE`, and then `size` bytes | `OK remaining` or `DAMAGED remaining` | Answers a `SEND`. After `OK`, the piece is on disk. |
 | `STATUS` | `OK received=2 sending=1 …` | Counts the pieces. Under `whole`, it ends with `deferred=n`. |
 | `MISSING [from-piece]` | `OK n`, and n lines of `pieces record standing phone…` | Explains the missing pieces. |
@@ -76,11 +78,21 @@ After `DAMAGED`, a phone isn't asked for that piece until it offers it again, ev
 
 If any holder of a `short` piece makes room for one piece more, the plan covers one more, though perhaps another that's `short`. It's enough for them to `SPARE` one piece more than their limit, or than what they've spent if that's higher.
 
-A rejection is `ERR word`, and src/rejection.stet explains each word. The connection closes after `bad`, `token`, `busy`, `replaced`, `unasked` or `down`. After `down` or no reply, the request may or may not have taken effect, so connect again and carry on.
+A rejection is `ERR word`, and src/rejection.stet explains each word. The connection closes after `bad`, `token`, `busy`, `replaced`, `unasked` or `down`, unless a shutdown turned a report away while a piece is still owed. After `down` or no reply, the request may or may not have taken effect, so connect again and carry on.
 
-An upload has at most 100,000 pieces of up to 256 KiB. A record is at most 16 MiB, and a line 256 KiB, which is about 4,000 digests. A listing stops at 1,000 lines. With 200 phones that each hold most of 100,000 pieces, the server needs about 300 MB, and each new plan holds other requests up for as much as a second or so. A plan under `whole` took 0.1 to 0.7 seconds at that size, even with 50,000 records passed over, and up to about two seconds with thousands of records named and half the phones present. A page of `OUTLOOK` can cost as much, since it makes such a plan unless there's a current one. Each phone that arrives and each new `HAVE` can cause one, so if all 200 arrive at once, the last waits over a minute. There's no limit on a phone's pace, so one that keeps sending short `HAVE` lines, `STATUS` or `OUTLOOK` slows the others down.
+An upload has at most 100,000 pieces of up to 256 KiB. A record is at most 16 MiB, and a line 256 KiB, which is about 4,000 digests. A listing stops at 1,000 lines.
 
-An upload that was begun before there were aims opens with the aim `pieces`. An earlier release may refuse the folder after that, so keep a copy if you might go back.
+## Memory and time
+
+These were measured with 200 phones that each hold most of 100,000 pieces.
+
+One plan takes the server to about 300 MB. Reports are worked out one at a time, so 200 callers of `STATUS`, `MISSING` or `OUTLOOK` took it to 315 MB. With phones uploading too, their plan may be made beside a report's, and it reached 590 MB. **Under `STET_MEMORY=1G`, 200 phones and the office all connect and get their replies.** The limit admits one connection for each 2 MB. A page of `MISSING` that names 200 phones on every line is 2 MB or more, which is held until its caller has read it, so allow for that if many read different pages over slow links.
+
+A plan takes 0.1 to 0.7 seconds, or about two with thousands of records named and half the phones present. The slowest that has been found, with 25,000 records named and very uneven allowances, takes 3.5. A report can cost as much, since it makes a plan unless there's a current one, and just after an `AIM` it may wait for the phones' plan too, which made over 7 seconds. Callers who wait for the same report share it, and different ones take turns.
+
+Each phone that comes or goes, each new `HAVE` and each failed attempt can cause a plan, and other changes wait for it. Phones that arrive together share their plans, so 200 brought in 100,000 one-byte pieces in 13 seconds. A phone that keeps failing waits up to five seconds more for each piece, and another's 500 pieces then took about two seconds. Dozens that fail at scattered times can still keep the server planning.
+
+Spare allowance can slow the end of a large upload, because each phone that finishes early causes a plan, to take over from the others. The last 4,800 pieces under `whole`, with most of the upload passed over, took about 40 seconds where just enough allowance takes one or two. There's no general limit on a phone's pace, so one that keeps sending short `HAVE` lines, `STATUS` or `OUTLOOK` slows the others down.
 
 ## What's proved
 
@@ -89,19 +101,19 @@ The numbers are those of the rules in NOTES.md. A *needed* piece is missing and 
 The proofs go by what the server has down about who is present and which pieces are on their way. They don't show that it's right about that, or that a plan gets carried out. If it takes a phone to be late, another owner may pay for the same piece, and the allowances may then fall short.
 
 - **What a phone is asked for (1, 2).** It's only asked for a missing piece that the server has it down as holding, and that its owner can still pay for. That's checked on every `NEXT` as well. `HAVE` and `LACK` change just the pieces that they name, and a damaged copy stops counting as held.
-- **Charges (2, 3).** Being asked costs exactly one piece, and a damaged piece gets nothing back. The only refund is of one piece, for a `LACK` of the piece that's still owed. `SPARE`, signing in and leaving forgive nothing, and no request touches another owner's allowance. The server only asks for a piece after checking that it isn't shutting down. Every change moves what's spent by one piece at most, and never raises it past the limit. That's checked on every save as well.
+- **Charges (2, 3).** Being asked costs exactly one piece, and a damaged piece gets nothing back. A refund is of one piece, and only for a `LACK` of the piece that's still owed, or for a charge that a shutdown overtook, whose `SEND` is then never sent. `SPARE`, signing in and leaving forgive nothing, and no request touches another owner's allowance. The server only asks for a piece after checking that it isn't shutting down, both before the charge and once that's saved. Every change moves what's spent by one piece at most, and never raises it past the limit. That's checked on every save as well.
 - **The plan (4).** It gives each phone only needed pieces that it holds and can pay for. It gives no piece to two phones, and nothing to a phone that has no token. If the phones that have tokens can cover all the needed pieces, the plan covers them all. No rearranging would fit in another piece without dropping one, either in the whole plan or in the present phones' shares. Under `whole`, only the chosen records' pieces count for that.
 - **Making a plan.** The flow calculation always finishes, without a panic. Choosing the records and moving the urgent pieces always finish too. A present phone with room starts with about half as many pieces, at the least, as any present phone that it could relieve. The other rules about a plan hold for as long as it's in use, since every change either keeps them true or discards it.
 - **Whole records (9, 10).** Under `whole`, the plan has all of a record's needed pieces or none. It only passes over a record if no plan could cover it together with the chosen records that come before it in the order. A phone is only asked for a piece if the phones, counting those that are away, can cover that record's other needed pieces.
 - **Urgent receipts (11).** A receipt is urgent if it's named and chosen. Its piece is only left to a phone that's away if the present phones can't take it on without holding up a piece that's at least as urgent, or leaving any chosen piece uncovered, even an unnamed record's. So they're given all of the first named record if they can send it with the rest still covered. When they can take only part of a record, it isn't always the largest part, or the one that leaves most room for the next.
 - **The aim.** An `AIM` that sets the aim is only carried out for a connection whose token was the office's. It's accepted just if each name is a record's and none is repeated, and those names then come first, in the order given. A rejection changes nothing, and a new aim changes no charge, holding or piece, nor who is sending what.
-- **Work is handed out (4, 5).** When a phone with a token and room for a piece asks for work, the plan has some for it, unless each piece that it holds has arrived, is on its way, is in another present phone's share, or belongs to a record that's passed over. `NEXT` still turns it away during a shutdown, or while the store can't save. Signing out, signing in again or being found late ends a phone's presence, so its work is planned again.
+- **Work is handed out (4, 5).** When a phone with a token and room for a piece asks for work, the plan has some for it, unless each piece that it holds has arrived, is on its way, is in another present phone's share, or belongs to a record that's passed over. `NEXT` still turns it away during a shutdown, or while the store can't save. Signing out, signing in again or being found out of time ends a phone's presence, so its work is planned again.
 - **Records (6).** A description that fits on a line, with a digest for each piece, is accepted if its name is free and the upload has room. Every change leaves each of a record's pieces either missing or received, with the digest and size that were described. Intact bytes for a missing piece are saved, and damaged ones never are. A record is assembled only when none of it is missing, and then has the size and all the digests that were described. A description or a saved piece is never changed or removed, which is checked on every save as well.
 - **Explanations (7).** `MISSING` works out each piece's true record, standing and phones, and leaves no piece out unless the page is full. It never names a phone that has no token as a holder, as having a share or for a damaged copy, and the standings leave that phone out. The holders of a `short` piece, and the present holders of an `away` one, have no room beyond their shares. A `deferred` piece's record can't be finished without dropping a piece of one that comes before it. Each verdict that `OUTLOOK` works out is true.
 - **Tokens (8).** Taking a token away or giving it back changes no limit, charge, holding, damaged copy, record or piece.
 - **Privacy.** A record is only assembled for a connection whose token was the office's. `STATUS`, `MISSING`, `LIST` and `OUTLOOK` can't read a photograph.
 
-These assume that Stet's store and its check of a token work as they say, and a digest only identifies a piece as well as SHA-256 does. The proofs about pieces and plans start from an empty upload, and nothing checks the saved rows again at startup. If the disk later damages a piece, `LIST` still calls its record whole, `GET` gets `ERR down`, and no phone is asked for it again. So keep a backup, or have the clerks keep their copies until the office has fetched them.
+These assume that Stet's store and its check of a token work as they say, and a digest only identifies a piece as well as SHA-256 does. The proofs about pieces and plans start from an empty upload, and nothing checks the saved rows again at startup. If the disk later damages a piece, `LIST` still calls its record whole, `GET` gets `ERR down`, and no phone is asked for it again. So keep a backup too.
 
 ## What's only tested
 
@@ -109,9 +121,12 @@ The proofs stop at the connection. These are only tested:
 
 - Reading a request and writing its reply, including the words of a `SEND`, the lines and pages of a listing, the counts in `STATUS`, the reply to a bare `AIM`, and which records `OUTLOOK` lists, with their counts.
 - That a reply waits until its change is on disk, and that charges, pieces and the aim survive a crash, a power cut or a full disk.
-- That a paid-for piece is waited for during a shutdown, and that nobody is asked for more while the store can't save one.
+- That a prompt piece is kept and paid for once (12), even during a shutdown, that a `NEXT` which a shutdown overtakes costs nothing, and that nobody is asked for more while the store can't save one.
 - That the phones which the server has down as having tokens are those in `TOKENS`, from each startup on.
-- Noticing that a phone has gone or is late, and waking one that's waiting for work.
+- Noticing that a phone has gone, and waking one that's waiting for work.
+- Timing a phone, so that it's late after two minutes of its own, and not while it waits for the server or its piece is arriving (12, 13).
+- That a phone which keeps failing doesn't hold the others up for long (14), and isn't shut out.
+- How much memory reports take, and that a shared one is never older than its request. The compiler does check that every report goes through their line.
 - That a phone sends its share with the named records' pieces first and then the rare ones, that a phone which finishes early helps the others, and that room for one piece more brings a `short` piece into the plan.
 - That choosing the records and moving the urgent pieces don't panic, and how long they take.
 - That no other reply to a phone gives away what a photograph shows. `RECORD` and `PIECE` do tell it whether a guess is right.
