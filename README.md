@@ -86,13 +86,13 @@ An upload has at most 100,000 pieces of up to 256 KiB. A record is at most 16 Mi
 
 These were measured with 200 phones that each hold most of 100,000 pieces.
 
-One plan takes the server to about 300 MB. Reports are worked out one at a time, so 200 callers of `STATUS`, `MISSING` or `OUTLOOK` took it to 315 MB. With phones uploading too, their plan may be made beside a report's, and it reached 590 MB. **Under `STET_MEMORY=1G`, 200 phones and the office all connect and get their replies.** The limit admits one connection for each 2 MB. A page of `MISSING` that names 200 phones on every line is 2 MB or more, which is held until its caller has read it, so allow for that if many read different pages over slow links.
+One plan takes the server to about 300 MB. Reports are worked out one at a time, so 200 callers of `STATUS`, `MISSING` or `OUTLOOK` took it to 315 MB. With phones uploading too, their plan may be made beside a report's, and it reached 590 MB, or 800 MB with pieces of 256 KiB. **Under `STET_MEMORY=1G`, 200 phones and the office all connect and get their replies.** The limit admits one connection for each 2 MB. A page of `MISSING` that names 200 phones on every line is 2 MB or more, which is held until its caller has read it, so allow for that if many read different pages over slow links.
 
 A plan takes 0.1 to 0.7 seconds, or about two with thousands of records named and half the phones present. The slowest that has been found, with 25,000 records named and very uneven allowances, takes 3.5. A report can cost as much, since it makes a plan unless there's a current one, and just after an `AIM` it may wait for the phones' plan too, which made over 7 seconds. Callers who wait for the same report share it, and different ones take turns.
 
 Each phone that comes or goes, each new `HAVE` and each failed attempt can cause a plan, and other changes wait for it. Phones that arrive together share their plans, so 200 brought in 100,000 one-byte pieces in 13 seconds. A phone that keeps failing waits up to five seconds more for each piece, and another's 500 pieces then took about two seconds. Dozens that fail at scattered times can still keep the server planning.
 
-Spare allowance can slow the end of a large upload, because each phone that finishes early causes a plan, to take over from the others. The last 4,800 pieces under `whole`, with most of the upload passed over, took about 40 seconds where just enough allowance takes one or two. There's no general limit on a phone's pace, so one that keeps sending short `HAVE` lines, `STATUS` or `OUTLOOK` slows the others down.
+Spare allowance can slow the end of a large upload, because each phone that finishes early causes a plan, to take over from the others. The last 4,800 pieces under `whole`, with most of the upload passed over, took about 40 seconds. There's no general limit on a phone's pace, so one that keeps sending short `HAVE` lines, `STATUS` or `OUTLOOK` slows the others down.
 
 ## What's proved
 
