@@ -1,9 +1,5 @@
 # Notes
 
-## Open questions
-- If a phone signs in again while its piece is still arriving on the old connection, is it "still sending" (rule 13)? It's taken not to be, since that's what a phone does after losing its signal. So the piece is planned again at once, though it's still kept if it does arrive.
-- Waiting for the server must never count toward a phone's two minutes, but a phone is late whatever other lines it sends. One that chats without a break is nearly always waiting, so the first second of each such line is counted. Is that the right line to draw?
-
 ## Rules that must always hold
 1. My phone is never asked for a piece that it lacks.
 2. My phone is never asked for more than I have left to spare, even after it reconnects or the server restarts.
@@ -21,24 +17,29 @@
 14. Another phone's bad copies don't turn my upload from seconds into minutes.
 
 ## Other rules
-- Only pieces count against an allowance, and not the protocol's own lines. Describing a record takes 65 bytes a piece, asking for one about 50, and TCP adds its own, so a phone should offer a little less than its owner can spare.
-- A record's short last piece costs a whole piece, though only its real bytes are sent. So does an attempt that's cut off.
-- Any caller who has signed in may describe a record. The first description of a name stands for good, even if it's wrong, and another photograph needs another name. So one faulty phone can use up all 100,000 pieces, after which a new record gets `ERR full` and nobody gets `DONE`.
+
+### Allowances
+- Every attempt costs a whole piece, even one that's cut off, or a record's short last piece. The protocol's own lines cost nothing. Describing a record takes 65 bytes a piece, asking for one about 50, and TCP adds its own, so a phone should offer a little less than its owner can spare.
 - What a phone holds and what its owner has spent are kept while it's away, and through a restart.
-- The plan counts on phones that are away, but only for what the present ones can't do. It can't count on one that has never called, so a piece that's already paid for may turn out to have been a poor choice.
-- A phone is present from its first `NEXT`. It stops being so when its connection ends or is replaced, or when it's late. It has two minutes to begin its answer to a `SEND`, and two more after the reply, or after `AGAIN`, to send `NEXT`.
-- Waiting for the server doesn't count toward those two minutes. Other lines don't renew them, and the first second of each does count, so a phone that chats without a break is still late.
-- A phone that begins its `PIECE` in time stays present, and its piece `sending`, until the reply or the end of the connection. A minute of silence closes the connection, and so does a piece that takes over ten.
+- Lowering an allowance or changing the aim takes effect at once, but doesn't undo a `SEND`.
+
+### Presence
+- A phone is present from its first `NEXT`, until it's late or its connection ends or is replaced. Its share, and any piece that it was sending, are then planned again at once. So a phone that signs in again is no longer "still sending" (13) on its old connection. That piece, like any late one, is still kept if it arrives, even if another phone has been asked for it.
+- A phone is late if it takes two minutes to begin its answer to a `SEND`, or to send `NEXT` after that answer's reply or an `AGAIN`. Other lines don't renew that time. Waiting for the server doesn't count, except for the first second of each other line, so a phone that chats without a break is still late. A `PIECE` that's begun in time isn't late for as long as its connection lasts, which a minute of silence ends.
 - An attempt fails if its piece is damaged, lacking or cut off. After each of a phone's failures but the first since startup, its `NEXT` waits for the new plan, and then rests for ten times as long as that took, or five seconds at most. Resting phones go on together, and there's no rest if the plan took under a millisecond. A rest costs nothing, and the phone keeps its share.
-- A late piece is still accepted, even if another phone has been asked for it meanwhile.
+
+### The plan
+- The plan counts on phones that are away, but only for what the present ones can't do. It can't count on one that has never called, so a piece that's already paid for may turn out to have been a poor choice.
 - Each phone sends its pieces of named records first, in the office's order, and otherwise its rarest first. Shared pieces are divided about evenly, so a new plan gives a present phone with room about half as many, at the least, as any other that it could relieve. A phone that finishes early takes over part of the slower ones' shares.
+- Under `whole`, a record is chosen afresh after every change, however much has been paid toward it. So if a damaged or lost attempt leaves it out of reach, nobody is asked for the rest of it, even a phone that could take over that one piece.
+- A receipt is urgent (11) if the office named it and it's chosen. Present phones take urgent pieces first, in the office's order, and hand others on to phones that are away. That's worked out afresh when a phone comes or goes or the names change. An urgent piece waits if its present holders need their room for chosen pieces that nobody else can bring. If they can take only part of a record, any part will do, even where another would let them take on more urgent pieces.
+
+### Requests
+- Any caller who has signed in may describe a record. The first description of a name stands for good, even if it's wrong, and another photograph needs another name. So one faulty phone can use up all 100,000 pieces, after which nobody gets `DONE`.
 - Any caller who has signed in can see the records' names and sizes, and who holds a missing piece. `RECORD` also tells them whether a photograph that they have is the one with that name, and `PIECE` does the same for a missing piece.
 - `STATUS`, `MISSING` and `OUTLOOK` wait their turn, in the order that they came. A reply is never older than its request.
-- Lowering an allowance or changing the aim takes effect at once, but doesn't undo a `SEND`.
-- Under `whole`, a record is chosen afresh after every change, however much has been paid toward it. So if a damaged or lost attempt leaves it out of reach, nobody is asked for the rest of it, even a phone that could take over that one piece.
-- A receipt is urgent if the office named it and it's chosen. The plan still covers every chosen record, so an urgent piece waits if a present phone needs its room for a chosen piece that nobody else can bring.
-- When the present phones can take only part of a named record, any part will do. The plan doesn't trade one of its pieces for another, even where that would let them take on more urgent pieces.
-- A phone that tries to set the aim gets `ERR denied`, even if it names a record twice. A line that isn't in the form of an `AIM` gets `ERR bad` from any caller. If the office both repeats a name and gives an unknown one, it gets `ERR bad`.
+- An `AIM` with several faults is rejected for the first of these: its form (`bad`), its caller (`denied`), a repeated name (`bad`) and an unknown one (`unknown`).
+
+### A full disk, and a shutdown
 - If the store is full or can't be written, the reply to a `PIECE`, or to a `LACK` of the piece that's owed, waits until it's saved. Meanwhile, and for up to five seconds more, `NEXT` gets `ERR down`.
-- Once a shutdown begins, `NEXT` gets `AGAIN` at no cost, even if it was already waiting its turn. The pieces that have been asked for get about three seconds to arrive, and the server stays until it has saved those that do, however slow the disk is.
-- During a shutdown, a `STATUS`, `MISSING` or `OUTLOOK` that takes over a quarter of a second gets `ERR down`. If the phone owes a piece, its connection stays open for that.
+- Once a shutdown begins, `NEXT` gets `AGAIN` at no cost, even if it was already waiting its turn, and a `STATUS`, `MISSING` or `OUTLOOK` that takes over a quarter of a second gets `ERR down`. The pieces that have been asked for get about three seconds to arrive, and the server stays until it has saved those that do, however slow the disk is.
