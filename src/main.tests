@@ -1241,3 +1241,109 @@ test "phones that arrive at once take the named record between them" {
     expect replies.sorted() == ["SEND 5 c.jpg 0 4", "SEND 6 c.jpg 4 4"]
   })
 }
+
+test "an upload with no records is complete, until one is described" {
+  with_server(() => {
+    sign_in("ama")
+    expect send("ama", "NEXT") == "DONE"
+    expect send("ama", "STATUS")
+      == "OK received=0 sending=0 planned=0 away=0 short=0 damaged=0 unheld=0"
+    expect send("ama", record_line("a.jpg", "62kg") + "\nHAVE 0\nSPARE 4") == "OK 0\nOK\nOK 4"
+    expect send("ama", "NEXT") == "SEND 0 a.jpg 0 4"
+    expect send("ama", "PIECE\n62kg") == "OK 0"
+    expect send("ama", "NEXT") == "DONE"
+  })
+}
+
+test "lines may end with CR LF, and a piece may look like a command and its line ending" {
+  contents = "BYE\n\r\n"
+  with_server(() => {
+    for (request, reply) in [
+      ("HELLO {token_of("ama")}\r\n", "OK ama 4\n"),
+      ("\r\n", ""),
+      (record_line("a.jpg", contents) + "\r\n", "OK 0-1\n"),
+      ("HAVE 0-1\r\nSPARE 8\r\n", "OK\nOK 8\n"),
+      ("NEXT\r\n", "SEND 0 a.jpg 0 4\n"),
+      ("PIECE\r\nBYE\n", "OK 4\n"),
+      ("NEXT\r\n", "SEND 1 a.jpg 4 2\n"),
+      ("PIECE\r\n\r\n", "OK 0\n"),
+    ] {
+      expect write_bytes("ama", request, 5s).bytes() == reply
+    }
+
+    sign_in("office")
+    expect write_bytes("office", "GET a.jpg\n", 5s).bytes() == "OK 6\n{contents}\n"
+  })
+}
+
+test "a record is known by its name, and not by its contents or how its digests are spelled" {
+  with_server(() => {
+    sign_in("ama")
+    expect send("ama", record_line("a.jpg", "62kg")) == "OK 0"
+    expect send("ama", record_line("b.jpg", "62kg")) == "OK 1"
+    expect send("ama", "RECORD a.jpg 4 {codec.hex(sha256.sha256("62kg")).upper_ascii()}") == "OK 0"
+    expect send("ama", "HAVE 0\nSPARE 8\nNEXT") == "OK\nOK 8\nSEND 0 a.jpg 0 4"
+    expect send("ama", "PIECE\n62kg") == "OK 4"
+    expect send("ama", "MISSING") == listing(["1 b.jpg unheld"])
+    expect send("ama", "LIST a.jpg") == listing(["b.jpg 4 1"])
+    expect ask_office("GET b.jpg") == "ERR partial"
+  })
+}
+
+test "lowering an allowance doesn't undo a SEND" {
+  with_server(() => {
+    offer_of_two("ama", "0-1", 8)
+    expect send("ama", "NEXT") == "SEND 0 a.jpg 0 4"
+    expect send("ama", "SPARE 0") == "OK 0"
+    expect send("ama", "PIECE\n62kg") == "OK 0"
+    expect send("ama", "MISSING") == listing(["1 a.jpg short ama"])
+    expect send("ama", "SPARE 8") == "OK 4"
+  })
+}
+
+test "an upload keeps the size of its pieces through a restart that doesn't give one" {
+  with_server(() => {
+    sign_in("ama")
+    expect send("ama", record_line("a.jpg", "62kg")) == "OK 0"
+    close("ama")
+    start(["--listen", "127.0.0.1:8090"])
+    expect send("ama", "HELLO {token_of("ama")}") == "OK ama 4"
+  })
+}
+
+test "the server doesn't start if a name in TOKENS is too long" {
+  with_server(() => {
+    send_sigterm()
+    since = checkpoint()
+    start([tokens_for(["a".repeat(101)])])
+    expect since.exit_codes() == [2]
+    expect since.was_logged("a name in TOKENS has to be 1 to 100")
+  })
+}
+
+test "the time that it takes to read a report counts toward two minutes, but a record's doesn't" {
+  (request, is_in_time) = each(("GET d.jpg", true), ("MISSING", false))
+  scenarios.run(main, settings: [tokens_for(clerks), "--listen", "127.0.0.1:8090"], () => {
+    // Each reply is too long to be sent before it's read.
+    sign_in("office", 16_384)
+    expect send("office", record_line("d.jpg", long_piece.repeat(8), 16_384)) == "OK 0-7"
+    for number in 0..1_000 {
+      expect send("office", record_line("{number}".pad_start(100, 'x'), "62kg", 16_384))
+        .starts_with("OK ")
+    }
+
+    expect send("office", "HAVE 0-8\nSPARE 999999") == "OK\nOK 999999"
+    for _ in 0..8 {
+      expect send("office", "NEXT\nPIECE\n{long_piece}").contains("\nOK ")
+    }
+
+    wait(45s)
+    expect send("office", "AIM") == "OK pieces"
+    wait(45s)
+    _ = write_bytes("office", "{request}\n", 0s)
+    wait(45s)
+    expect receive("office", 5s).size > 100_000
+    sign_in("ama", 16_384)
+    expect send("ama", "STATUS").contains(" planned=1 ") == is_in_time
+  })
+}
