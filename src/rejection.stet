@@ -12,9 +12,17 @@ pub type Rejection =
   | unasked   // The phone began to send a piece when none was asked for.
   | denied    // Only the office may read a record or set the aim.
   | partial   // Some of the record's pieces are still missing.
-  | down      // The server can't save or read its data just now.
+  | down      // The server can't save or read its data just now, or a shutdown cut a report short.
 
-// After one of these, the lines that follow can't be trusted, or may not be commands at all.
-pub fn Rejection.ends_connection(self) -> Bool {
-  self is :bad | :token | :busy | :replaced | :unasked | :down
+// `is_piece_owed` is whether the phone has yet to answer a SEND on this connection. A failure of
+// the store also gets "ERR down", but it isn't a Rejection, and it always ends the connection.
+pub fn Rejection.ends_connection(self, is_piece_owed: Bool) -> Bool {
+  match self {
+    // The lines that follow can't be trusted, or may not be commands at all.
+    :bad | :token | :busy | :replaced | :unasked => true
+
+    // A report that a shutdown cut short may have a paid-for piece behind it.
+    :down => not is_piece_owed
+    :digests | :conflict | :full | :unknown | :owed | :denied | :partial => false
+  }
 }

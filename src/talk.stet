@@ -12,7 +12,7 @@ import server/store
 import ./aims
 import ./attempts { Attempt }
 import ./faults { Faults }
-import ./inquiries { Inquiry }
+import ./inquiries
 import ./patience { Patience }
 import ./phones
 import ./pieces
@@ -112,55 +112,85 @@ fn converse(edit connection: listener.Connection, tokens: config.Tokens) {
     request = protocol.parse(line)
     Patience.pause(caller.session, Clock.monotonic())
     reply = session.respond(edit connection, request) catch Rejection(reason) {
-      // A report that a shutdown cut short may have a paid-for piece behind it.
-      awaits_piece = reason is :down and session.attempt is not none
-      if reason.ends_connection() and not awaits_piece { fail reason }
-      "ERR {reason.name}"
+      if reason.ends_connection(is_piece_owed: session.attempt is not none) { fail reason }
+      :text("ERR {reason.name}")
     }
 
-    Patience.resume(caller.session, Clock.monotonic())
-    connection.send("{reply}\n")
-    connection.flush()  // Or it would be held back for as long as the next request takes.
+    session.send(edit connection, reply)
     if request is :bye { return }
   }
 }
+
+// The reply to one request, without the newline that ends it.
+type Reply =
+  | text(Text)
+  // It may be megabytes long and shared by many callers, so it isn't copied.
+  | report(Frozen<Text>)
+  | record(List<u8>)
 
 fn Session.respond(
   edit self,
   edit connection: listener.Connection,
   request: protocol.Request,
-) -> Text {
+) -> Reply {
   match request {
     :record(name, size, digests) => {
       record = change(state => records.describe(edit state, name, size, digests))
-      "OK {pieces.range_text(record.first_piece, record.last_piece())}"
+      :text("OK {pieces.range_text(record.first_piece, record.last_piece())}")
     }
     :have(held) => {
       @change_if_latest(state => phones.have(edit state, @caller.name, held))
-      "OK"
+      :text("OK")
     }
-    :lack(lost) => @lack(lost)
-    :spare(limit) =>
-      "OK {@change_if_latest(state => phones.spare(edit state, @caller.name, limit))}"
-    :next => @ask(edit connection)
-    :piece => @receive(edit connection)
-    :status => @send_report(edit connection, :status)
-    :missing(from) => @send_report(edit connection, :missing(from))
-    :list(after) =>
-      protocol.listing(read(state => records.list(state, after, protocol.max_listing_lines)))
+    :lack(lost) => :text(@lack(lost))
+    :spare(limit) => {
+      remaining = @change_if_latest(state => phones.spare(edit state, @caller.name, limit))
+      :text("OK {remaining}")
+    }
+    :next => :text(@ask(edit connection))
+    :piece => :text(@receive(edit connection))
+    :status => :report(inquiries.answer(:status))
+    :missing(from) => :report(inquiries.answer(:missing(from)))
+    :outlook(after) => :report(inquiries.answer(:outlook(after)))
+    :list(after) => {
+      lines = read(state => records.list(state, after, protocol.max_listing_lines))
+      :text(protocol.listing(lines))
+    }
     :get(name) => {
-      @send_record(edit connection, name)
-      ""  // A newline follows the record's bytes.
+      if @caller.name != office { fail Rejection.denied }
+      :record(read(state => records.assemble(state, name)))
     }
-    :outlook(after) => @send_report(edit connection, :outlook(after))
-    :aim => "OK {read(aims.text)}"
+    :aim => :text("OK {read(aims.text)}")
     :set_aim(aim, names) => {
       if @caller.name != office { fail Rejection.denied }
       @change_if_latest(state => aims.set(edit state, aim, names))
-      "OK"
+      :text("OK")
     }
-    :bye => "OK"
+    :bye => :text("OK")
   }
+}
+
+// The time that a caller takes to read a reply is its own, except while it fetches a record.
+fn Session.send(self, edit connection: listener.Connection, reply: Reply) {
+  match reply {
+    :text(text) => {
+      @resume_timer()
+      connection.send("{text}\n")
+    }
+    :report(text) => {
+      @resume_timer()
+      for chunk in text.value.bytes.chunks(32 << 10) { connection.send(chunk) }
+      connection.send("\n")
+    }
+    :record(contents) => {
+      connection.send("OK {contents.size}\n")
+      connection.send(contents)
+      @resume_timer()
+      connection.send("\n")
+    }
+  }
+
+  connection.flush()  // Or it would be held back for as long as the next request takes.
 }
 
 fn Session.lack(edit self, lost: BitSet) -> Text {
@@ -285,22 +315,7 @@ fn Session.receive(edit self, edit connection: listener.Connection) -> Text {
   }
 }
 
-fn Session.send_record(self, edit connection: listener.Connection, name: pieces.RecordName) {
-  if @caller.name != office { fail Rejection.denied }
-  contents = read(state => records.assemble(state, name))
-  connection.send("OK {contents.size}\n")
-  connection.send(contents)
-}
-
-// Sends a report without copying it, since it may be megabytes long and shared by many callers.
-// Returns the rest of the reply, which is empty.
-fn Session.send_report(self, edit connection: listener.Connection, inquiry: Inquiry) -> Text {
-  reply = inquiries.answer(inquiry)
-  Patience.resume(@caller.session, Clock.monotonic())  // Reading it takes the phone's own time.
-  for chunk in reply.value.bytes.chunks(32 << 10) { connection.send(chunk) }
-  ""
-}
-
+fn Session.resume_timer(self) { Patience.resume(@caller.session, Clock.monotonic()) }
 fn Session.renew_timer(self) { Patience.renew(@caller.session, Clock.monotonic()) }
 
 fn Session.change_if_latest<T: Copy + Owned, E: Copy + Owned>(
