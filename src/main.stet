@@ -13,6 +13,7 @@ import server/saved_state
 import server/saved_state_disk
 import ./allowance
 import ./attempts
+import ./deliveries
 import ./inquiries
 import ./phones
 import ./pieces { PieceSize }
@@ -23,7 +24,7 @@ import ./talk
 
 // The claims on these functions cover every refund.
 claim never uses allowance.Allowance.refund except [attempts.cancel]
-claim never uses attempts.cancel except [talk.Session.lack, talk.Session.take_turn]
+claim never uses attempts.cancel except [deliveries.lack, talk.take_turn]
 
 // No report gets past the line that limits their memory.
 claim never uses plan.shares except [inquiries.answer_in_turn]
