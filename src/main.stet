@@ -15,6 +15,7 @@ import ./allowance
 import ./attempts
 import ./deliveries
 import ./inquiries
+import ./next
 import ./phones
 import ./pieces { PieceSize }
 import ./plan
@@ -24,7 +25,7 @@ import ./talk
 
 // The claims on these functions cover every refund.
 claim never uses allowance.Allowance.refund except [attempts.cancel]
-claim never uses attempts.cancel except [deliveries.lack, talk.take_turn]
+claim never uses attempts.cancel except [deliveries.lack, next.charge_for_piece]
 
 // No report gets past the line that limits their memory.
 claim never uses plan.shares except [inquiries.answer_in_turn]

@@ -1,4 +1,5 @@
-// Handles one connection. A request that changes anything gets its reply only once that's on disk.
+// Handles one connection, by passing each of its requests to the module that carries it out. A
+// request that changes anything gets its reply only once that's on disk.
 import error
 import net
 import tasks
@@ -7,8 +8,8 @@ import server/listener
 import ./aims
 import ./attempts { Attempt }
 import ./deliveries
-import ./faults { Faults }
 import ./inquiries
+import ./next
 import ./phones
 import ./pieces
 import ./plan
@@ -16,14 +17,11 @@ import ./presence { Caller }
 import ./protocol
 import ./records
 import ./rejection { Rejection }
-import ./saving { Saving }
 import ./sessions { identify, Session }
 import ./state { database, State }
 import ./storage
-import ./turns { Turn }
 
 const max_line_size = 256 << 10
-const max_wait_for_work = 30s
 const office = "office"  // The one caller who may read the receipts and set the aim.
 
 pub const options: listener.Options = listener.Options {
@@ -112,7 +110,7 @@ fn respond(
         session.change_if_latest(state => phones.spare(edit state, session.caller.name, limit))
       :text("OK {remaining}")
     }
-    :next => :text(ask(edit session, edit connection))
+    :next => :text(next.answer(edit session, edit connection))
     :piece => :text(deliveries.receive(edit session, edit connection))
     :status => :report(inquiries.answer(:status))
     :missing(from) => :report(inquiries.answer(:missing(from)))
@@ -157,90 +155,6 @@ fn send_reply(session: Session, edit connection: listener.Connection, reply: Rep
 
   connection.flush()  // Or it would be held back for as long as the next request takes.
 }
-
-fn ask(edit session: Session, edit connection: listener.Connection) -> Text {
-  // Nobody is charged for a piece that the server isn't staying to receive.
-  claim before attempts.begin(_, _) { listener.is_draining returned false }
-  claim before attempts.begin(_, phone) { phone == old session.caller.name }
-
-  // Nor is anyone asked for one, however long their charge had to wait its turn.
-  claim if old session.attempt is none and session.attempt is not none {
-    after Session.change_if_latest(_, _) returned _ { listener.is_draining returned false }
-  }
-
-  if session.attempt is not none { fail Rejection.owed }
-  session.renew_timer()
-  if database.state().is_complete() { return "DONE" }
-  var plans_seen = plan.effort(database.state()).plans_made
-  loop {
-    if listener.is_draining() { return "AGAIN" }
-    if Saving.is_stalled(Clock.monotonic()) { fail Rejection.down }
-    match take_turn(session, plans_seen) {
-      :again(plans_made) => plans_seen = plans_made
-      :rest(plan_time) => {
-        rest_end = Faults.join_rest(Clock.monotonic(), plan_time)
-        wait_until(edit connection, rest_end, State.is_complete)
-        Faults.note_rested(session.caller.name)
-      }
-      :served(attempt) => {
-        session.attempt = attempt
-        break
-      }
-    }
-  }
-
-  if session.attempt is some(Attempt { id, piece }) {
-    Faults.note_asked(session.caller.name)
-    return "SEND {id} {piece.record} {piece.offset} {piece.size}"
-  }
-
-  // Holding the reply back saves an idle phone from spending its data on asking. Even if work turns
-  // up, it has to ask again, so one that has vanished meanwhile isn't charged.
-  deadline = Clock.monotonic() + max_wait_for_work
-  wait_until(edit connection, deadline, state => has_news(state, session.caller.name))
-  "AGAIN"
-}
-
-fn take_turn(session: Session, plans_seen: Int) -> Turn {
-  // A charge is only given back here if it was just made, and its SEND is never sent.
-  claim before attempts.cancel(_, payer) {
-    payer.name == session.caller.name
-      and listener.is_draining returned true
-      and Session.change_if_latest<Turn> returned :served(some(_))
-  }
-
-  claim if succeeds and saving.keep_trying called { result is :served(none) }
-
-  must_rest = Faults.must_rest(session.caller.name)
-  turn = session.change_if_latest(
-    state => turns.serve(edit state, session.caller.name, plans_seen, must_rest)
-  )
-  if turn is :served(some(_)) and listener.is_draining() {
-    // The shutdown began while the change was waiting or running, and a change can't look for one.
-    saving.keep_trying(() => storage.change(state => attempts.cancel(edit state, session.caller)))
-    return :served(none)
-  }
-
-  turn
-}
-
-// Also returns at the deadline, or in a shutdown.
-fn wait_until(
-  edit connection: listener.Connection,
-  deadline: MonotonicTime,
-  is_over: pure fn(State) -> Bool,
-) {
-  while not is_over(database.state()) {
-    left = deadline - Clock.monotonic()
-    if listener.is_draining() or left <= 0s { return }
-    news = database.watch(state => is_over(state))
-    if connection.wait_for(news.key, min(left, 1s), () => news.is_due()) is :peer_closed {
-      fail listener.EndReason.closed
-    }
-  }
-}
-
-fn has_news(state: State, phone: Str) -> Bool { state.is_complete() or plan.has_work(state, phone) }
 
 pub fn send_goodbye(socket: net.Conn, reason: listener.EndReason) {
   match reason {

@@ -18,8 +18,11 @@ fn four_holders() -> State {
 
 test "phones that arrive together cause two plans between them, one after the other" {
   var state = four_holders()
-  expect serve(edit state, names[0], 0) is :served(some(_))
-  for name in names[1..] { expect serve(edit state, name, 0) is :again(1) }
-  for name in names[1..] { expect serve(edit state, name, 1) is :served(some(_)) }
+  expect try_charge(edit state, names[0], 0) is :charged(_)
+  for name in names[1..] {
+    expect try_charge(edit state, name, 0) is :share_next_plan(1)
+  }
+
+  for name in names[1..] { expect try_charge(edit state, name, 1) is :charged(_) }
   expect plan.effort(state).plans_made == 2
 }
