@@ -31,7 +31,7 @@ pub fn begin(edit state: State, phone: Str) -> Attempt? {
   // Being asked costs its owner exactly one piece, and nobody else anything.
   claim state.has_charged(old state, phone, if result is none { 0 } else { old state.piece_size })
 
-  // A phone that can pay for a wanted piece that it offers is only turned away if the plan has that
+  // A phone that can pay for a needed piece that it offers is only turned away if the plan has that
   // piece for another phone that's present, or passes over its record.
   claim if result is none and plan.is_never_stale(old state) and state.room_left(phone) > 0 {
     plan.is_left_to_others(state, plan.kept(state), phone)
@@ -53,7 +53,7 @@ pub fn begin(edit state: State, phone: Str) -> Attempt? {
 
   // So the checks in pay_for never fail.
   prove if plan.is_never_stale(old state) {
-    state.is_wanted(id) and state.holds(phone, id) and state.room_left(phone) > 0
+    state.is_needed(id) and state.holds(phone, id) and state.room_left(phone) > 0
   }
 
   attempt = pay_for(edit state, phone, id)

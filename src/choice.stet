@@ -39,7 +39,7 @@ pub spec fn need_of(state: State, id: PieceId) -> Int { need_below(state, id, pi
 spec fn need_below(state: State, id: PieceId, end: Int) -> Int {
   opaque
   last = PieceId.of(end - 1) else return 0
-  need_below(state, id, end - 1) + if state.is_wanted_with(id, last) { 1 } else { 0 }
+  need_below(state, id, end - 1) + if state.is_needed_with(id, last) { 1 } else { 0 }
 }
 
 // Each record's pieces all have senders, or else none does. In that case no assignment covers them
@@ -48,7 +48,7 @@ pub spec fn is_choice(state: State, ids: [PieceId], problem: Problem, senders: [
   senders.size == ids.size
     and (every a, first in ids {
       every b, second in ids {
-        if state.is_wanted_with(first, second) { (senders[a] is none) == (senders[b] is none) }
+        if state.is_needed_with(first, second) { (senders[a] is none) == (senders[b] is none) }
       }
     })
     and every at, id in ids {
@@ -68,7 +68,7 @@ pub spec fn is_blocked(
       any at in 0..ids.size {
         at < other.size
           and other[at] is none
-          and (state.is_wanted_with(id, ids[at])
+          and (state.is_needed_with(id, ids[at])
             or (senders[at] is not none and is_no_later(state, ids[at], id)))
       }
     }
@@ -104,7 +104,7 @@ pub spec fn favors_named(state: State, ids: [PieceId], problem: Problem, senders
 
 // Like `flow.assign`, but for the chosen records alone. `ids` has the problem's pieces.
 pub fn assign(state: State, ids: [PieceId], take problem: Problem) -> List<Size?> {
-  proved require lists_wanted(state, ids) and problem.holders.size == ids.size
+  proved require lists_needed(state, ids) and problem.holders.size == ids.size
   claim flow.is_possible(old problem, result) and flow.is_about_even(old problem, result)
   claim is_choice(state, ids, old problem, result) and favors_named(state, ids, old problem, result)
 
@@ -172,7 +172,7 @@ fn narrow(take problem: Problem, chosen: [Size?]) -> Problem {
 
 // Puts the records in order. Returns the position of each piece's record, and how many there are.
 fn turns_of(state: State, ids: [PieceId]) -> (List<Size>, Size) {
-  proved require lists_wanted(state, ids)
+  proved require lists_needed(state, ids)
   claim are_turns(state, ids, result.0) and every turn in result.0 { turn < result.1 }
 
   names = ids.map(id => state.record_of(id))
@@ -231,6 +231,6 @@ fn sort_key(state: State, name: RecordName, needed: Int) -> Int {
   needed * pieces.max_pieces + first_piece
 }
 
-pub spec fn lists_wanted(state: State, ids: [PieceId]) -> Bool {
-  flow.has_no_repeats(ids) and every id: PieceId { ids.has(id) == state.is_wanted(id) }
+pub spec fn lists_needed(state: State, ids: [PieceId]) -> Bool {
+  flow.has_no_repeats(ids) and every id: PieceId { ids.has(id) == state.is_needed(id) }
 }

@@ -8,13 +8,13 @@ data Prospect { record: RecordName, missing_count: Size, verdict: Verdict }
 // This is README.md's account of the verdicts, for a record and a best plan under `whole`.
 spec fn is_true_verdict(state: State, shares: Plan, record: Record, verdict: Verdict) -> Bool {
   is_chosen = every id: PieceId {
-    if records.has_piece(record, id) and state.is_wanted(id) {
+    if records.has_piece(record, id) and state.is_needed(id) {
       plan.gives(state, shares, :everyone, id)
     }
   }
 
   is_held = every id: PieceId {
-    if records.has_piece(record, id) and state.is_wanted(id) {
+    if records.has_piece(record, id) and state.is_needed(id) {
       any phone: Text { state.offers(phone, id) }
     }
   }

@@ -14,13 +14,13 @@ pub type Plan = SpecMap<Text, List<PieceId>>
 
 pub spec fn share_of(plan: Plan, phone: Str) -> [PieceId] { plan.get(phone) else [] }
 
-// Each phone's share has only wanted pieces that it offers, and no more than its owner can pay for.
+// Each phone's share has only needed pieces that it offers, and no more than its owner can pay for.
 pub spec fn fits(state: State, plan: Plan) -> Bool {
   every phone: Text {
     share = share_of(plan, phone)
     share.size <= state.room_left(phone)
       and flow.has_no_repeats(share)
-      and every id in share { state.is_wanted(id) and state.offers(phone, id) }
+      and every id in share { state.is_needed(id) and state.offers(phone, id) }
   }
 }
 
@@ -66,10 +66,10 @@ pub spec fn is_full(state: State, plan: Plan, group: Group) -> Bool {
   }
 }
 
-// The plan has all the wanted pieces of this piece's record.
+// The plan has all the needed pieces of this piece's record.
 pub spec fn finishes(state: State, plan: Plan, id: PieceId) -> Bool {
   every other: PieceId {
-    if state.is_wanted_with(id, other) { gives(state, plan, :everyone, other) }
+    if state.is_needed_with(id, other) { gives(state, plan, :everyone, other) }
   }
 }
 
@@ -94,7 +94,7 @@ pub spec fn has_chosen_records(state: State, plan: Plan) -> Bool {
     if gives(state, plan, :everyone, id) {
       finishes(state, plan, id)
     } else {
-      not state.is_wanted(id) or is_out_of_reach(state, plan, id)
+      not state.is_needed(id) or is_out_of_reach(state, plan, id)
     }
   }
 }
@@ -156,16 +156,16 @@ pub proof fn gives_nothing_without_token(state: State, plan: Plan, phone: Text) 
   claim share_of(plan, phone).size == 0
 }
 
-// If the phones that can sign in can cover all the wanted pieces between them, a best plan covers
+// If the phones that can sign in can cover all the needed pieces between them, a best plan covers
 // them all.
 pub proof fn covers_all_if_any_does(state: State, plan: Plan, other: Plan) {
   require is_best(state, plan), fits(state, other)
   require every id: PieceId {
-    if state.is_wanted(id) { gives(state, other, :everyone, id) }
+    if state.is_needed(id) { gives(state, other, :everyone, id) }
   }
 
   claim every id: PieceId {
-    if state.is_wanted(id) { gives(state, plan, :everyone, id) }
+    if state.is_needed(id) { gives(state, plan, :everyone, id) }
   }
 
   prove includes(state, :everyone, other, plan)
@@ -178,10 +178,10 @@ pub spec fn can_finish(state: State, id: PieceId) -> Bool {
 
 // If the record that comes first can be finished at all, no other record takes its room.
 pub proof fn first_record_is_chosen(state: State, plan: Plan, id: PieceId) {
-  require is_best(state, plan), state.aim is :whole, state.is_wanted(id), can_finish(state, id)
+  require is_best(state, plan), state.aim is :whole, state.is_needed(id), can_finish(state, id)
   require every other: PieceId {
-    if state.is_wanted(other) and choice.is_no_later(state, other, id) {
-      state.is_wanted_with(id, other)
+    if state.is_needed(other) and choice.is_no_later(state, other, id) {
+      state.is_needed_with(id, other)
     }
   }
 
@@ -194,9 +194,9 @@ pub proof fn first_record_is_chosen(state: State, plan: Plan, id: PieceId) {
 // covered, none of it is left to a phone that's away.
 pub proof fn first_named_is_here(state: State, plan: Plan, other: Plan, id: PieceId) {
   require is_best(state, plan), state.aim is :whole, rearranges(state, plan, other)
-  require state.is_wanted(id), choice.rank_of(state, id) == 0
+  require state.is_needed(id), choice.rank_of(state, id) == 0
   require every piece: PieceId {
-    if state.is_wanted(piece) and choice.rank_of(state, piece) == 0 {
+    if state.is_needed(piece) and choice.rank_of(state, piece) == 0 {
       gives(state, other, :those_present, piece)
     }
   }
@@ -206,11 +206,11 @@ pub proof fn first_named_is_here(state: State, plan: Plan, other: Plan, id: Piec
   prove is_as_prompt(state, plan, other)
 }
 
-// Each wanted piece that's aimed at, and that this phone offers, is in the share of another phone
+// Each needed piece that's aimed at, and that this phone offers, is in the share of another phone
 // that's present.
 pub spec fn is_left_to_others(state: State, plan: Plan, phone: Str) -> Bool {
   every id: PieceId {
-    if state.is_wanted(id) and is_aimed_at(state, plan, id) and state.offers(phone, id) {
+    if state.is_needed(id) and is_aimed_at(state, plan, id) and state.offers(phone, id) {
       any other: Text {
         other != phone and state.is_present(other) and share_of(plan, other).has(id)
       }
@@ -361,32 +361,32 @@ pub fn has_work(state: State, phone: Str) -> Bool {
 // Returns the missing pieces that nobody is sending, and each one's holders, as positions in
 // `state.holdings`. The rarest come first, since they're the likeliest to go out of reach.
 fn rarest_first(state: State) -> (List<PieceId>, List<List<Size>>) {
-  claim choice.lists_wanted(state, result.0) and result.1.size == result.0.size
+  claim choice.lists_needed(state, result.0) and result.1.size == result.0.size
   claim every at, found in result.1 { are_holders(state, result.0[at], found) }
 
   holdings = state.counted_holdings().map(((_, counted)) => counted)
   on_the_way = pieces_on_the_way(state)
   missing = state.missing.all().keys()
-  var wanted = List<(PieceId, List<Size>)>()
+  var needed = List<(PieceId, List<Size>)>()
   for at, id in missing {
-    invariant every (other, found) in wanted {
-      state.is_wanted(other) and missing[..at].has(other) and are_holders(state, other, found)
+    invariant every (other, found) in needed {
+      state.is_needed(other) and missing[..at].has(other) and are_holders(state, other, found)
     }
 
     invariant every other in missing[..at] {
-      on_the_way.has(other) or any (listed, _) in wanted { listed == other }
+      on_the_way.has(other) or any (listed, _) in needed { listed == other }
     }
 
-    invariant every j in 0..wanted.size {
-      every i in 0..j { wanted[i].0 != wanted[j].0 }
+    invariant every j in 0..needed.size {
+      every i in 0..j { needed[i].0 != needed[j].0 }
     }
 
-    if not on_the_way.has(id) { wanted.push((id, holders_of(holdings, id))) }
+    if not on_the_way.has(id) { needed.push((id, holders_of(holdings, id))) }
   }
 
-  wanted.sort_by_int(((_, found)) => found.size)
+  needed.sort_by_int(((_, found)) => found.size)
   var ids = List<PieceId>(), holders = List<List<Size>>()
-  for (id, found) in take wanted {
+  for (id, found) in take needed {
     ids.push(id)
     holders.push(found)
   }

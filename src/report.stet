@@ -36,7 +36,7 @@ spec fn is_true(state: State, shares: Plan, id: PieceId, reason: Reason) -> Bool
       and every phone: Text {
         if state.is_present(phone) and state.offers(phone, id) { is_used_up(state, shares, phone) }
       }
-    :short | :deferred => state.is_wanted(id)
+    :short | :deferred => state.is_needed(id)
       and (reason.standing is :deferred) == (state.aim is :whole)
       and not plan.gives(state, shares, :everyone, id)
       and phones.size > 0
@@ -45,7 +45,7 @@ spec fn is_true(state: State, shares: Plan, id: PieceId, reason: Reason) -> Bool
         :pieces => every phone in phones { is_used_up(state, shares, phone) }
         :whole => plan.is_out_of_reach(state, shares, id)
       }
-    :damaged | :unheld => state.is_wanted(id)
+    :damaged | :unheld => state.is_needed(id)
       and (phones.size > 0) == (reason.standing is :damaged)
       and every phone: Text {
         not state.offers(phone, id)

@@ -165,11 +165,11 @@ pub spec fn State.is_sending(self, phone: Str, id: Int) -> Bool {
 }
 
 // The piece is missing, and nobody is sending it.
-pub spec fn State.is_wanted(self, id: PieceId) -> Bool {
+pub spec fn State.is_needed(self, id: PieceId) -> Bool {
   @missing.row(id) is not none and every phone: Text { not @is_sending(phone, id) }
 }
 
-// `other` is wanted, and belongs to the same record as the missing piece `id`.
-pub spec fn State.is_wanted_with(self, id: PieceId, other: PieceId) -> Bool {
-  @is_wanted(other) and @missing.row(other)?.record == @missing.row(id)?.record
+// `other` is needed, and belongs to the same record as the missing piece `id`.
+pub spec fn State.is_needed_with(self, id: PieceId, other: PieceId) -> Bool {
+  @is_needed(other) and @missing.row(other)?.record == @missing.row(id)?.record
 }

@@ -4,7 +4,7 @@ part of choice
 spec fn are_turns(state: State, ids: [PieceId], turns: [Size]) -> Bool {
   turns.size == ids.size and every a, first in ids {
     every b, second in ids {
-      (turns[a] == turns[b]) == state.is_wanted_with(first, second)
+      (turns[a] == turns[b]) == state.is_needed_with(first, second)
         and if turns[a] <= turns[b] { is_no_later(state, first, second) }
     }
   }
@@ -30,11 +30,11 @@ proof fn keys_are_in_order(
 }
 
 spec fn listed_below(state: State, ids: [PieceId], id: PieceId, end: Int) -> Int {
-  ids.count(other => other < end and state.is_wanted_with(id, other))
+  ids.count(other => other < end and state.is_needed_with(id, other))
 }
 
 proof fn all_are_listed(state: State, ids: [PieceId], id: PieceId, end: Int) {
-  require lists_wanted(state, ids), 0 <= end <= pieces.max_pieces
+  require lists_needed(state, ids), 0 <= end <= pieces.max_pieces
   claim listed_below(state, ids, id, end) == need_below(state, id, end)
   decreases end
 
@@ -49,7 +49,7 @@ proof fn names_are_listed(
   name: RecordName,
 ) {
   require names.size == ids.size
-  require every at, other in ids { state.is_wanted_with(id, other) == (names[at] == name) }
+  require every at, other in ids { state.is_needed_with(id, other) == (names[at] == name) }
   claim names.count_of(name) == listed_below(state, ids, id, pieces.max_pieces)
 
   if ids.size > 0 {
@@ -64,7 +64,7 @@ proof fn count_is_need(
   id: PieceId,
   name: RecordName,
 ) {
-  require lists_wanted(state, ids), names.size == ids.size, state.missing.row(id)?.record == name
+  require lists_needed(state, ids), names.size == ids.size, state.missing.row(id)?.record == name
   require every at, other in ids { state.missing.row(other)?.record == names[at] }
   claim names.count_of(name) == need_of(state, id)
 
@@ -72,10 +72,10 @@ proof fn count_is_need(
   all_are_listed(state, ids, id, pieces.max_pieces)
 }
 
-// A record that wants only pieces that it wanted before needs no more than it did.
+// A record that needs only pieces that it needed before needs no more of them than it did.
 pub proof fn needs_no_more(state: State, was: State, id: PieceId) {
   require every other: PieceId {
-    if state.is_wanted_with(id, other) { was.is_wanted_with(id, other) }
+    if state.is_needed_with(id, other) { was.is_needed_with(id, other) }
   }
 
   claim need_of(state, id) <= need_of(was, id)

@@ -66,7 +66,7 @@ proof fn flows_compare(
   theirs: [Size?],
   other: Plan,
 ) {
-  require choice.lists_wanted(state, ids), rearranges(state, plan, other)
+  require choice.lists_needed(state, ids), rearranges(state, plan, other)
   require is_flow_of(state, ids, problem, ours, plan),
     is_flow_of(state, ids, problem, theirs, other)
   require flow.is_possible(problem, theirs), choice.favors_named(state, ids, problem, ours)
@@ -82,7 +82,7 @@ proof fn favor_stands(was: State, earlier: Plan, state: State, plan: Plan) {
   require fits(was, earlier), favors_named(was, earlier)
   require every other: Plan { fits(state, other) == fits(was, other) }
   require every id: PieceId {
-    if was.is_wanted(id) { choice.rank_of(state, id) == choice.rank_of(was, id) }
+    if was.is_needed(id) { choice.rank_of(state, id) == choice.rank_of(was, id) }
   }
 
   require every phone: Text {
@@ -109,7 +109,7 @@ proof fn rest_favors_named(
   phone: Text,
   id: PieceId,
 ) {
-  require has_begun(state, was, phone, id), was.is_wanted(id), was.offers(phone, id)
+  require has_begun(state, was, phone, id), was.is_needed(id), was.offers(phone, id)
   require favors_named(was, earlier), share_of(earlier, phone).has(id)
   require every name: Text {
     every piece: PieceId {

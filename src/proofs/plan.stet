@@ -19,7 +19,7 @@ spec fn are_holders(state: State, id: PieceId, found: [Size]) -> Bool {
 }
 
 spec fn lists_holders(state: State, names: [Text], ids: [PieceId], holders: [List<Size>]) -> Bool {
-  choice.lists_wanted(state, ids) and holders.size == ids.size and every at, found in holders {
+  choice.lists_needed(state, ids) and holders.size == ids.size and every at, found in holders {
     every phone, name in names { found.has(phone) == state.offers(name, ids[at]) }
   }
 }
@@ -255,12 +255,12 @@ spec fn is_placed_alike(state: State, was: State, id: PieceId) -> Bool {
     and choice.start_of(state, id) == choice.start_of(was, id)
 }
 
-// Each record that wanted pieces still wants the same ones, though there may be new records.
+// Each record that needed pieces still needs the same ones, though there may be new records.
 spec fn has_same_order(state: State, was: State) -> Bool {
   every id: PieceId {
-    if was.is_wanted(id) {
-      state.is_wanted(id) and is_placed_alike(state, was, id) and every other: PieceId {
-        state.is_wanted_with(id, other) == was.is_wanted_with(id, other)
+    if was.is_needed(id) {
+      state.is_needed(id) and is_placed_alike(state, was, id) and every other: PieceId {
+        state.is_needed_with(id, other) == was.is_needed_with(id, other)
       }
     }
   }
@@ -274,8 +274,8 @@ spec fn has_same_facts(state: State, was: State) -> Bool {
       state.room_left(phone) == was.room_left(phone)
         and state.is_present(phone) == was.is_present(phone)
         and every id: PieceId {
-          (state.is_wanted(id) and state.offers(phone, id))
-            == (was.is_wanted(id) and was.offers(phone, id))
+          (state.is_needed(id) and state.offers(phone, id))
+            == (was.is_needed(id) and was.offers(phone, id))
         }
     }
 }
@@ -323,11 +323,11 @@ proof fn choice_stands(was: State, earlier: Plan, state: State, plan: Plan) {
   claim has_chosen_records(state, plan)
 
   prove every id: PieceId {
-    if was.is_wanted(id) { choice.need_of(state, id) == choice.need_of(was, id) }
+    if was.is_needed(id) { choice.need_of(state, id) == choice.need_of(was, id) }
   }
 
   prove every id: PieceId {
-    if state.is_wanted(id) and not gives(state, plan, :everyone, id) {
+    if state.is_needed(id) and not gives(state, plan, :everyone, id) {
       is_out_of_reach(state, plan, id)
     }
   } by {
@@ -340,7 +340,7 @@ proof fn choice_stands(was: State, earlier: Plan, state: State, plan: Plan) {
         }
       }
     } by {
-      prove was.is_wanted(id)
+      prove was.is_needed(id)
       prove is_out_of_reach(was, earlier, id) and finishes(was, other, id)
     }
   }
@@ -371,11 +371,11 @@ proof fn share_is_small(share: [PieceId]) {
   pigeonhole_in_range(share, id => id, 0, pieces.max_pieces)
 }
 
-// A phone that offers a wanted piece has no room left, unless the plan gives that piece to its
+// A phone that offers a needed piece has no room left, unless the plan gives that piece to its
 // group.
 pub proof fn leaves_no_room(state: State, plan: Plan, group: Group, phone: Text, id: PieceId) {
   require is_best(state, plan), is_member(state, group, phone)
-  require state.is_wanted(id) and is_aimed_at(state, plan, id) and state.offers(phone, id)
+  require state.is_needed(id) and is_aimed_at(state, plan, id) and state.offers(phone, id)
   claim gives(state, plan, group, id) or share_of(plan, phone).size == state.room_left(phone)
 
   if not gives(state, plan, group, id) and share_of(plan, phone).size < state.room_left(phone) {
@@ -394,7 +394,7 @@ pub proof fn empty_share_is_fair(state: State, plan: Plan, phone: Text) {
   prove every id: PieceId {
     if is_best(state, plan)
         and state.room_left(phone) > 0
-        and state.is_wanted(id)
+        and state.is_needed(id)
         and is_aimed_at(state, plan, id)
         and state.offers(phone, id) {
       gives(state, plan, :those_present, id)
@@ -409,7 +409,7 @@ spec fn has_begun(state: State, was: State, phone: Str, id: PieceId) -> Bool {
   was.is_present(phone)
     and state.aim == was.aim
     and (every other: PieceId {
-      state.is_wanted(other) == (was.is_wanted(other) and other != id)
+      state.is_needed(other) == (was.is_needed(other) and other != id)
         and state.missing.row(other)?.record == was.missing.row(other)?.record
         and is_placed_alike(state, was, other)
     })
@@ -479,7 +479,7 @@ proof fn piece_goes_back(
   phone: Text,
   id: PieceId,
 ) {
-  require has_begun(state, was, phone, id), was.is_wanted(id), was.offers(phone, id)
+  require has_begun(state, was, phone, id), was.is_needed(id), was.offers(phone, id)
   require fits(state, plan), share_of(plan, phone).size <= pieces.max_pieces
   require identical(larger, with_piece(plan, phone, id))
   claim fits(was, larger)
@@ -507,7 +507,7 @@ proof fn rest_is_chosen(
   phone: Text,
   id: PieceId,
 ) {
-  require has_begun(state, was, phone, id), was.is_wanted(id), was.offers(phone, id)
+  require has_begun(state, was, phone, id), was.is_needed(id), was.offers(phone, id)
   require has_chosen_records(was, earlier), gives(was, earlier, :everyone, id)
   require every piece: PieceId {
     gives(state, plan, :everyone, piece) == (gives(was, earlier, :everyone, piece) and piece != id)
@@ -526,12 +526,12 @@ proof fn rest_is_chosen(
   }
 
   prove every passed: PieceId {
-    if state.is_wanted(passed) and not gives(state, plan, :everyone, passed) {
+    if state.is_needed(passed) and not gives(state, plan, :everyone, passed) {
       is_out_of_reach(state, plan, passed)
     }
   } by {
     prove finishes(was, earlier, id) and is_out_of_reach(was, earlier, passed)
-    prove not was.is_wanted_with(id, passed)
+    prove not was.is_needed_with(id, passed)
     choice.needs_no_more(was, state, passed)
     prove every other: Plan {
       if fits(state, other) and finishes(state, other, passed) {

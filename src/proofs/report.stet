@@ -72,7 +72,7 @@ proof fn reason_is_true(state: State, survey: Survey, id: PieceId, reason: Reaso
     }
 
     if reason.standing is :short {
-      prove state.is_wanted(id) and not plan.gives(state, shares, :everyone, id)
+      prove state.is_needed(id) and not plan.gives(state, shares, :everyone, id)
       prove every phone in reason.phones { is_used_up(state, shares, phone) } by {
         plan.leaves_no_room(state, shares, :everyone, phone, id)
       }
@@ -138,12 +138,12 @@ proof fn verdict_is_true(
     prove plan.fits(state, shares) and has_only_senders(survey)
     prove every id in ids {
       survey.assigned.has(id)
-        == (not state.is_wanted(id) or plan.gives(state, shares, :everyone, id))
+        == (not state.is_needed(id) or plan.gives(state, shares, :everyone, id))
     }
 
     prove every id in ids {
       is_unoffered(survey, id)
-        == (state.is_wanted(id) and every phone: Text { not state.offers(phone, id) })
+        == (state.is_needed(id) and every phone: Text { not state.offers(phone, id) })
     }
   }
 }
