@@ -117,8 +117,8 @@ pub fn assign(state: State, ids: [PieceId], take problem: Problem) -> List<Size?
   }
 
   spec full = problem
-  (turns, turn_count) = turns_of(state, ids)
-  chosen = matching.choose(problem, turns, turn_count)
+  (places, place_count) = places_of(state, ids)
+  chosen = matching.choose(problem, places, place_count)
   narrowed = narrow(problem, chosen)
 
   // `chosen` shows that these pieces can all be covered, so the flow covers them too. It shares
@@ -128,7 +128,7 @@ pub fn assign(state: State, ids: [PieceId], take problem: Problem) -> List<Size?
   prove is_within(chosen, senders)
   favored = favor_named(state, ids, narrowed, senders)
   proof narrowing_keeps(full, narrowed, chosen, favored)
-  proof turns_give_choice(state, ids, full, turns, chosen, favored)
+  proof places_give_choice(state, ids, full, places, chosen, favored)
   proof narrowing_keeps_favor(state, ids, full, narrowed, chosen, favored)
 
   favored
@@ -170,10 +170,10 @@ fn narrow(take problem: Problem, chosen: [Size?]) -> Problem {
   Problem { phones: take problem.phones, holders }
 }
 
-// Puts the records in order. Returns the position of each piece's record, and how many there are.
-fn turns_of(state: State, ids: [PieceId]) -> (List<Size>, Size) {
+// Puts the records in order. Returns the place of each piece's record, and how many there are.
+fn places_of(state: State, ids: [PieceId]) -> (List<Size>, Size) {
   proved require lists_needed(state, ids)
-  claim are_turns(state, ids, result.0) and every turn in result.0 { turn < result.1 }
+  claim are_places(state, ids, result.0) and every place in result.0 { place < result.1 }
 
   names = ids.map(id => state.record_of(id))
   var counts = Map<RecordName, Int>()
@@ -189,16 +189,16 @@ fn turns_of(state: State, ids: [PieceId]) -> (List<Size>, Size) {
   var order = counts.keys().map(name => (name, sort_key(state, name, counts[name])))
   order.sort_by_int(((_, key)) => key)
   prove every (name, key) in order { key == key_for(state, name, names.count_of(name)) }
-  var turns = Map<RecordName, Size>()
-  for turn, (name, _) in order {
+  var places = Map<RecordName, Size>()
+  for place, (name, _) in order {
     invariant every other: RecordName {
-      if turns.get(other) is some(at) { at < turn and order[at].0 == other }
+      if places.get(other) is some(at) { at < place and order[at].0 == other }
     }
 
-    turns[name] = turn
+    places[name] = place
   }
 
-  found = names.map(name => turns[name])
+  found = names.map(name => places[name])
   prove every at, id in ids { names.count_of(names[at]) == need_of(state, id) } by {
     count_is_need(state, ids, names, id, names[at])
   }

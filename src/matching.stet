@@ -1,4 +1,4 @@
-// Finds which groups of pieces the phones can cover, taking the groups in turn. As in flow.stet,
+// Finds which groups of pieces the phones can cover, taking the groups in order. As in flow.stet,
 // phones and pieces are positions in lists.
 //
 // A maximum flow for each group would take hours at the largest size. So this keeps one assignment,
@@ -22,55 +22,57 @@ type Matching {
   cursors: List<List<Size>>,
 }
 
-// No assignment covers this turn's pieces, together with the earlier ones that `senders` covers.
-pub spec fn is_blocked(problem: Problem, turns: [Size], senders: [Size?], turn: Int) -> Bool {
-  turns.size == senders.size and every other: List<Size?> {
+// No assignment covers the group in this place, along with the earlier ones that `senders` covers.
+pub spec fn is_blocked(problem: Problem, places: [Size], senders: [Size?], place: Int) -> Bool {
+  places.size == senders.size and every other: List<Size?> {
     if flow.is_possible(problem, other) {
-      any piece in 0..turns.size {
+      any piece in 0..places.size {
         piece < other.size
           and other[piece] is none
-          and (turns[piece] == turn or (turns[piece] < turn and senders[piece] is not none))
+          and (places[piece] == place or (places[piece] < place and senders[piece] is not none))
       }
     }
   }
 }
 
-// Pieces that have the same turn are a group. A group gets senders if the phones can cover all of
-// it together with the earlier groups that did, and otherwise none of its pieces does.
-pub fn choose(problem: Problem, turns: [Size], turn_count: Size) -> List<Size?> {
-  proved require turns.size == problem.holders.size and every turn in turns { turn < turn_count }
+// `places[piece]` is the place of that piece's group in the order. A group gets senders if the
+// phones can cover all of it together with the earlier groups that did, and otherwise none of its
+// pieces does.
+pub fn choose(problem: Problem, places: [Size], place_count: Size) -> List<Size?> {
+  proved require places.size == problem.holders.size
+    and every place in places { place < place_count }
   claim terminates
   claim flow.is_possible(problem, result)
-  claim every a, first in turns {
-    every b, second in turns {
+  claim every a, first in places {
+    every b, second in places {
       first != second or (result[a] is none) == (result[b] is none)
     }
   }
 
-  claim every piece, turn in turns {
-    result[piece] is not none or is_blocked(problem, turns, result, turn)
+  claim every piece, place in places {
+    result[piece] is not none or is_blocked(problem, places, result, place)
   }
 
   var matching = Matching(problem)
-  groups = flow.shares_of(turns.map(turn => some(turn)), turn_count)
-  prove every turn, group in groups {
-    every piece in 0..turns.size { group.has(piece) == (turns[piece] == turn) }
+  groups = flow.shares_of(places.map(place => some(place)), place_count)
+  prove every place, group in groups {
+    every piece in 0..places.size { group.has(piece) == (places[piece] == place) }
   }
 
   for now, group in groups {
-    invariant every piece, turn in turns { turn < now or matching.senders[piece] is none }
+    invariant every piece, place in places { place < now or matching.senders[piece] is none }
 
-    invariant every piece, turn in turns {
-      turn >= now
+    invariant every piece, place in places {
+      place >= now
         or matching.senders[piece] is not none
-        or is_blocked(problem, turns, matching.senders, turn)
+        or is_blocked(problem, places, matching.senders, place)
     }
 
     spec earlier = matching.senders
     matching.add_group(problem, group)
-    prove every turn in 0..now {
-      if is_blocked(problem, turns, earlier, turn) {
-        is_blocked(problem, turns, matching.senders, turn)
+    prove every place in 0..now {
+      if is_blocked(problem, places, earlier, place) {
+        is_blocked(problem, places, matching.senders, place)
       }
     }
   }

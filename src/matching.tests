@@ -25,24 +25,24 @@ test "the choice is the one that a maximum flow for each group makes" (
   seed: u64,
   count: PhoneCount,
 ) {
-  var rng = random.new(seed), holders = List<List<Size>>(), turns = List<Size>()
+  var rng = random.new(seed), holders = List<List<Size>>(), places = List<Size>()
   for _ in 0..60 {
     // Neighbors hold most pieces, which makes for long paths.
     first = rng.below(count)
     others = [(first + 1) % count, [first, rng.below(count)][rng.below(5) / 4]]
     holders.push(Set.of([first] + others.first_items(rng.below(3))).map(phone => Size(phone)))
-    turns.push(rng.below(25))
+    places.push(rng.below(25))
   }
 
   problem = with_rooms(List.filled_by(count, _ => rng.below(8)), holders)
   var chosen = List<Int>()
-  for turn in 0..25 {
-    trial = chosen + List.filled_by(60, piece => piece).filter(piece => turns[piece] == turn)
+  for place in 0..25 {
+    trial = chosen + List.filled_by(60, piece => piece).filter(piece => places[piece] == place)
     smaller = Problem { phones: problem.phones, holders: trial.map(piece => holders[piece]) }
     if flow.assign(smaller).all(sender => sender is not none) { chosen = trial }
   }
 
-  senders = choose(problem, turns, 25)
+  senders = choose(problem, places, 25)
   for piece, sender in senders {
     expect (sender is not none) == chosen.has(piece)
     if sender is some(phone) { expect holders[piece].has(phone) }

@@ -238,7 +238,9 @@ pub fn discard(edit state: State) {
 // A plan has a share for every phone that has said what it holds, even if that share is empty.
 pub fn is_current(state: State) -> Bool { state.shares.size() == state.holdings.size() }
 
-pub fn effort(state: State) -> Effort { state.effort.get(0) else Effort {} }
+const effort_key = 0  // Any key would do, since the table has one row.
+
+pub fn effort(state: State) -> Effort { state.effort.get(effort_key) else Effort {} }
 
 pub fn refresh(edit state: State) {
   claim identical(state.allowances, old state.allowances)
@@ -252,7 +254,7 @@ pub fn refresh(edit state: State) {
   start = Clock.monotonic()
   plan = work_out(state)
   latest_time = Clock.monotonic() - start
-  state.effort.put(0, Effort { plans_made: effort(state).plans_made + 1, latest_time })
+  state.effort.put(effort_key, Effort { plans_made: effort(state).plans_made + 1, latest_time })
   discard(edit state)
   for phone, share in plan {
     invariant every other: Text {
@@ -306,7 +308,7 @@ fn shares_by_name(
   proved require flow.has_no_repeats(names)
     and flow.has_no_repeats(ids)
     and senders.size == ids.size
-  claim is_named(names, ids, senders, SpecMap.of(result))
+  claim is_translation(names, ids, senders, SpecMap.of(result))
 
   positions = flow.shares_of(senders, names.size)
   var plan = Map<Text, List<PieceId>>()

@@ -32,7 +32,10 @@ pub type State {
   pub received: store.Table<PieceId, List<u8>, store.OnDisk> = store.Table(),
   pub aim: Aim = :pieces,
   pub ranks: store.Table<RecordName, Rank> = store.Table(),
-  pub effort: store.Table<Int, Effort, store.Unsaved> = store.Table(),  // It has just one row.
+
+  // One value, which `plan.effort` reads. It's in the State because a change needs it, and can't
+  // call a port for it. It's a table because any other field would be saved, and outlast a restart.
+  pub effort: store.Table<Int, Effort, store.Unsaved> = store.Table(),
 
   // The rest are by the phone's name.
   pub allowances: store.Table<Text, Allowance> = store.Table(),

@@ -1,11 +1,11 @@
-// Why the records' turns follow the order, and why the flow covers all that was chosen.
+// Why the records' places follow the order, and why the flow covers all that was chosen.
 part of choice
 
-spec fn are_turns(state: State, ids: [PieceId], turns: [Size]) -> Bool {
-  turns.size == ids.size and every a, first in ids {
+spec fn are_places(state: State, ids: [PieceId], places: [Size]) -> Bool {
+  places.size == ids.size and every a, first in ids {
     every b, second in ids {
-      (turns[a] == turns[b]) == state.is_needed_with(first, second)
-        and if turns[a] <= turns[b] { is_no_later(state, first, second) }
+      (places[a] == places[b]) == state.is_needed_with(first, second)
+        and if places[a] <= places[b] { is_no_later(state, first, second) }
     }
   }
 }
@@ -104,24 +104,24 @@ proof fn narrowing_keeps(full: Problem, narrowed: Problem, chosen: [Size?], send
   }
 }
 
-proof fn turns_give_choice(
+proof fn places_give_choice(
   state: State,
   ids: [PieceId],
   problem: Problem,
-  turns: [Size],
+  places: [Size],
   chosen: [Size?],
   senders: [Size?],
 ) {
-  require are_turns(state, ids, turns), chosen.size == ids.size
+  require are_places(state, ids, places), chosen.size == ids.size
   require is_within(senders, chosen), is_within(chosen, senders)
-  require every a, first in turns {
-    every b, second in turns {
+  require every a, first in places {
+    every b, second in places {
       first != second or (chosen[a] is none) == (chosen[b] is none)
     }
   }
 
-  require every at, turn in turns {
-    chosen[at] is not none or matching.is_blocked(problem, turns, chosen, turn)
+  require every at, place in places {
+    chosen[at] is not none or matching.is_blocked(problem, places, chosen, place)
   }
 
   claim is_choice(state, ids, problem, senders)

@@ -11,7 +11,7 @@ proof fn flow_favors_named(
 ) {
   require lists_phones(state, names, problem.phones),
     lists_holders(state, names, ids, problem.holders)
-  require flow.is_possible(problem, senders), is_named(names, ids, senders, plan)
+  require flow.is_possible(problem, senders), is_translation(names, ids, senders, plan)
   require choice.favors_named(state, ids, problem, senders)
   claim favors_named(state, plan)
 

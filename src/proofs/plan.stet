@@ -35,7 +35,8 @@ spec fn is_share(ids: [PieceId], senders: [Size?], phone: Int, share: [PieceId])
     }
 }
 
-spec fn is_named(names: [Text], ids: [PieceId], senders: [Size?], plan: Plan) -> Bool {
+// `plan` says by phones' names and pieces' numbers just what `senders` says by positions.
+spec fn is_translation(names: [Text], ids: [PieceId], senders: [Size?], plan: Plan) -> Bool {
   (every name: Text {
     if plan.has(name) { names.has(name) }
   }) and every phone, name in names { is_share(ids, senders, phone, share_of(plan, name)) }
@@ -192,7 +193,7 @@ proof fn no_plan_adds_to_flow(
 ) {
   require lists_phones(state, names, problem.phones),
     lists_holders(state, names, ids, problem.holders)
-  require is_best_flow(state, problem, senders), is_named(names, ids, senders, plan)
+  require is_best_flow(state, problem, senders), is_translation(names, ids, senders, plan)
   require fits(state, other), keeps_to(state, plan, other), includes(state, group, other, plan)
   claim includes(state, group, plan, other)
 
@@ -221,7 +222,7 @@ proof fn best_flow_is_best_plan(
 ) {
   require lists_phones(state, names, problem.phones),
     lists_holders(state, names, ids, problem.holders)
-  require is_best_flow(state, problem, senders), is_named(names, ids, senders, plan)
+  require is_best_flow(state, problem, senders), is_translation(names, ids, senders, plan)
   require state.aim is :pieces or choice.is_choice(state, ids, problem, senders)
   require state.aim is :pieces or choice.favors_named(state, ids, problem, senders)
   claim is_best(state, plan)
