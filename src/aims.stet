@@ -1,14 +1,14 @@
 // What the office wants the plan to aim for.
-import ./flow
 import ./pieces { RecordName }
 import ./plan
 import ./rejection { Rejection }
 import ./state { Aim, State }
+import ./lists
 
 // Replaces the aim, and the names of the records that come first.
 pub fn set(edit state: State, aim: Aim, names: [RecordName]) {
   claim succeeds
-    == (flow.has_no_repeats(names) and every name in names { state.records.row(name) is not none })
+    == (lists.has_no_repeats(names) and every name in names { state.records.row(name) is not none })
   claim if fails { identical(state, old state) }
   claim if succeeds {
     state.aim == aim and every name: RecordName { state.ranks.row(name) == names.find(name) }

@@ -5,6 +5,7 @@ import ./flow { Problem }
 import ./matching
 import ./pieces { PieceId, RecordName }
 import ./state { State }
+import ./lists
 
 // The first piece's record is the second's, or comes before it in the order. The named records come
 // first. The rest go by how many pieces they need, and then by which was described first.
@@ -232,5 +233,5 @@ fn sort_key(state: State, name: RecordName, needed: Int) -> Int {
 }
 
 pub spec fn lists_needed(state: State, ids: [PieceId]) -> Bool {
-  flow.has_no_repeats(ids) and every id: PieceId { ids.has(id) == state.is_needed(id) }
+  lists.has_no_repeats(ids) and every id: PieceId { ids.has(id) == state.is_needed(id) }
 }

@@ -7,6 +7,8 @@
 // at once, so a plan takes a few passes over the holdings and not one for each piece.
 part proofs/flow, proofs/progress
 
+import ./lists
+
 // `room` is the number of pieces that its owner can still pay for.
 pub data Phone { room: Int, is_present: Bool } where room >= 0
 
@@ -59,12 +61,6 @@ pub spec fn is_about_even(problem: Problem, senders: [Size?]) -> Bool {
         }
       }
     }
-  }
-}
-
-pub spec fn has_no_repeats<T: Exact + Equal>(items: [T]) -> Bool {
-  every j in 0..items.size {
-    every i in 0..j { items[i] != items[j] }
   }
 }
 
@@ -130,7 +126,7 @@ pub fn evened_out(problem: Problem, take senders: List<Size?>) -> List<Size?> {
   claim is_possible(problem, result) and is_about_even(problem, result)
   claim covers_the_same(problem, old senders, result)
 
-  loads = shares_of(senders, problem.phones.size).map(share => Int(share.size))
+  loads = lists.positions_by_key(senders, problem.phones.size).map(share => Int(share.size))
   var draft = Draft { senders, loads }
   even_out(problem, edit draft)
   draft.senders
@@ -176,36 +172,6 @@ fn depth_of(depths: [Int], sender: Size?) -> Int {
   if sender is some(phone) { depths[phone] } else { 0 }
 }
 
-// Returns the pieces that each phone is to send, in order.
-pub fn shares_of(senders: [Size?], phone_count: Size) -> List<List<Size>> {
-  claim result.size == phone_count
-  claim every phone, share in result {
-    share.size == load_of(senders, phone) and has_no_repeats(share) and every piece in share {
-      piece < senders.size and senders[piece] is some(sender) and sender == phone
-    }
-  }
-
-  claim every piece, sender in senders {
-    if sender is some(phone) { phone < phone_count and result[phone].has(piece) }
-  }
-
-  var shares = List.filled(phone_count, List<Size>())
-  for piece, sender in senders {
-    invariant shares.size == phone_count
-    invariant every phone, share in shares { share.size == load_of(senders[..piece], phone) }
-    invariant every share in shares { has_no_repeats(share) }
-    invariant every phone, share in shares {
-      every at in share {
-        at < piece and senders[at] is some(chosen) and chosen == phone
-      }
-    }
-
-    if sender is some(phone) { shares[phone].push(piece) }
-  }
-
-  shares
-}
-
 // A breadth-first search from the open pieces, through the phones in `group`.
 fn search(problem: Problem, group: [Bool], senders: [Size?]) -> Search {
   proved require is_possible(problem, senders) and group.size == problem.phones.size
@@ -213,7 +179,7 @@ fn search(problem: Problem, group: [Bool], senders: [Size?]) -> Search {
   claim is_walk(group, senders, result.pieces, result.depths)
   claim has_parents(problem, group, senders, result.pieces, result.depths, result.parents)
 
-  shares = shares_of(senders, group.size)
+  shares = lists.positions_by_key(senders, group.size)
   var pieces = List<Size>(), depths = List.filled(group.size, 0), done: Size = 0
   spec var parents = List.filled(group.size, 0)
   for piece, sender in reverse senders {
@@ -221,7 +187,7 @@ fn search(problem: Problem, group: [Bool], senders: [Size?]) -> Search {
       is_in(group, senders[later]) or pieces.has(later)
     }
 
-    invariant has_no_repeats(pieces)
+    invariant lists.has_no_repeats(pieces)
     invariant every later in pieces {
       piece <= later < senders.size and not is_in(group, senders[later])
     }

@@ -1,4 +1,5 @@
 import random
+import ./lists
 
 fn present(room: Size) -> Phone { Phone { room, is_present: true } }
 fn away(room: Size) -> Phone { Phone { room, is_present: false } }
@@ -19,7 +20,7 @@ test "room is passed along a whole chain of phones" {
 test "phones that hold the same pieces share them evenly" {
   phones = [present(100), present(2), present(100)]
   senders = assign(Problem { phones, holders: List.filled(12, [0, 1, 2]) })
-  expect shares_of(senders, 3).map(share => share.size) == [5, 2, 5]
+  expect lists.positions_by_key(senders, 3).map(share => share.size) == [5, 2, 5]
 }
 
 test "a present phone keeps its room for the piece that nobody else could bring" {

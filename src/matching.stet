@@ -8,6 +8,7 @@ part urgency, proofs/matching, proofs/urgency
 
 import bitset { BitSet }
 import ./flow { Problem }
+import ./lists
 
 type Matching {
   holders: List<BitSet>,  // By piece.
@@ -54,7 +55,7 @@ pub fn choose(problem: Problem, places: [Size], place_count: Size) -> List<Size?
   }
 
   var matching = Matching(problem)
-  groups = flow.shares_of(places.map(place => some(place)), place_count)
+  groups = lists.positions_by_key(places.map(place => some(place)), place_count)
   prove every place, group in groups {
     every piece in 0..places.size { group.has(piece) == (places[piece] == place) }
   }
@@ -96,7 +97,7 @@ fn Matching.new(problem: Problem) -> Matching {
 }
 
 fn Matching.add_group(edit self, problem: Problem, group: [Size]) {
-  proved require is_sound(problem, self) and flow.has_no_repeats(group)
+  proved require is_sound(problem, self) and lists.has_no_repeats(group)
   proved require every piece in group { piece < @senders.size and @senders[piece] is none }
   claim is_sound(problem, self)
   claim every piece in 0..@senders.size {
@@ -148,7 +149,7 @@ fn Matching.add(edit self, problem: ProofOnly<Problem>, piece: Size) -> Bool {
     // If the queue runs out, this is true of every phone that was reached, so there's no room.
     invariant done <= queue.size
       and every at in 0..done { is_dead_end(problem, @senders, reached, queue[at]) }
-    invariant flow.has_no_repeats(queue) and leads_back(@senders, reached, via, depths, done)
+    invariant lists.has_no_repeats(queue) and leads_back(@senders, reached, via, depths, done)
     invariant every depth in depths { 0 <= depth <= done }
     decreases @phones.size - done
 
@@ -170,7 +171,7 @@ fn Matching.add(edit self, problem: ProofOnly<Problem>, piece: Size) -> Bool {
       }
 
       invariant done < queue.size and queue[done] == phone and depths[phone] <= done
-      invariant flow.has_no_repeats(queue) and leads_back(@senders, reached, via, depths, done + 1)
+      invariant lists.has_no_repeats(queue) and leads_back(@senders, reached, via, depths, done + 1)
       invariant every i in seen..takers.size { not reached.has(takers[i]) }
       invariant every at in 0..done { is_dead_end(problem, @senders, earlier, queue[at]) }
       invariant every other, sender in @senders {
@@ -195,7 +196,7 @@ fn Matching.add(edit self, problem: ProofOnly<Problem>, piece: Size) -> Bool {
 }
 
 fn unreached(phones: BitSet, reached: BitSet) -> List<Size> {
-  claim flow.has_no_repeats(result)
+  claim lists.has_no_repeats(result)
   claim every phone: Size {
     result.has(phone) == (phones.has(phone) and not reached.has(phone))
   }

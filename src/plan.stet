@@ -8,6 +8,7 @@ import ./flow
 import ./matching
 import ./pieces { PieceId }
 import ./state { Effort, Holdings, State }
+import ./lists
 
 // How claims see a plan: each phone's share, by its name.
 pub type Plan = SpecMap<Text, List<PieceId>>
@@ -19,7 +20,7 @@ pub spec fn fits(state: State, plan: Plan) -> Bool {
   every phone: Text {
     share = share_of(plan, phone)
     share.size <= state.room_left(phone)
-      and flow.has_no_repeats(share)
+      and lists.has_no_repeats(share)
       and every id in share { state.is_needed(id) and state.offers(phone, id) }
   }
 }
@@ -305,12 +306,12 @@ fn shares_by_name(
   ids: [PieceId],
   senders: [Size?],
 ) -> Map<Text, List<PieceId>> {
-  proved require flow.has_no_repeats(names)
-    and flow.has_no_repeats(ids)
+  proved require lists.has_no_repeats(names)
+    and lists.has_no_repeats(ids)
     and senders.size == ids.size
   claim is_translation(names, ids, senders, SpecMap.of(result))
 
-  positions = flow.shares_of(senders, names.size)
+  positions = lists.positions_by_key(senders, names.size)
   var plan = Map<Text, List<PieceId>>()
   for phone, name in names {
     invariant every other: Text {

@@ -57,7 +57,7 @@ pub fn favor_urgent(
   here = present_phones(problem)
   spec var pins = List.filled(senders.size, false)
   spec var pinned = problem
-  groups = flow.shares_of(ranks, rank_count)
+  groups = lists.positions_by_key(ranks, rank_count)
   for rank, group in groups {
     // The matching solves a narrower problem, in which the pinned pieces have no holder that's
     // away.

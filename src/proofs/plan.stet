@@ -3,7 +3,7 @@
 part of plan
 
 spec fn lists_phones(state: State, names: [Text], phones: [flow.Phone]) -> Bool {
-  flow.has_no_repeats(names)
+  lists.has_no_repeats(names)
     and phones.size == names.size
     and (every name: Text { state.holdings.row(name) is none or names.has(name) })
     and every at, phone in phones {
@@ -28,7 +28,7 @@ spec fn lists_holders(state: State, names: [Text], ids: [PieceId], holders: [Lis
 spec fn is_share(ids: [PieceId], senders: [Size?], phone: Int, share: [PieceId]) -> Bool {
   senders.size == ids.size
     and share.size == flow.load_of(senders, phone)
-    and flow.has_no_repeats(share)
+    and lists.has_no_repeats(share)
     and (every id in share { ids.has(id) })
     and every at, id in ids {
       share.has(id) == (senders[at] is some(sender) and sender == phone)
@@ -54,7 +54,7 @@ spec fn sender_in(state: State, group: Group, names: [Text], plan: Plan, id: Pie
 }
 
 proof fn load_is_within_share(ids: [PieceId], senders: [Size?], phone: Int, share: [PieceId]) {
-  require flow.has_no_repeats(ids), senders.size == ids.size
+  require lists.has_no_repeats(ids), senders.size == ids.size
   require every at, sender in senders {
     if sender is some(chosen) and chosen == phone { share.has(ids[at]) }
   }
@@ -366,7 +366,7 @@ spec fn with_piece(plan: Plan, phone: Text, id: PieceId) -> Plan {
 }
 
 proof fn share_is_small(share: [PieceId]) {
-  require flow.has_no_repeats(share)
+  require lists.has_no_repeats(share)
   claim share.size <= pieces.max_pieces
 
   pigeonhole_in_range(share, id => id, 0, pieces.max_pieces)
@@ -440,7 +440,7 @@ pub proof fn rest_is_best(
   claim if state.aim is :whole { can_finish(state, id) }
 
   prove fits(was, earlier) and has_no_overlap(earlier)
-  prove share_of(earlier, phone).has(id) and flow.has_no_repeats(share_of(earlier, phone))
+  prove share_of(earlier, phone).has(id) and lists.has_no_repeats(share_of(earlier, phone))
   prove every name: Text {
     every piece: PieceId {
       share_of(plan, name).has(piece) == (share_of(earlier, name).has(piece) and piece != id)

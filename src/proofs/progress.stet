@@ -10,7 +10,7 @@ spec fn depth_at(depths: [Int], sender: Size?) -> Int {
 // The search lists a piece only once, and only if it's open or its sender has been reached.
 spec fn is_walk(group: [Bool], senders: [Size?], pieces: [Size], depths: [Int]) -> Bool {
   depths.size == group.size
-    and has_no_repeats(pieces)
+    and lists.has_no_repeats(pieces)
     and (every phone, depth in depths { depth == 0 or (depth > 0 and group[phone]) })
     and every piece in pieces {
       piece < senders.size and not is_unreached(group, depths, senders[piece])
@@ -57,7 +57,7 @@ spec fn has_room_before(problem: Problem, found: Search, loads: [Int], end: Int)
 }
 
 proof fn few_pieces(pieces: [Size], count: Int) {
-  require count >= 0, has_no_repeats(pieces), every piece in pieces { piece < count }
+  require count >= 0, lists.has_no_repeats(pieces), every piece in pieces { piece < count }
   claim pieces.size <= count
 
   pigeonhole_in_range(pieces, piece => piece, 0, count)
