@@ -4,65 +4,13 @@ import sha256
 import server/scenarios {
   checkpoint, close, power_loss, send_sigterm, set_disk_fault, start, wait, write_bytes,
 }
+import ./scenes/helpers {
+  ask_office, clerks, deliver, finish_upload, listing, long_piece, offer, photo, piece_for, receive,
+  record_line, send, short_photo, sign_in, sign_in_again, token_of, tokens_for, upload_one,
+  with_long_pieces, with_receipts, with_server,
+}
 
 with scenarios
-
-fn token_of(name: Str) -> Text { "the-secret-token-of-{name}" }
-
-const clerks: [Str] = ["ama", "kofi", "esi", "yaw"]
-
-// The setting that gives a token to the office and to each of these phones.
-fn tokens_for(names: [Str]) -> Text {
-  "TOKENS=office:{token_of("office")}" + names.map(name => ",{name}:{token_of(name)}").join("")
-}
-
-fn with_server(scenario: fn()) {
-  scenarios.run(
-    main,
-    settings: [tokens_for(clerks), "--listen", "127.0.0.1:8090", "--piece-size", "4"],
-    scenario,
-  )
-}
-
-// Sends a request on the named connection, which stays open. Returns the reply, which is empty if
-// there wasn't one.
-fn send(connection: Str, request: Str) -> Text {
-  write_bytes(connection, "{request}\n", 5s).bytes().utf8_lossy().trim_end()
-}
-
-fn receive(connection: Str, timeout: Duration) -> Text {
-  write_bytes(connection, "", timeout).bytes().utf8_lossy().trim_end()
-}
-
-// Opens a new connection, which is named after its caller.
-fn sign_in(name: Str, piece_size: PieceSize = 4) {
-  expect send(name, "HELLO {token_of(name)}") == "OK {name} {piece_size}"
-}
-
-fn record_line(name: Str, contents: Str, piece_size: PieceSize = 4) -> Text {
-  digests = contents.bytes.chunks(piece_size).map(piece => codec.hex(sha256.sha256(piece)))
-  "RECORD {name} {contents.size} {digests.join(" ")}"
-}
-
-// Pieces 0 to 2 of most tests.
-const photo = "62kg cocoa"
-
-// Signs a phone in, with these pieces of the photograph and this allowance.
-fn offer(name: Str, held: Str, limit: Int) {
-  sign_in(name)
-  expect send(name, record_line("a.jpg", photo)) == "OK 0-2"
-  expect send(name, "HAVE {held}") == "OK"
-  expect send(name, "SPARE {limit}").starts_with("OK ")
-}
-
-// Sends the piece that a SEND line asks for, and returns the reply.
-fn deliver(name: Str, request: Str) -> Text {
-  ["SEND", _, record, offset, _] = request.words().list() else panic("not a SEND: {request}")
-  (_, contents) = receipts.first_where(receipt => receipt.0 == record) else panic("not a receipt")
-  send(name, "PIECE\n{contents[offset.to_int() else panic("not an offset")..].first_bytes(4)}")
-}
-
-fn upload_one(name: Str) -> Text { deliver(name, send(name, "NEXT")) }
 
 test "a record keeps its pieces' numbers, and its name can't be given to another" {
   with_server(() => {
@@ -186,7 +134,8 @@ test "a phone that disappears partway through a piece pays for it, and another t
     offer("kofi", "0-2", 12)
     for left in [8, 4, 0] { expect upload_one("kofi") == "OK {left}" }
     expect send("kofi", "NEXT") == "DONE"
-    expect send("ama again", "HELLO {token_of("ama")}\nSPARE 12") == "OK ama 4\nOK 8"
+    sign_in_again("ama")
+    expect send("ama again", "SPARE 12") == "OK 8"
   })
 }
 
@@ -275,11 +224,9 @@ test "a phone is late just if it takes two minutes of its own, to begin an answe
   })
 }
 
-const long_piece: Text = "62kg".repeat(4_096)
-
 // Ama and Kofi can each pay for d.jpg, which is one long piece. She has just begun to send it.
-fn with_long_piece(scenario: fn()) {
-  scenarios.run(main, settings: [tokens_for(clerks), "--listen", "127.0.0.1:8090"], () => {
+fn with_piece_begun(scenario: fn()) {
+  with_long_pieces(() => {
     for name in ["ama", "kofi"] {
       sign_in(name, 16_384)
       expect send(name, record_line("d.jpg", long_piece, 16_384)) == "OK 0"
@@ -293,7 +240,7 @@ fn with_long_piece(scenario: fn()) {
 }
 
 test "a piece that's still arriving after two minutes isn't given to another phone" {
-  with_long_piece(() => {
+  with_piece_begun(() => {
     for at in 0..26 {
       expect write_bytes("ama", long_piece[at * 600..(at + 1) * 600], 5s).bytes() == ""
     }
@@ -309,7 +256,7 @@ test "a piece that's still arriving after two minutes isn't given to another pho
 }
 
 test "a piece that stops arriving goes to another phone after a minute, and stays paid for" {
-  with_long_piece(() => {
+  with_piece_begun(() => {
     expect write_bytes("ama", long_piece[..8_192], 5s).bytes() == ""
     sign_in("kofi", 16_384)
     for _ in 0..2 {
@@ -326,7 +273,7 @@ test "a piece that stops arriving goes to another phone after a minute, and stay
 }
 
 test "a piece that takes over ten minutes is cut off, and is only then planned again" {
-  with_long_piece(() => {
+  with_piece_begun(() => {
     for _ in 0..11 { expect not write_bytes("ama", "62kg", 54s).is_closed() }
     sign_in("office", 16_384)
     expect send("office", "MISSING") == "OK 1\n0 d.jpg sending ama"
@@ -340,7 +287,8 @@ test "a phone's new connection replaces its old one" {
     offer("ama", "0", 8)
     offer("kofi", "0-1", 8)
     expect send("ama", "NEXT") == "SEND 0 a.jpg 0 4"
-    expect send("ama again", "HELLO {token_of("ama")}\nNEXT") == "OK ama 4\nSEND 0 a.jpg 0 4"
+    sign_in_again("ama")
+    expect send("ama again", "NEXT") == "SEND 0 a.jpg 0 4"
     expect send("ama", "SPARE 999") == "ERR replaced"
 
     // The end of the old connection doesn't free the new one's piece.
@@ -354,7 +302,8 @@ test "a piece may arrive on a replaced connection, while the new one is sending 
   with_server(() => {
     offer("ama", "0", 12)
     expect send("ama", "NEXT") == "SEND 0 a.jpg 0 4"
-    expect send("ama again", "HELLO {token_of("ama")}\nNEXT") == "OK ama 4\nSEND 0 a.jpg 0 4"
+    sign_in_again("ama")
+    expect send("ama again", "NEXT") == "SEND 0 a.jpg 0 4"
     expect send("ama", "PIECE\n{bytes}") == "{verdict} 4"
     expect send("ama again", "MISSING").cut('\n').1 == "{missing}1-2 a.jpg unheld"
     expect send("ama again", "PIECE\n62kg\nMISSING") == "OK 4\nOK 1\n1-2 a.jpg unheld"
@@ -365,7 +314,7 @@ test "a replaced connection can't get its charge back" {
   with_server(() => {
     offer("ama", "0", 8)
     expect send("ama", "NEXT") == "SEND 0 a.jpg 0 4"
-    expect send("ama again", "HELLO {token_of("ama")}") == "OK ama 4"
+    sign_in_again("ama")
     expect send("ama", "LACK 0") == "ERR replaced"
     expect send("ama again", "LACK 0\nSPARE 8") == "OK\nOK 4"
   })
@@ -381,7 +330,7 @@ test "a restart keeps the holdings, the charges and the damage, and frees a piec
     sign_in("office")
     expect send("office", "MISSING")
       == "OK 3\n0 a.jpg damaged ama\n1 a.jpg away ama\n2 a.jpg short ama"
-    expect send("ama again", "HELLO {token_of("ama")}") == "OK ama 4"
+    sign_in_again("ama")
     expect upload_one("ama again") == "OK 0"
   })
 }
@@ -483,7 +432,8 @@ test "a NEXT that's still waiting for the store when a shutdown begins costs not
     })
 
     for name in ["ama", "kofi"] {
-      expect send("{name} again", "HELLO {token_of(name)}\nSPARE 12") == "OK {name} 4\nOK 12"
+      sign_in_again(name)
+      expect send("{name} again", "SPARE 12") == "OK 12"
     }
   })
 }
@@ -496,8 +446,7 @@ data Habits { pause: Pause, chats: Bool, splits_piece: Bool, asks_ahead: Bool }
 // Uploads until it's no longer asked for a piece.
 fn Habits.upload(self, name: Str) {
   var request = send(name, "NEXT")
-  while request.words().list() is ["SEND", _, _, offset, _] {
-    piece = photo[offset.to_int() else panic("not an offset")..].first_bytes(4)
+  while piece_for(request) is some(piece) {
     wait(100ms * @pause)
     if @chats { _ = send(name, "STATUS") }
     if @splits_piece { _ = write_bytes(name, "PIECE\n", 100ms * @pause) }
@@ -597,19 +546,6 @@ test "a short piece comes within reach once its holder's limit is a piece above 
 
     expect send("ama", "SPARE 12\nMISSING") == "OK 4\nOK 1\n2 a.jpg planned ama"
   })
-}
-
-// Connects again, and uploads until there's nothing left. Returns what remains of the allowance.
-fn finish_upload(name: Str, limit: Int) -> Int {
-  connection = "{name} again"
-  expect send(connection, "HELLO {token_of(name)}") == "OK {name} 4"
-  loop {
-    request = send(connection, "NEXT")
-    if request == "DONE" { break }
-    expect deliver(connection, request).starts_with("OK ")
-  }
-
-  send(connection, "SPARE {limit}").trim_prefix("OK ").to_int() else panic("no allowance")
 }
 
 // This runs many times, with a crash, a power loss, a full disk or a failed sync at each write.
@@ -758,27 +694,12 @@ test "nothing that a phone is told depends on what another's photograph shows" {
   expect replies.count(reply => reply == "ERR denied") == 4 and not replies.has("")
 }
 
-// Has a phone say what it holds of a record that's just the photograph's first two pieces.
-fn offer_of_two(name: Str, held: Str, limit: Int?) {
-  sign_in(name)
-  expect send(name, record_line("a.jpg", "62kg coc") + "\nHAVE {held}") == "OK 0-1\nOK"
-  if limit is some(bytes) { expect send(name, "SPARE {bytes}") == "OK {bytes}" }
-}
-
 fn restart_without_ama() { start([tokens_for(["kofi", "yaw"])]) }
-
-// Sends the office's request on a connection of its own, and returns the reply.
-fn ask_office(request: Str) -> Text {
-  sign_in("office")
-  reply = send("office", request)
-  close("office")
-  reply
-}
 
 test "the work of a phone whose token is taken away goes to those who can do it" {
   with_server(() => {
     for (name, held) in [("ama", "0"), ("kofi", "0-1"), ("yaw", "1")] {
-      offer_of_two(name, held, 4)
+      offer(name, held, 4, contents: short_photo)
       close(name)
     }
 
@@ -794,7 +715,7 @@ test "the work of a phone whose token is taken away goes to those who can do it"
 
 test "a piece that only a phone without a token holds is unheld" {
   with_server(() => {
-    offer_of_two("ama", "0-1", 8)
+    offer("ama", "0-1", 8, contents: short_photo)
     restart_without_ama()
     expect ask_office("MISSING") == "OK 1\n0-1 a.jpg unheld"
     expect ask_office("STATUS")
@@ -804,8 +725,8 @@ test "a piece that only a phone without a token holds is unheld" {
 
 test "a phone without a token isn't named among a short piece's holders" {
   with_server(() => {
-    offer_of_two("ama", "0-1", 8)
-    offer_of_two("kofi", "0-1", none)
+    offer("ama", "0-1", 8, contents: short_photo)
+    offer("kofi", "0-1", none, contents: short_photo)
     restart_without_ama()
     expect ask_office("MISSING") == "OK 1\n0-1 a.jpg short kofi"
   })
@@ -813,7 +734,7 @@ test "a phone without a token isn't named among a short piece's holders" {
 
 test "what a phone sent outlasts its token, and with a new one it carries on from where it was" {
   with_server(() => {
-    offer_of_two("ama", "0", 12)
+    offer("ama", "0", 12, contents: short_photo)
     expect send("ama", "NEXT\nPIECE\n62kg\nHAVE 1") == "SEND 0 a.jpg 0 4\nOK 8\nOK"
     close("ama")
     restart_without_ama()
@@ -828,7 +749,7 @@ test "what a phone sent outlasts its token, and with a new one it carries on fro
 
 test "a phone's damaged copy is only reported while it has a token, and stays paid for" {
   with_server(() => {
-    offer_of_two("ama", "0", 8)
+    offer("ama", "0", 8, contents: short_photo)
     expect send("ama", "NEXT\nPIECE\n62kX") == "SEND 0 a.jpg 0 4\nDAMAGED 4"
     close("ama")
     restart_without_ama()
@@ -861,7 +782,7 @@ test "however a token goes and comes back, its owner has spent the same and may 
 
 test "a token can be taken away while the disk is full" {
   with_server(() => {
-    offer_of_two("ama", "0-1", 8)
+    offer("ama", "0-1", 8, contents: short_photo)
     set_disk_fault(:full)
     restart_without_ama()
     expect ask_office("MISSING") == "OK 1\n0-1 a.jpg unheld"
@@ -870,8 +791,8 @@ test "a token can be taken away while the disk is full" {
 
 test "the phones that have tokens still count after the disk has failed a sync" {
   with_server(() => {
-    offer_of_two("ama", "0-1", 8)
-    offer_of_two("kofi", "0", 4)
+    offer("ama", "0-1", 8, contents: short_photo)
+    offer("kofi", "0", 4, contents: short_photo)
     restart_without_ama()
     sign_in("yaw")
     set_disk_fault(:error)
@@ -881,27 +802,6 @@ test "the phones that have tokens still count after the disk has failed a sync" 
     expect ask_office("MISSING") == "OK 2\n0 a.jpg away kofi\n1 a.jpg unheld"
   })
 }
-
-// Pieces 0 to 2, 3 to 4 and 5 to 6 of the tests of the aim.
-const receipts: [(Str, Str)] = [("a.jpg", photo), ("b.jpg", "18kg wet"), ("c.jpg", "40kg dry")]
-
-fn with_receipts(scenario: fn()) {
-  with_server(() => {
-    for (name, contents) in receipts {
-      expect ask_office(record_line(name, contents)).starts_with("OK ")
-    }
-
-    scenario()
-  })
-}
-
-// Signs a phone in, with these pieces of the receipts and this allowance.
-fn hold(name: Str, held: Str, limit: Int) {
-  sign_in(name)
-  expect send(name, "HAVE {held}\nSPARE {limit}") == "OK\nOK {limit}"
-}
-
-fn listing(lines: [Str]) -> Text { "OK {lines.size}" + lines.map(line => "\n{line}").join("") }
 
 test "only the office sets the aim, a rejection changes nothing, and a restart keeps it" {
   with_receipts(() => {
@@ -937,9 +837,10 @@ test "a new aim replaces the earlier names" {
 test "the office's replaced connection can't undo its new aim" {
   with_receipts(() => {
     sign_in("office")
-    expect send("again", "HELLO {token_of("office")}\nAIM whole") == "OK office 4\nOK"
+    sign_in_again("office")
+    expect send("office again", "AIM whole") == "OK"
     expect send("office", "AIM pieces") == "ERR replaced"
-    expect send("again", "AIM") == "OK whole"
+    expect send("office again", "AIM") == "OK whole"
   })
 }
 
@@ -956,7 +857,7 @@ test "whatever fails, an aim that was confirmed is kept, and none is half saved"
 
 test "under whole, the records that need the fewest pieces are chosen, and the rest deferred" {
   with_receipts(() => {
-    hold("ama", "0-6", 16)
+    offer("ama", "0-6", 16)
     outlook = listing(["a.jpg 3 short", "b.jpg 2 chosen", "c.jpg 2 chosen"])
     expect send("ama", "OUTLOOK") == outlook
     expect send("ama", "OUTLOOK b.jpg") == listing(["c.jpg 2 chosen"])
@@ -973,7 +874,7 @@ test "under whole, the records that need the fewest pieces are chosen, and the r
 
 test "a named record is chosen first, and what's left isn't spent on part of another" {
   with_receipts(() => {
-    hold("ama", "0-6", 16)
+    offer("ama", "0-6", 16)
     expect ask_office("AIM whole a.jpg") == "OK"
     for left in [12, 8, 4] { expect upload_one("ama") == "OK {left}" }
     expect ask_office("GET a.jpg") == "OK 10\n{photo}"
@@ -986,8 +887,8 @@ test "a named record is chosen first, and what's left isn't spent on part of ano
 
 test "a named record's pieces move to make room for another, but it isn't given up for one" {
   with_receipts(() => {
-    hold("ama", "3-6", 8)
-    hold("kofi", "3-4", 8)
+    offer("ama", "3-6", 8)
+    offer("kofi", "3-4", 8)
     expect ask_office("AIM whole b.jpg") == "OK"
     expect ask_office("MISSING")
       == listing(["0-2 a.jpg unheld", "3-4 b.jpg away kofi", "5-6 c.jpg away ama"])
@@ -1000,7 +901,7 @@ test "a named record's pieces move to make room for another, but it isn't given 
 
 test "a waiting phone hears at once when another brings a record within reach" {
   with_receipts(() => {
-    hold("ama", "0-1 3-4", 16)
+    offer("ama", "0-1 3-4", 16)
     expect ask_office("AIM whole a.jpg") == "OK"
     expect ask_office("OUTLOOK") == listing(["a.jpg 3 unheld", "b.jpg 2 chosen", "c.jpg 2 unheld"])
     expect ask_office("MISSING") == listing([
@@ -1014,7 +915,7 @@ test "a waiting phone hears at once when another brings a record within reach" {
     }
 
     expect send("ama", "NEXT") == ""
-    hold("kofi", "2", 4)
+    offer("kofi", "2", 4)
     expect receive("ama", 2s) == "AGAIN"
     expect send("ama", "NEXT") == "SEND 0 a.jpg 0 4"
   })
@@ -1023,8 +924,8 @@ test "a waiting phone hears at once when another brings a record within reach" {
 test "a waiting phone hears at once when a new aim gives it work" {
   aim = each("pieces", "whole b.jpg")
   with_receipts(() => {
-    hold("ama", "3", 4)
-    hold("kofi", "4-6", 8)
+    offer("ama", "3", 4)
+    offer("kofi", "4-6", 8)
     expect ask_office("AIM whole c.jpg") == "OK"
     expect send("ama", "NEXT") == ""
     expect ask_office("AIM {aim}") == "OK"
@@ -1035,7 +936,7 @@ test "a waiting phone hears at once when a new aim gives it work" {
 
 test "a new aim doesn't undo a SEND" {
   with_receipts(() => {
-    hold("ama", "0", 8)
+    offer("ama", "0", 8)
     expect send("ama", "NEXT") == "SEND 0 a.jpg 0 4"
     expect ask_office("AIM whole") == "OK"
     expect ask_office("MISSING").starts_with("OK 4\n0 a.jpg sending ama\n1-2 a.jpg unheld\n")
@@ -1048,7 +949,7 @@ test "a new aim doesn't undo a SEND" {
 test "phones that upload at once under whole pay for no part of an unfinished record" {
   with_receipts(() => {
     names = ["ama", "kofi", "esi"]
-    for name in names { hold(name, "0-6", 8) }
+    for name in names { offer(name, "0-6", 8) }
     expect ask_office("AIM whole a.jpg") == "OK"
     _ = simulate(only: [], () => tasks.map(names, name => {
       for _ in 0..3 {
@@ -1058,15 +959,15 @@ test "phones that upload at once under whole pay for no part of an unfinished re
     }))
 
     expect ask_office("LIST") == listing(["a.jpg 10 0", "b.jpg 8 0", "c.jpg 8 2"])
-    replies = names.map(name => send("{name} again", "HELLO {token_of(name)}\nSPARE 8"))
-    expect replies.map(reply => reply.last_bytes(1)).sorted() == ["0", "0", "4"]
+    for name in names { sign_in_again(name) }
+    expect names.map(name => send("{name} again", "SPARE 8")).sorted() == ["OK 0", "OK 0", "OK 4"]
   })
 }
 
 test "a phone sends the named records' pieces in the office's order, and then its rarest" {
   with_receipts(() => {
-    hold("ama", "0-6", 28)
-    hold("kofi", "0 2 5", 0)
+    offer("ama", "0-6", 28)
+    offer("kofi", "0 2 5", 0)
     expect ask_office("AIM whole c.jpg b.jpg") == "OK"
     for id in [6, 5, 3, 4, 1, 0, 2] {
       request = send("ama", "NEXT")
@@ -1079,7 +980,7 @@ test "a phone sends the named records' pieces in the office's order, and then it
 
 test "a damaged copy gives its record's place to the next, until it's offered again" {
   with_receipts(() => {
-    hold("ama", "3-6", 16)
+    offer("ama", "3-6", 16)
     expect ask_office("AIM whole c.jpg b.jpg") == "OK"
     expect send("ama", "NEXT\nPIECE\nXXXX") == "SEND 5 c.jpg 0 4\nDAMAGED 12"
     expect ask_office("OUTLOOK") == listing(["a.jpg 3 unheld", "b.jpg 2 chosen", "c.jpg 2 unheld"])
@@ -1090,9 +991,9 @@ test "a damaged copy gives its record's place to the next, until it's offered ag
 
 test "a record that's nearly finished comes first, and stays chosen while its piece is on its way" {
   with_receipts(() => {
-    hold("ama", "0-1", 8)
+    offer("ama", "0-1", 8)
     expect upload_one("ama") == "OK 4" and upload_one("ama") == "OK 0"
-    hold("kofi", "2-6", 8)
+    offer("kofi", "2-6", 8)
     expect ask_office("AIM whole") == "OK"
     outlook = listing(["a.jpg 1 chosen", "b.jpg 2 short", "c.jpg 2 short"])
     expect ask_office("OUTLOOK") == outlook
@@ -1108,7 +1009,7 @@ test "a record that's nearly finished comes first, and stays chosen while its pi
 
 test "a look at the outlook leaves the plan for pieces as it is" {
   with_receipts(() => {
-    hold("ama", "0-1", 8)
+    offer("ama", "0-1", 8)
     expect upload_one("ama") == "OK 4"
     expect ask_office("OUTLOOK") == listing(["a.jpg 2 unheld", "b.jpg 2 unheld", "c.jpg 2 unheld"])
     expect upload_one("ama") == "OK 0"
@@ -1117,7 +1018,7 @@ test "a look at the outlook leaves the plan for pieces as it is" {
 
 test "phones that ask as the aim changes finish one record between them, and not half of each" {
   with_receipts(() => {
-    for name in ["ama", "kofi"] { hold(name, "3-6", 4) }
+    for name in ["ama", "kofi"] { offer(name, "3-6", 4) }
     sign_in("office")
     expect send("office", "AIM whole b.jpg") == "OK"
     replies = simulate(only: [], () => tasks.map(["ama", "office", "kofi"], name => {
@@ -1146,7 +1047,7 @@ fn upload_piece(name: Str, id: Int) -> Text {
 
 test "a present phone takes the named record, and leaves the other to one that's away" {
   with_receipts(() => {
-    for name in ["ama", "kofi"] { hold(name, "3-6", 8) }
+    for name in ["ama", "kofi"] { offer(name, "3-6", 8) }
     expect ask_office("AIM whole c.jpg") == "OK"
     (request, other) = ask_for_either("ama", 5, 6)
     expect ask_office("MISSING").lines().has("3-4 b.jpg away kofi")
@@ -1160,7 +1061,7 @@ test "a present phone takes the named record, and leaves the other to one that's
 test "between named records, the office's order decides which a present phone takes" {
   (order, first) = each(("c.jpg b.jpg", 5), ("b.jpg c.jpg", 3))
   with_receipts(() => {
-    for name in ["ama", "kofi"] { hold(name, "3-6", 8) }
+    for name in ["ama", "kofi"] { offer(name, "3-6", 8) }
     expect ask_office("AIM whole {order}") == "OK"
     (request, other) = ask_for_either("ama", first, first + 1)
     expect deliver("ama", request) == "OK 4" and upload_piece("ama", other) == "OK 0"
@@ -1169,9 +1070,9 @@ test "between named records, the office's order decides which a present phone ta
 
 test "the shares of several phones that are away change, to make room for a named record" {
   with_receipts(() => {
-    hold("ama", "3-6", 8)
-    hold("kofi", "0-1 5-6", 8)
-    hold("yaw", "0-4", 12)
+    offer("ama", "3-6", 8)
+    offer("kofi", "0-1 5-6", 8)
+    offer("yaw", "0-4", 12)
     expect ask_office("AIM whole c.jpg") == "OK"
     _ = ask_for_either("ama", 5, 6)
     expect ask_office("MISSING").lines()[1..4]
@@ -1181,8 +1082,8 @@ test "the shares of several phones that are away change, to make room for a name
 
 test "a present phone that holds part of a named record takes on that part" {
   with_receipts(() => {
-    hold("ama", "3-5", 4)
-    hold("kofi", "3-6", 12)
+    offer("ama", "3-5", 4)
+    offer("kofi", "3-6", 12)
     expect ask_office("AIM whole c.jpg") == "OK"
     expect send("ama", "NEXT") == "SEND 5 c.jpg 0 4"
     expect ask_office("MISSING") == listing([
@@ -1196,8 +1097,8 @@ test "a present phone that holds part of a named record takes on that part" {
 
 test "naming another record changes a present phone's share, but not the piece it was asked for" {
   with_receipts(() => {
-    hold("ama", "3-6", 12)
-    hold("kofi", "3-6", 4)
+    offer("ama", "3-6", 12)
+    offer("kofi", "3-6", 4)
     expect ask_office("AIM whole b.jpg") == "OK"
     (request, other) = ask_for_either("ama", 3, 4)
     expect ask_office("MISSING").lines().has("{other} b.jpg planned ama")
@@ -1213,7 +1114,7 @@ test "naming another record changes a present phone's share, but not the piece i
 
 test "when a phone leaves partway through a named record, the next to arrive finishes it" {
   with_receipts(() => {
-    for name in ["ama", "kofi"] { hold(name, "3-6", 8) }
+    for name in ["ama", "kofi"] { offer(name, "3-6", 8) }
     expect ask_office("AIM whole c.jpg") == "OK"
     (request, other) = ask_for_either("ama", 5, 6)
     expect deliver("ama", request) == "OK 4" and send("ama", "BYE") == "OK"
@@ -1224,8 +1125,8 @@ test "when a phone leaves partway through a named record, the next to arrive fin
 
 test "a named record that's passed over isn't urgent" {
   with_receipts(() => {
-    hold("ama", "0-1 3-4", 8)
-    hold("kofi", "0-1", 8)
+    offer("ama", "0-1 3-4", 8)
+    offer("kofi", "0-1", 8)
     expect ask_office("AIM whole a.jpg") == "OK"
     _ = ask_for_either("ama", 3, 4)
     expect ask_office("MISSING").lines()[1..3] == ["0-1 a.jpg deferred ama kofi", "2 a.jpg unheld"]
@@ -1234,8 +1135,8 @@ test "a named record that's passed over isn't urgent" {
 
 test "phones that arrive at once take the named record between them" {
   with_receipts(() => {
-    for name in ["ama", "esi"] { hold(name, "3-6", 4) }
-    hold("kofi", "3-6", 8)
+    for name in ["ama", "esi"] { offer(name, "3-6", 4) }
+    offer("kofi", "3-6", 8)
     expect ask_office("AIM whole c.jpg") == "OK"
     replies = simulate(only: [], () => tasks.map(["ama", "esi"], name => send(name, "NEXT")))
     expect replies.sorted() == ["SEND 5 c.jpg 0 4", "SEND 6 c.jpg 4 4"]
@@ -1292,7 +1193,7 @@ test "a record is known by its name, and not by its contents or how its digests 
 
 test "lowering an allowance doesn't undo a SEND" {
   with_server(() => {
-    offer_of_two("ama", "0-1", 8)
+    offer("ama", "0-1", 8, contents: short_photo)
     expect send("ama", "NEXT") == "SEND 0 a.jpg 0 4"
     expect send("ama", "SPARE 0") == "OK 0"
     expect send("ama", "PIECE\n62kg") == "OK 0"
@@ -1307,7 +1208,7 @@ test "an upload keeps the size of its pieces through a restart that doesn't give
     expect send("ama", record_line("a.jpg", "62kg")) == "OK 0"
     close("ama")
     start(["--listen", "127.0.0.1:8090"])
-    expect send("ama", "HELLO {token_of("ama")}") == "OK ama 4"
+    sign_in("ama", piece_size: 4)
   })
 }
 
@@ -1323,7 +1224,7 @@ test "the server doesn't start if a name in TOKENS is too long" {
 
 test "the time that it takes to read a report counts toward two minutes, but a record's doesn't" {
   (request, is_in_time) = each(("GET d.jpg", true), ("MISSING", false))
-  scenarios.run(main, settings: [tokens_for(clerks), "--listen", "127.0.0.1:8090"], () => {
+  with_long_pieces(() => {
     // Each reply is too long to be sent before it's read.
     sign_in("office", 16_384)
     expect send("office", record_line("d.jpg", long_piece.repeat(8), 16_384)) == "OK 0-7"
