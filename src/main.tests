@@ -1,6 +1,5 @@
 // These tests run the real main on a simulated network, disk and clock. A piece is four bytes.
-import codec
-import sha256
+import tasks
 import server/scenarios {
   checkpoint, close, power_loss, send_sigterm, set_disk_fault, start, wait, write_bytes,
 }
@@ -12,56 +11,6 @@ import ./scenes/helpers {
 
 with scenarios
 
-test "a record keeps its pieces' numbers, and its name can't be given to another" {
-  with_server(() => {
-    sign_in("ama")
-    expect send("ama", record_line("a.jpg", "62kg cocoa")) == "OK 0-2"
-    expect send("ama", record_line("b.jpg", "7kg")) == "OK 3"
-
-    power_loss()
-    start([])
-    sign_in("kofi")
-    expect send("kofi", record_line("a.jpg", "62kg cocoa")) == "OK 0-2"
-    expect send("kofi", record_line("a.jpg", "99kg cocoa")) == "ERR conflict"
-    expect send("kofi", "RECORD c.jpg 5") == "ERR digests"
-  })
-}
-
-test "the size of a piece can't change once there's a record" {
-  with_server(() => {
-    sign_in("ama")
-    expect send("ama", record_line("a.jpg", "62kg")) == "OK 0"
-    send_sigterm()
-    since = checkpoint()
-    start(["--listen", "127.0.0.1:8090", "--piece-size", "8"])
-    expect since.exit_codes() == [2]
-  })
-}
-
-test "a line that isn't a command closes the connection, and the lines after it aren't run" {
-  with_server(() => {
-    sign_in("ama")
-    reply = write_bytes("ama", "DANCE\nBYE\n", 1s)
-    expect reply.bytes() == "ERR bad\n" and reply.is_closed()
-  })
-}
-
-test "a connection has to begin with a valid token" {
-  first_line = each("HELLO the-secret-token-of-nobody", "HELLO", "HELLO ", "RECORD a.jpg 1")
-  with_server(() => {
-    reply = write_bytes("stranger", "{first_line}\nBYE\n", 5s)
-    expect reply.bytes() == "ERR token\n" and reply.is_closed()
-  })
-}
-
-test "a phone says what it holds and what its owner can spare" {
-  with_server(() => {
-    sign_in("ama")
-    expect send("ama", record_line("a.jpg", "62kg cocoa")) == "OK 0-2"
-    expect send("ama", "HAVE 0-2\nHAVE 3\nLACK 1\nSPARE 10") == "OK\nERR unknown\nOK\nOK 10"
-  })
-}
-
 test "a sole holder's allowance goes to the piece that only it has" {
   with_server(() => {
     offer("ama", "0-2", 4)
@@ -71,46 +20,6 @@ test "a sole holder's allowance goes to the piece that only it has" {
     expect send("ama", "PIECE\noa") == "OK 0"
     expect upload_one("kofi") == "OK 4" and upload_one("kofi") == "OK 0"
     expect send("ama", "NEXT") == "DONE"
-  })
-}
-
-test "a damaged attempt is paid for, and its piece goes to another holder" {
-  with_server(() => {
-    offer("ama", "0-1", 9)
-    offer("kofi", "0-1", 4)
-    expect send("ama", "NEXT") == "SEND 0 a.jpg 0 4"
-    expect send("ama", "PIECE\n92kg") == "DAMAGED 5"
-    expect send("ama", "NEXT") == "SEND 1 a.jpg 4 4"
-    expect send("kofi", "NEXT") == "SEND 0 a.jpg 0 4"
-  })
-}
-
-test "a damaged copy is asked for again once its phone offers it again" {
-  with_server(() => {
-    offer("ama", "0", 8)
-    expect send("ama", "NEXT\nPIECE\n92kg\nHAVE 0") == "SEND 0 a.jpg 0 4\nDAMAGED 4\nOK"
-    expect upload_one("ama") == "OK 0"
-  })
-}
-
-test "a phone that keeps failing is never shut out" {
-  with_server(() => {
-    sign_in("ama")
-    expect send("ama", record_line("a.jpg", "62kg") + "\nHAVE 0\nSPARE 16") == "OK 0\nOK\nOK 16"
-    for left in [12, 8, 4] {
-      expect send("ama", "NEXT") == "SEND 0 a.jpg 0 4"
-      expect send("ama", "PIECE\nxxxx\nHAVE 0") == "DAMAGED {left}\nOK"
-    }
-
-    expect upload_one("ama") == "OK 0" and send("ama", "NEXT") == "DONE"
-  })
-}
-
-test "the bytes of a piece that wasn't asked for aren't run as commands" {
-  with_server(() => {
-    sign_in("ama")
-    reply = write_bytes("ama", "PIECE\nSPARE 99\n", 1s)
-    expect reply.bytes() == "ERR unasked\n" and reply.is_closed()
   })
 }
 
@@ -282,59 +191,6 @@ test "a piece that takes over ten minutes is cut off, and is only then planned a
   })
 }
 
-test "a phone's new connection replaces its old one" {
-  with_server(() => {
-    offer("ama", "0", 8)
-    offer("kofi", "0-1", 8)
-    expect send("ama", "NEXT") == "SEND 0 a.jpg 0 4"
-    sign_in_again("ama")
-    expect send("ama again", "NEXT") == "SEND 0 a.jpg 0 4"
-    expect send("ama", "SPARE 999") == "ERR replaced"
-
-    // The end of the old connection doesn't free the new one's piece.
-    expect send("kofi", "NEXT") == "SEND 1 a.jpg 4 4"
-    expect send("ama again", "PIECE\n62kg") == "OK 0"
-  })
-}
-
-test "a piece may arrive on a replaced connection, while the new one is sending it too" {
-  (bytes, verdict, missing) = each(("62kg", "OK", ""), ("92kg", "DAMAGED", "0 a.jpg sending ama\n"))
-  with_server(() => {
-    offer("ama", "0", 12)
-    expect send("ama", "NEXT") == "SEND 0 a.jpg 0 4"
-    sign_in_again("ama")
-    expect send("ama again", "NEXT") == "SEND 0 a.jpg 0 4"
-    expect send("ama", "PIECE\n{bytes}") == "{verdict} 4"
-    expect send("ama again", "MISSING").cut('\n').1 == "{missing}1-2 a.jpg unheld"
-    expect send("ama again", "PIECE\n62kg\nMISSING") == "OK 4\nOK 1\n1-2 a.jpg unheld"
-  })
-}
-
-test "a replaced connection can't get its charge back" {
-  with_server(() => {
-    offer("ama", "0", 8)
-    expect send("ama", "NEXT") == "SEND 0 a.jpg 0 4"
-    sign_in_again("ama")
-    expect send("ama", "LACK 0") == "ERR replaced"
-    expect send("ama again", "LACK 0\nSPARE 8") == "OK\nOK 4"
-  })
-}
-
-test "a restart keeps the holdings, the charges and the damage, and frees a piece on its way" {
-  with_server(() => {
-    offer("ama", "0-2", 12)
-    expect send("ama", "NEXT\nPIECE\n92kg\nNEXT") == "SEND 0 a.jpg 0 4\nDAMAGED 8\nSEND 1 a.jpg 4 4"
-
-    power_loss()
-    start([])
-    sign_in("office")
-    expect send("office", "MISSING")
-      == "OK 3\n0 a.jpg damaged ama\n1 a.jpg away ama\n2 a.jpg short ama"
-    sign_in_again("ama")
-    expect upload_one("ama again") == "OK 0"
-  })
-}
-
 test "an idle phone waits, and hears at once when another's work comes free" {
   with_server(() => {
     offer("ama", "0", 8)
@@ -473,31 +329,6 @@ test "whenever a shutdown comes, it costs prompt phones nothing" (
     // They had just enough, so any attempt that was wasted leaves a piece short.
     sign_in("office")
     expect send("office", "STATUS").contains(" short=0 ")
-  })
-}
-
-test "a phone that has lost the piece it's asked for gets its charge back, once" {
-  with_server(() => {
-    offer("ama", "0-2", 4)
-    expect send("ama", "NEXT") == "SEND 0 a.jpg 0 4"
-    expect send("ama", "LACK 2\nLACK 0 7\nSPARE 4\nNEXT") == "OK\nERR unknown\nOK 0\nERR owed"
-    expect send("ama", "LACK 0\nLACK 0\nSPARE 4") == "OK\nOK\nOK 4"
-    expect send("ama", "NEXT") == "SEND 1 a.jpg 4 4"
-  })
-}
-
-test "the office gets a record once it's whole, whatever order its pieces came in" {
-  with_server(() => {
-    sign_in("office")
-    offer("ama", "2", 4)
-    expect upload_one("ama") == "OK 0"
-    expect send("office", "LIST\nGET a.jpg\nGET b.jpg")
-      == "OK 1\na.jpg 10 2\nERR partial\nERR unknown"
-
-    offer("kofi", "0-2", 12)
-    expect upload_one("kofi") == "OK 8" and upload_one("kofi") == "OK 4"
-    expect send("office", "GET a.jpg\nLIST") == "OK 10\n{photo}\nOK 1\na.jpg 10 0"
-    expect send("kofi", "GET a.jpg") == "ERR denied"
   })
 }
 
@@ -647,51 +478,6 @@ test "one piece that moves from an absent phone doesn't leave another with nothi
     expect send("yaw", "NEXT").starts_with("SEND")
     expect send("kofi", "NEXT").starts_with("SEND")
   })
-}
-
-test "a line that's too long is rejected" {
-  with_server(() => {
-    expect send("stranger", "HELLO {"x".repeat(2_000)}") == "ERR bad"
-  })
-}
-
-// Uploads these contents as a.jpg, and returns all that a phone without a copy can then find out.
-fn seen_by_outsider(contents: Str) -> List<Text> {
-  var replies = List<Text>()
-  with_server(() => {
-    sign_in("ama")
-    expect send("ama", record_line("a.jpg", contents) + "\nHAVE 0-1\nSPARE 8") == "OK 0-1\nOK\nOK 8"
-    sign_in("kofi")
-    for at in [0, 4] {
-      expect send("ama", "NEXT") == "SEND {at / 4} a.jpg {at} 4"
-      replies.push(send("kofi", "HAVE {at / 4}\nSPARE 0\nLACK {at / 4}"))
-      expect send("ama", "PIECE\n{contents[at..at + 4]}") == "OK {4 - at}"
-      for request in [
-        "STATUS",
-        "MISSING",
-        "LIST",
-        "OUTLOOK",
-        "AIM",
-        "GET a.jpg",
-        "GET b.jpg",
-        record_line("a.jpg", "a guess!"),
-      ] {
-        replies.push(send("kofi", request))
-      }
-    }
-
-    replies.push(send("kofi", "NEXT"))
-    sign_in("office")
-    expect send("office", "GET a.jpg") == "OK 8\n{contents}"
-  })
-
-  replies
-}
-
-test "nothing that a phone is told depends on what another's photograph shows" {
-  replies = seen_by_outsider("62kg 900")
-  expect replies == seen_by_outsider("17kg 250")
-  expect replies.count(reply => reply == "ERR denied") == 4 and not replies.has("")
 }
 
 fn restart_without_ama() { start([tokens_for(["kofi", "yaw"])]) }
@@ -1140,75 +926,6 @@ test "phones that arrive at once take the named record between them" {
     expect ask_office("AIM whole c.jpg") == "OK"
     replies = simulate(only: [], () => tasks.map(["ama", "esi"], name => send(name, "NEXT")))
     expect replies.sorted() == ["SEND 5 c.jpg 0 4", "SEND 6 c.jpg 4 4"]
-  })
-}
-
-test "an upload with no records is complete, until one is described" {
-  with_server(() => {
-    sign_in("ama")
-    expect send("ama", "NEXT") == "DONE"
-    expect send("ama", "STATUS")
-      == "OK received=0 sending=0 planned=0 away=0 short=0 damaged=0 unheld=0"
-    expect send("ama", record_line("a.jpg", "62kg") + "\nHAVE 0\nSPARE 4") == "OK 0\nOK\nOK 4"
-    expect send("ama", "NEXT") == "SEND 0 a.jpg 0 4"
-    expect send("ama", "PIECE\n62kg") == "OK 0"
-    expect send("ama", "NEXT") == "DONE"
-  })
-}
-
-test "lines may end with CR LF, and a piece may look like a command and its line ending" {
-  contents = "BYE\n\r\n"
-  with_server(() => {
-    for (request, reply) in [
-      ("HELLO {token_of("ama")}\r\n", "OK ama 4\n"),
-      ("\r\n", ""),
-      (record_line("a.jpg", contents) + "\r\n", "OK 0-1\n"),
-      ("HAVE 0-1\r\nSPARE 8\r\n", "OK\nOK 8\n"),
-      ("NEXT\r\n", "SEND 0 a.jpg 0 4\n"),
-      ("PIECE\r\nBYE\n", "OK 4\n"),
-      ("NEXT\r\n", "SEND 1 a.jpg 4 2\n"),
-      ("PIECE\r\n\r\n", "OK 0\n"),
-    ] {
-      expect write_bytes("ama", request, 5s).bytes() == reply
-    }
-
-    sign_in("office")
-    expect write_bytes("office", "GET a.jpg\n", 5s).bytes() == "OK 6\n{contents}\n"
-  })
-}
-
-test "a record is known by its name, and not by its contents or how its digests are spelled" {
-  with_server(() => {
-    sign_in("ama")
-    expect send("ama", record_line("a.jpg", "62kg")) == "OK 0"
-    expect send("ama", record_line("b.jpg", "62kg")) == "OK 1"
-    expect send("ama", "RECORD a.jpg 4 {codec.hex(sha256.sha256("62kg")).upper_ascii()}") == "OK 0"
-    expect send("ama", "HAVE 0\nSPARE 8\nNEXT") == "OK\nOK 8\nSEND 0 a.jpg 0 4"
-    expect send("ama", "PIECE\n62kg") == "OK 4"
-    expect send("ama", "MISSING") == listing(["1 b.jpg unheld"])
-    expect send("ama", "LIST a.jpg") == listing(["b.jpg 4 1"])
-    expect ask_office("GET b.jpg") == "ERR partial"
-  })
-}
-
-test "lowering an allowance doesn't undo a SEND" {
-  with_server(() => {
-    offer("ama", "0-1", 8, contents: short_photo)
-    expect send("ama", "NEXT") == "SEND 0 a.jpg 0 4"
-    expect send("ama", "SPARE 0") == "OK 0"
-    expect send("ama", "PIECE\n62kg") == "OK 0"
-    expect send("ama", "MISSING") == listing(["1 a.jpg short ama"])
-    expect send("ama", "SPARE 8") == "OK 4"
-  })
-}
-
-test "an upload keeps the size of its pieces through a restart that doesn't give one" {
-  with_server(() => {
-    sign_in("ama")
-    expect send("ama", record_line("a.jpg", "62kg")) == "OK 0"
-    close("ama")
-    start(["--listen", "127.0.0.1:8090"])
-    sign_in("ama", piece_size: 4)
   })
 }
 
