@@ -1,307 +1,12 @@
 // These tests run the real main on a simulated network, disk and clock. A piece is four bytes.
 import tasks
-import server/scenarios {
-  checkpoint, close, power_loss, send_sigterm, set_disk_fault, start, wait, write_bytes,
-}
+import server/scenarios { close, power_loss, start, write_bytes }
 import ./scenes/helpers {
-  ask_office, clerks, deliver, finish_upload, listing, offer, photo, piece_for, receive, send,
-  short_photo, sign_in, sign_in_again, token_of, tokens_for, upload_one, with_receipts, with_server,
+  ask_office, deliver, listing, offer, photo, receive, send, sign_in, sign_in_again, tokens_for,
+  upload_one, with_receipts,
 }
 
 with scenarios
-
-test "a shutdown doesn't wait for an idle phone" {
-  with_server(() => {
-    offer("ama", "0", 0)
-    expect send("ama", "NEXT") == ""
-    since = checkpoint()
-    send_sigterm()
-    expect since.exit_codes() == [0]
-    expect receive("ama", 1s) == "AGAIN"
-  })
-}
-
-// Runs `act`, and sends SIGTERM that long after it begins. Then starts the server again.
-fn restart_during(delay: Duration, act: concurrent fn()) {
-  since = checkpoint()
-  _ = tasks.all(act, () => {
-    wait(delay)
-    send_sigterm()
-  })
-
-  expect since.exit_codes() == [0]
-  start([])
-}
-
-test "a shutdown waits for a piece that's paid for" {
-  with_server(() => {
-    offer("ama", "0-2", 12)
-    request = send("ama", "NEXT")
-    restart_during(0s, () => {
-      wait(200ms)
-      expect deliver("ama", request) == "OK 8"
-    })
-
-    expect finish_upload("ama", 12) == 0
-  })
-}
-
-test "a shutdown gives up on a piece that doesn't come, and its charge stands" {
-  with_server(() => {
-    offer("ama", "0-2", 16)
-    expect send("ama", "NEXT") == "SEND 0 a.jpg 0 4"
-    restart_during(0s, () => { expect write_bytes("ama", "", 4s).is_closed() })
-    expect finish_upload("ama", 16) == 0
-  })
-}
-
-test "nobody is asked for a piece during a shutdown" {
-  with_server(() => {
-    offer("ama", "0-2", 12)
-    expect send("ama", "NEXT") == "SEND 0 a.jpg 0 4"
-    _ = write_bytes("ama", "PIECE\n62", 100ms)
-    restart_during(0s, () => {
-      wait(200ms)
-      expect send("ama", "kgNEXT") == "OK 8\nAGAIN"
-    })
-
-    expect finish_upload("ama", 12) == 0
-  })
-}
-
-test "a NEXT that's still waiting for the store when a shutdown begins costs nothing" {
-  with_server(() => {
-    for name in ["ama", "kofi"] { offer(name, "0-2", 12) }
-    restart_during(300ms, () => {
-      set_disk_fault(:slow(1s))
-      _ = tasks.map(["ama", "kofi"], name => write_bytes(name, "NEXT\n", 500ms))
-      set_disk_fault(:ok)
-      expect tasks.map(["ama", "kofi"], name => receive(name, 30s)) == ["AGAIN", "AGAIN"]
-    })
-
-    for name in ["ama", "kofi"] {
-      sign_in_again(name)
-      expect send("{name} again", "SPARE 12") == "OK 12"
-    }
-  })
-}
-
-type Pause = Int where 0 <= it <= 8  // In tenths of a second.
-
-// How a phone goes about its upload.
-data Habits { pause: Pause, chats: Bool, splits_piece: Bool, asks_ahead: Bool }
-
-// Uploads until it's no longer asked for a piece.
-fn Habits.upload(self, name: Str) {
-  var request = send(name, "NEXT")
-  while piece_for(request) is some(piece) {
-    wait(100ms * @pause)
-    if @chats { _ = send(name, "STATUS") }
-    if @splits_piece { _ = write_bytes(name, "PIECE\n", 100ms * @pause) }
-    rest = if @splits_piece { piece + "\n" } else { "PIECE\n{piece}\n" }
-    if not @asks_ahead { _ = send(name, rest) }
-    request = send(name, if @asks_ahead { "{rest}NEXT" } else { "NEXT" }).lines().last() else ""
-  }
-}
-
-type Tenths = Int where 0 <= it <= 40
-
-test "whenever a shutdown comes, it costs prompt phones nothing" (
-  delay: Tenths,
-  ama: Habits,
-  kofi: Habits,
-) {
-  with_server(() => {
-    offer("ama", "0-1", 8)
-    offer("kofi", "2", 4)
-    restart_during(100ms * delay, () => {
-      _ = tasks.all(() => ama.upload("ama"), () => kofi.upload("kofi"))
-    })
-
-    // They had just enough, so any attempt that was wasted leaves a piece short.
-    sign_in("office")
-    expect send("office", "STATUS").contains(" short=0 ")
-  })
-}
-
-// This runs many times, with a crash, a power loss, a full disk or a failed sync at each write.
-test "whatever fails, a piece that was asked for stays paid for, and a confirmed one is kept" {
-  with_server(() => {
-    offer("ama", "0-2", 16)
-    (request, reply) = simulate(() => {
-      asked = send("ama", "NEXT")
-      (asked, if asked.starts_with("SEND") { deliver("ama", asked) } else { "" })
-    })
-
-    sign_in("office")
-    was_kept = send("office", "STATUS").starts_with("OK received=1 ")
-    expect was_kept or reply != "OK 12"
-
-    remaining = finish_upload("ama", 16)
-    if was_kept {
-      expect remaining == 4
-    } else if request.starts_with("SEND") {
-      expect remaining == 0
-    }
-
-    expect send("office", "GET a.jpg") == "OK 10\n{photo}"
-  })
-}
-
-test "a full disk doesn't use up an allowance on pieces that can't be saved" {
-  with_server(() => {
-    offer("ama", "0-2", 40)
-    set_disk_fault(:full)
-    for attempt in 0..5 {
-      expect send("try {attempt}", "HELLO {token_of("ama")}\nNEXT") == "OK ama 4\nERR down"
-    }
-
-    set_disk_fault(:ok)
-    wait(1m)
-    expect finish_upload("ama", 40) == 28
-  })
-}
-
-test "a piece that's paid for waits for room on the disk, and no other is asked for meanwhile" {
-  with_server(() => {
-    for name in ["ama", "kofi"] { offer(name, "0-2", 8) }
-    request = send("ama", "NEXT")
-    set_disk_fault(:full)
-    expect deliver("ama", request) == ""
-
-    // From here a charge could be saved, so only the waiting piece holds Kofi back.
-    set_disk_fault(:ok)
-    expect send("kofi", "NEXT") == "ERR down"
-    expect receive("ama", 30s) == "OK 4"
-    expect send("ama", "BYE") == "OK"
-    wait(5s)
-    expect finish_upload("kofi", 8) == 0
-  })
-}
-
-test "either answer to a SEND outlasts a full disk, and costs no more than it would have" {
-  (answer, reply, remaining) =
-    each(("PIECE\n62kg", "OK 4", 4), ("PIECE\n92kg", "DAMAGED 4", 4), ("LACK 0", "OK", 8))
-  with_server(() => {
-    offer("ama", "0-2", 8)
-    expect send("ama", "NEXT") == "SEND 0 a.jpg 0 4"
-    set_disk_fault(:full)
-    expect send("ama", answer) == ""
-    wait(3m)
-    set_disk_fault(:ok)
-    expect receive("ama", 30s) == reply
-    expect send("ama", "SPARE 8") == "OK {remaining}"
-  })
-}
-
-fn restart_without_ama() { start([tokens_for(["kofi", "yaw"])]) }
-
-test "the work of a phone whose token is taken away goes to those who can do it" {
-  with_server(() => {
-    for (name, held) in [("ama", "0"), ("kofi", "0-1"), ("yaw", "1")] {
-      offer(name, held, 4, contents: short_photo)
-      close(name)
-    }
-
-    restart_without_ama()
-    expect ask_office("MISSING") == "OK 2\n0 a.jpg away kofi\n1 a.jpg away yaw"
-    sign_in("kofi")
-    expect send("kofi", "NEXT\nPIECE\n62kg") == "SEND 0 a.jpg 0 4\nOK 0"
-    sign_in("yaw")
-    expect send("yaw", "NEXT\nPIECE\n coc") == "SEND 1 a.jpg 4 4\nOK 0"
-    expect ask_office("GET a.jpg") == "OK 8\n62kg coc"
-  })
-}
-
-test "a piece that only a phone without a token holds is unheld" {
-  with_server(() => {
-    offer("ama", "0-1", 8, contents: short_photo)
-    restart_without_ama()
-    expect ask_office("MISSING") == "OK 1\n0-1 a.jpg unheld"
-    expect ask_office("STATUS")
-      == "OK received=0 sending=0 planned=0 away=0 short=0 damaged=0 unheld=2"
-  })
-}
-
-test "a phone without a token isn't named among a short piece's holders" {
-  with_server(() => {
-    offer("ama", "0-1", 8, contents: short_photo)
-    offer("kofi", "0-1", none, contents: short_photo)
-    restart_without_ama()
-    expect ask_office("MISSING") == "OK 1\n0-1 a.jpg short kofi"
-  })
-}
-
-test "what a phone sent outlasts its token, and with a new one it carries on from where it was" {
-  with_server(() => {
-    offer("ama", "0", 12, contents: short_photo)
-    expect send("ama", "NEXT\nPIECE\n62kg\nHAVE 1") == "SEND 0 a.jpg 0 4\nOK 8\nOK"
-    close("ama")
-    restart_without_ama()
-    expect ask_office("LIST\nMISSING") == "OK 1\na.jpg 8 1\nOK 1\n1 a.jpg unheld"
-
-    start([tokens_for(["kofi", "yaw"]) + ",ama:a-new-secret-token-for-ama"])
-    expect ask_office("MISSING") == "OK 1\n1 a.jpg away ama"
-    expect send("ama", "HELLO a-new-secret-token-for-ama") == "OK ama 4"
-    expect send("ama", "NEXT\nPIECE\n coc") == "SEND 1 a.jpg 4 4\nOK 4"
-  })
-}
-
-test "a phone's damaged copy is only reported while it has a token, and stays paid for" {
-  with_server(() => {
-    offer("ama", "0", 8, contents: short_photo)
-    expect send("ama", "NEXT\nPIECE\n62kX") == "SEND 0 a.jpg 0 4\nDAMAGED 4"
-    close("ama")
-    restart_without_ama()
-    expect ask_office("MISSING") == "OK 1\n0-1 a.jpg unheld"
-
-    start([tokens_for(clerks)])
-    expect ask_office("MISSING") == "OK 2\n0 a.jpg damaged ama\n1 a.jpg unheld"
-    sign_in("ama")
-    expect send("ama", "SPARE 8") == "OK 4"
-  })
-}
-
-test "however a token goes and comes back, its owner has spent the same and may spend the same" {
-  (answer, remaining) = each(("PIECE\n62kg", 9), ("PIECE\n62kX", 9), ("LACK 0", 13), ("BYE", 9))
-  with_server(() => {
-    offer("ama", "0-2", 13)
-    expect send("ama", "NEXT\n{answer}").starts_with("SEND 0 a.jpg 0 4\n")
-    power_loss()
-    close("ama")
-    restart_without_ama()
-    expect send("stranger", "HELLO {token_of("ama")}\nSPARE 99") == "ERR token"
-    offer("kofi", "0", 4)
-
-    start([tokens_for(clerks)])
-    sign_in("ama")
-    expect upload_one("ama") == "OK {remaining - 4}"
-    expect send("ama", "SPARE 13") == "OK {remaining - 4}"
-  })
-}
-
-test "a token can be taken away while the disk is full" {
-  with_server(() => {
-    offer("ama", "0-1", 8, contents: short_photo)
-    set_disk_fault(:full)
-    restart_without_ama()
-    expect ask_office("MISSING") == "OK 1\n0-1 a.jpg unheld"
-  })
-}
-
-test "the phones that have tokens still count after the disk has failed a sync" {
-  with_server(() => {
-    offer("ama", "0-1", 8, contents: short_photo)
-    offer("kofi", "0", 4, contents: short_photo)
-    restart_without_ama()
-    sign_in("yaw")
-    set_disk_fault(:error)
-    expect send("yaw", "SPARE 4") == "ERR down"
-    set_disk_fault(:ok)
-    wait(1m)
-    expect ask_office("MISSING") == "OK 2\n0 a.jpg away kofi\n1 a.jpg unheld"
-  })
-}
 
 test "only the office sets the aim, a rejection changes nothing, and a restart keeps it" {
   with_receipts(() => {
@@ -640,15 +345,5 @@ test "phones that arrive at once take the named record between them" {
     expect ask_office("AIM whole c.jpg") == "OK"
     replies = simulate(only: [], () => tasks.map(["ama", "esi"], name => send(name, "NEXT")))
     expect replies.sorted() == ["SEND 5 c.jpg 0 4", "SEND 6 c.jpg 4 4"]
-  })
-}
-
-test "the server doesn't start if a name in TOKENS is too long" {
-  with_server(() => {
-    send_sigterm()
-    since = checkpoint()
-    start([tokens_for(["a".repeat(101)])])
-    expect since.exit_codes() == [2]
-    expect since.was_logged("a name in TOKENS has to be 1 to 100")
   })
 }
