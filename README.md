@@ -26,7 +26,7 @@ call kofi NEXT PIECE 62kg NEXT PIECE ' coc' NEXT  # DONE
 call office 'GET a.jpg'                           # OK 10, 62kg cocoa
 ```
 
-Piece 0 moves from Ama to Kofi, because only Ama has piece 2. `Phone` in test/district.py is a whole client.
+Piece 0 moves from Ama to Kofi, because only Ama has piece 2. test/client.py is a whole client.
 
 ## Choosing an aim
 

@@ -3,7 +3,7 @@
 import asyncio
 import random
 
-from district import Phone, run
+from harness import Phone, run
 from large_upload import RECORDS, large_upload, spend_allowance
 
 

@@ -1,105 +1,30 @@
 #!/usr/bin/env python3
 """Runs the built server on real sockets, with many phones at once and at its largest sizes."""
 import asyncio
-import contextlib
-import hashlib
 import os
 import random
-import subprocess
 import tempfile
 import time
 
-PORT = int(os.environ["PORT"])
-CLERKS = [f"clerk-{number}" for number in range(200)]
+from harness import CLERKS, Phone, check_assembled, run, server, server_on
 
 
-def token_of(name):
-    return f"the-secret-token-of-{name}"
+async def damage_first_piece(phone):
+    if (piece := await phone.ask()) is not None:
+        await phone.deliver(bytes([piece[0] ^ 1]) + piece[1:], "DAMAGED")
+    await phone.upload()
 
 
-@contextlib.contextmanager
-def server_on(data, piece_size, clerks):
-    tokens = ",".join(f"{name}:{token_of(name)}" for name in ["office", *clerks])
-    flags = ["--listen", f"127.0.0.1:{PORT}", "--data", data, "--piece-size", str(piece_size)]
-    process = subprocess.Popen(
-        [os.environ["PROGRAM"], *flags], env={**os.environ, "TOKENS": tokens}, stdout=subprocess.PIPE
-    )
-    try:
-        assert process.stdout.readline().startswith(b"listening")
-        yield process
-    finally:
-        process.terminate()
-        code = process.wait()
-    assert code == 0
+async def vanish_in_first_piece(phone):
+    if (piece := await phone.ask()) is not None:
+        phone.writer.write(b"PIECE\n" + piece[:-1])
+    phone.writer.close()
 
 
-@contextlib.contextmanager
-def server(piece_size):
-    with tempfile.TemporaryDirectory(dir=".") as data, server_on(data, piece_size, CLERKS):
-        yield data
-
-
-class Phone:
-    @classmethod
-    async def sign_in(cls, name):
-        phone = cls()
-        phone.may_ask = asyncio.Event()
-        phone.may_ask.set()
-        phone.reader, phone.writer = await asyncio.open_connection("127.0.0.1", PORT, limit=1 << 20)
-        phone.piece_size = int((await phone.ok(f"HELLO {token_of(name)}"))[1])
-        return phone
-
-    async def send(self, line, body=b""):
-        self.writer.write(line.encode() + b"\n" + body)
-        return (await self.reader.readline()).decode().split()
-
-    async def ok(self, line, body=b""):
-        reply = await self.send(line, body)
-        assert reply[:1] == ["OK"], (line[:40], reply)
-        return reply[1:]
-
-    async def listing(self, line):
-        [count] = await self.ok(line)
-        return [(await self.reader.readline()).decode().split() for _ in range(int(count))]
-
-    async def describe(self, name, photo):
-        pieces = (photo[at : at + self.piece_size] for at in range(0, len(photo), self.piece_size))
-        digests = " ".join(hashlib.sha256(piece).hexdigest() for piece in pieces)
-        return (await self.ok(f"RECORD {name} {len(photo)} {digests}"))[0]
-
-    async def offer(self, photos, limit):
-        self.photos, self.remaining = photos, limit
-        await self.ok("HAVE " + " ".join([await self.describe(*item) for item in photos.items()]))
-        await self.ok(f"SPARE {limit}")
-
-    async def upload(self, fault=None, leaves_when_spent=False):
-        """Sends what it's asked for until the upload is complete. A fault hits its first piece."""
-        while (reply := await self.send("NEXT")) != ["DONE"]:
-            if reply == ["AGAIN"]:
-                continue
-            _, _, name, offset, size = reply
-            self.remaining -= self.piece_size
-            assert name in self.photos and self.remaining >= 0, reply
-            piece = self.photos[name][int(offset) : int(offset) + int(size)]
-            if fault == "vanish":
-                self.writer.write(b"PIECE\n" + piece[:-1])
-                break
-            if fault == "damage":
-                piece = bytes([piece[0] ^ 1]) + piece[1:]
-            verdict = await self.send("PIECE", piece)
-            assert verdict == ["DAMAGED" if fault else "OK", str(self.remaining)], verdict
-            fault = None
-            if leaves_when_spent and self.remaining < self.piece_size:
-                break
-            await self.may_ask.wait()
-        self.writer.close()
-
-
-async def check_assembled(photos):
-    office = await Phone.sign_in("office")
-    for name, photo in photos.items():
-        assert await office.ok(f"GET {name}") == [str(len(photo))]
-        assert await office.reader.readexactly(len(photo) + 1) == photo + b"\n"
+async def leave_when_spent(phone):
+    while phone.remaining >= phone.piece_size and (piece := await phone.ask()) is not None:
+        await phone.deliver(piece)
+    phone.writer.close()
 
 
 async def district(photo_count=300):
@@ -111,8 +36,8 @@ async def district(photo_count=300):
         for who, phone in enumerate(phones):
             held = {name: photos[name] for n, name in enumerate(photos) if (n - who) % 60 < 3}
             await phone.offer(held, sum(len(photo) + (16 << 10) for photo in held.values()))
-        faults = [None, "damage", "vanish"]
-        await asyncio.gather(*(phone.upload(faults[who % 3]) for who, phone in enumerate(phones)))
+        habits = [Phone.upload, damage_first_piece, vanish_in_first_piece]
+        await asyncio.gather(*(habits[who % 3](phone) for who, phone in enumerate(phones)))
         await check_assembled(photos)
 
 
@@ -139,22 +64,30 @@ async def lost_folder():
     """The folder of pieces goes missing for a while. The store can still save a charge meanwhile."""
     rng = random.Random(3)
     photos = {f"{n}.jpg": rng.randbytes(16 << 20) for n in range(3)}
+    may_ask = asyncio.Event()
+    may_ask.set()
+
+    async def upload_while_allowed(phone):
+        while (piece := await phone.ask()) is not None:
+            await phone.deliver(piece)
+            await may_ask.wait()
+
     with server(256 << 10) as data:
         phone = await Phone.sign_in(CLERKS[0])
         await phone.offer(photos, 48 << 20)
         os.rename(f"{data}/store", f"{data}/elsewhere")
-        upload = asyncio.create_task(phone.upload())
+        upload = asyncio.create_task(upload_while_allowed(phone))
 
         # The store only notices once it has enough pieces to write a file.
         while not upload.done() and not await is_down():
             await asyncio.sleep(0.1)
         assert not upload.done(), upload.exception()
 
-        phone.may_ask.clear()
+        may_ask.clear()
         os.rename(f"{data}/elsewhere", f"{data}/store")
         while await is_down():
             await asyncio.sleep(0.1)
-        phone.may_ask.set()
+        may_ask.set()
         await upload
         await check_assembled(photos)
 
@@ -286,7 +219,7 @@ async def urgent_receipts():
         await office.ok(" ".join(["AIM whole", *urgent]))
 
         for phone in phones[::3]:
-            await phone.upload(leaves_when_spent=True)
+            await leave_when_spent(phone)
         await check_assembled({name: photos[name] for name in urgent})
         assert (await office.ok("STATUS"))[-1] == "deferred=0"
 
@@ -325,13 +258,6 @@ async def largest_urgency():
                     assert standing == ("planned" if name in first else "away")
         assert (await phones[0].send("NEXT"))[2] in first
         assert {verdict for _, _, verdict in await office.listing("OUTLOOK")} == {"chosen"}
-
-
-def run(checks, seconds=120):
-    for check in checks:
-        started = time.monotonic()
-        asyncio.run(asyncio.wait_for(check(), seconds))
-        print(f"{check.__name__}: {time.monotonic() - started:.1f} s")
 
 
 if __name__ == "__main__":

@@ -3,7 +3,7 @@
 import asyncio
 import random
 
-from district import CLERKS, Phone, run
+from harness import CLERKS, Phone, run
 from large_upload import large_upload, next_piece, spend_allowance
 
 

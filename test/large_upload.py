@@ -2,7 +2,7 @@
 import contextlib
 import tempfile
 
-from district import CLERKS, Phone, server_on
+from harness import CLERKS, Phone, server_on
 
 RECORDS = [f"{number}.jpg" for number in range(5_000)]
 

@@ -7,7 +7,7 @@ import random
 import re
 from unittest import mock
 
-from district import run
+from harness import run
 from large_upload import RECORDS, large_upload, next_piece
 
 

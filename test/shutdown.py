@@ -5,7 +5,7 @@ import contextlib
 import random
 import signal
 
-from district import CLERKS, Phone, run, server_on
+from harness import CLERKS, Phone, run, server_on
 from large_upload import large_upload, next_piece
 
 
