@@ -31,6 +31,11 @@ class Client:
         [count] = await self.ok(line)
         return [(await self.reader.readline()).decode().split() for _ in range(int(count))]
 
+    async def status(self):
+        """Returns each of the counts by its name."""
+        pairs = (word.split("=") for word in await self.ok("STATUS"))
+        return {name: int(count) for name, count in pairs}
+
     async def describe(self, name, photo):
         """Returns the numbers of the photograph's pieces, as in "0-2"."""
         pieces = (photo[at : at + self.piece_size] for at in range(0, len(photo), self.piece_size))

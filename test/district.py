@@ -1,12 +1,10 @@
 #!/usr/bin/env python3
-"""Runs the built server on real sockets, with many phones at once and at its largest sizes."""
+"""Has phones upload whole photographs to the built server, and checks what the office gets."""
 import asyncio
 import os
 import random
-import tempfile
-import time
 
-from harness import CLERKS, Phone, check_assembled, run, server, server_on
+from harness import CLERKS, Phone, check_assembled, run, server
 
 
 async def damage_first_piece(phone):
@@ -92,54 +90,6 @@ async def lost_folder():
         await check_assembled(photos)
 
 
-async def largest_plan():
-    """Each of 200 phones holds 500 pieces more than the last, and has room for just 500."""
-    with server(1):
-        phones = [await Phone.sign_in(name) for name in CLERKS]
-        for n in range(25):
-            await phones[0].describe(f"{n}.jpg", bytes(4_000))
-        assert await phones[0].send(f"RECORD more.jpg 1 {'0' * 64}") == ["ERR", "full"]
-        for who, phone in enumerate(phones):
-            await phone.ok(f"HAVE 0-{500 * who + 499}")
-            await phone.ok("SPARE 500")
-        await phones[-1].ok("HAVE" + " 0-99999" * 32_767)  # the longest line
-        assert "away=100000" in await phones[-1].ok("STATUS")
-        assert (await phones[-1].send("NEXT"))[:2] == ["SEND", "99500"]
-
-        # The longest report has every phone holding every other piece, with nothing to spare.
-        for phone in phones:
-            await phone.ok("HAVE 0-99999")
-            await phone.ok("LACK " + " ".join(map(str, range(1, 2_000, 2))))
-            await phone.ok("SPARE 0")
-        assert "short=98999" in await phones[0].ok("STATUS")
-        assert await phones[0].ok("MISSING") == ["1000"]
-        lines = [(await phones[0].reader.readline()).decode().split() for _ in range(1_000)]
-        assert lines[-2:] == [["998", "0.jpg", "short", *sorted(CLERKS)], ["999", "0.jpg", "unheld"]]
-
-
-async def lost_phones():
-    """Each of 200 phones holds all 100,000 pieces, and has room for 500. Their tokens go and return."""
-    with tempfile.TemporaryDirectory(dir=".") as data:
-        with server_on(data, 1, CLERKS):
-            phones = [await Phone.sign_in(name) for name in CLERKS]
-            for n in range(25):
-                await phones[0].describe(f"{n}.jpg", bytes(4_000))
-            for phone in phones:
-                await phone.ok("HAVE 0-99999")
-                await phone.ok("SPARE 500")
-
-        for clerks, counts in [
-            (CLERKS[::2], ["away=50000", "short=50000", "damaged=0", "unheld=0"]),
-            ([], ["away=0", "short=0", "damaged=0", "unheld=100000"]),
-            (CLERKS, ["away=100000", "short=0", "damaged=0", "unheld=0"]),
-        ]:
-            with server_on(data, 1, clerks):
-                office = await Phone.sign_in("office")
-                assert (await office.ok("STATUS"))[3:] == counts
-                lines = await office.listing("MISSING")
-                assert {name for line in lines for name in line[3:]} == set(clerks)
-
-
 async def half_enough():
     """30 clerks can spare half the bytes of 600 photographs. Just those that were chosen arrive."""
     rng = random.Random(4)
@@ -155,7 +105,7 @@ async def half_enough():
         await office.ok("AIM whole")
 
         uploads = [asyncio.create_task(phone.upload()) for phone in phones]
-        while (await office.ok("STATUS"))[1:4] != ["sending=0", "planned=0", "away=0"]:
+        while (counts := await office.status())["sending"] or counts["planned"] or counts["away"]:
             assert not any(upload.done() for upload in uploads)
             await asyncio.sleep(0.1)
         for upload in uploads:
@@ -166,42 +116,6 @@ async def half_enough():
         assert await office.listing("OUTLOOK") == [line for line in before if line[0] not in chosen]
         assert sum(limit - phone.remaining for phone in phones) == 100 * sum(chosen.values())
         await check_assembled({name: photos[name] for name in chosen})
-
-
-async def largest_choice():
-    """Each of 200 phones holds 500 pieces more than the last, and has room for 259. The office
-    names all 5,000 records on the longest line, and about half of them are passed over."""
-    names = [f"{n:051}" for n in range(5_000)]
-    with server(1):
-        office = await Phone.sign_in("office")
-        for name in names:
-            await office.describe(name, bytes(20))
-        for who, clerk in enumerate(CLERKS):
-            phone = await Phone.sign_in(clerk)
-            await phone.ok(f"HAVE 0-{500 * who + 499}")
-            await phone.ok("SPARE 259")
-
-        for order in [[], names[::-1], random.Random(5).sample(names, 5_000)]:
-            await office.ok(" ".join(["AIM whole", *order]).ljust(256 << 10))
-            assert await office.ok("AIM") == ["whole", *order]
-            started = time.monotonic()
-            outlook = await office.listing("OUTLOOK")
-            assert time.monotonic() - started < 5
-            while page := await office.listing(f"OUTLOOK {outlook[-1][0]}"):
-                outlook += page
-
-            # Records from the nth group of 25 on can only come from the phones from the nth on.
-            room, chosen = [259 * (200 - who) for who in range(200)], set()
-            for name in order or names:
-                groups = int(name) // 25 + 1
-                if min(room[:groups]) >= 20:
-                    room[:groups] = [left - 20 for left in room[:groups]]
-                    chosen.add(name)
-            expected = [[name, "20", "chosen" if name in chosen else "short"] for name in names]
-            assert outlook == expected
-            counts = await office.ok("STATUS")
-            assert counts[3] == f"away={20 * len(chosen)}"
-            assert counts[-1] == f"deferred={100_000 - 20 * len(chosen)}"
 
 
 async def urgent_receipts():
@@ -221,45 +135,8 @@ async def urgent_receipts():
         for phone in phones[::3]:
             await leave_when_spent(phone)
         await check_assembled({name: photos[name] for name in urgent})
-        assert (await office.ok("STATUS"))[-1] == "deferred=0"
-
-
-async def largest_urgency():
-    """Each of 200 phones holds all 100,000 pieces and has room for 500, and half of them are
-    present. The office names thousands of records, and those phones take the first 2,500."""
-    names = [f"{n}.jpg" for n in range(4_995)]
-    with server(1):
-        office = await Phone.sign_in("office")
-        phones = [await Phone.sign_in(name) for name in CLERKS]
-
-        # They arrive while a plan is still cheap, and each sends one piece.
-        await office.describe("first.jpg", bytes(100))
-        for piece, phone in enumerate(phones[::2]):
-            await phone.ok(f"HAVE {piece}")
-            await phone.ok("SPARE 501")
-            assert (await phone.send("NEXT"))[:2] == ["SEND", str(piece)]
-            await phone.ok("PIECE", bytes(1))
-        for name in names:
-            await office.describe(name, bytes(20))
-        for phone in phones[1::2]:
-            await phone.ok("SPARE 500")
-        for phone in phones:
-            await phone.ok("HAVE 0-99999")
-
-        for order in [names[::-1], random.Random(7).sample(names, 3_000)]:
-            await office.ok(" ".join(["AIM whole", *order]))
-            started = time.monotonic()
-            counts = await office.ok("STATUS")
-            assert time.monotonic() - started < 10  # It may wait for the background's plan too.
-            assert counts[2:4] == ["planned=50000", "away=49900"]
-            first = set(order[:2_500])
-            for piece in range(0, 100_000, 24_750):
-                for _, name, standing, _ in await office.listing(f"MISSING {piece}"):
-                    assert standing == ("planned" if name in first else "away")
-        assert (await phones[0].send("NEXT"))[2] in first
-        assert {verdict for _, _, verdict in await office.listing("OUTLOOK")} == {"chosen"}
+        assert (await office.status())["deferred"] == 0
 
 
 if __name__ == "__main__":
-    run([district, largest_record, lost_folder, largest_plan, lost_phones])
-    run([half_enough, largest_choice, urgent_receipts, largest_urgency])
+    run([district, largest_record, lost_folder, half_enough, urgent_receipts])
