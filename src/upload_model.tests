@@ -1,6 +1,9 @@
 // A plain model of the whole upload. The tests take random steps in it and in the real State, and
 // compare the two. It finds the best plan by trying everything, so it catches a plan that's kept
 // for too long.
+//
+// The file has the steps, then what the model expects, then the checks, and last the tests. To add
+// a step, give it a row in `Step` and an arm in `World.take_step`.
 import bitset { BitSet }
 import random
 import sha256
@@ -18,23 +21,31 @@ import ./state { Aim, State }
 const cost = 2
 const names: [Str] = ["ama", "esi", "kofi"]
 
-type Step =
-  | describe
-  | have
-  | lack
-  | spare
-  | next
-  | deliver
-  | damage
-  | deliver_late  // These three happen on a connection that has been replaced.
-  | damage_late
-  | leave_late
-  | leave
-  | reconnect
-  | stall
-  | restart
-  | change_tokens
-  | aim
+const max_record_size = 3 * cost
+const enough_pieces = 6  // No record is added after this many, since trying everything is slow.
+
+// The weights make it likely that pieces overlap, and that several phones are busy. The steps that
+// end in `_late` happen on a connection that has been replaced.
+table Step         | weight: F64 | needs_token: Bool {
+  describe         | 1           | true
+  have             | 6           | true
+  lack             | 1           | true
+  spare            | 2           | true
+  next             | 4           | true
+  deliver          | 1           | true
+  damage           | 1           | true
+  deliver_late     | 1           | true
+  damage_late      | 1           | true
+  leave_late       | 1           | true
+  leave            | 1           | true
+  reconnect        | 1           | true
+  stall            | 1           | false
+  restart          | 1           | false
+  restore_tokens   | 0.5         | false
+  take_tokens_away | 0.5         | false
+  aim_for_pieces   | 0.3         | false
+  aim_for_whole    | 0.7         | false
+}
 
 type ModelPiece { record: Text, offset: Size, bytes: List<u8>, is_missing: Bool = true }
 
@@ -57,6 +68,44 @@ type World {
   pieces: List<ModelPiece> = [],
   is_whole: Bool = false,
   named: List<Text> = [],
+  max_limit: Size,  // The most that a random step lets a phone spare.
+}
+
+fn World.new(max_limit: Size) -> World {
+  var world = World {
+    state: State { piece_size: cost },
+    phones: List.filled(names.size, ModelPhone {}),
+    max_limit,
+  }
+
+  world.restart()
+  world
+}
+
+// A random phone takes the step, and each arm draws whatever else it needs.
+fn World.take_step(edit self, step: Step, edit rng: random.Rng) {
+  who = rng.below(names.size)
+  if step.needs_token and not @phones[who].has_token { return }
+  match step {
+    :describe => if @pieces.size < enough_pieces { @describe(rng.between(1, max_record_size)) }
+    :have => @have(who, rng.below(@pieces.size))
+    :lack => @lack(who, rng.below(@pieces.size))
+    :spare => @spare(who, rng.between(0, @max_limit))
+    :next => @ask(who)
+    :deliver => @answer(who, :intact)
+    :damage => @answer(who, :damaged)
+    :deliver_late => @answer_late(who, :intact)
+    :damage_late => @answer_late(who, :damaged)
+    :leave_late => @leave_late(who)
+    :leave => @leave(who)
+    :reconnect => @connect(who)
+    :stall => @stall()
+    :restart => @restart()
+    :restore_tokens => @restart_without([])
+    :take_tokens_away => @restart_without(rng.sample(names, rng.between(1, names.size)))
+    :aim_for_pieces => @aim(:pieces, [])
+    :aim_for_whole => @aim(:whole, rng.sample(@photos.keys(), rng.between(0, @photos.size)))
+  }
 }
 
 fn World.caller(self, who: Size) -> Caller {
@@ -85,6 +134,25 @@ fn World.describe(edit self, size: pieces.RecordSize) {
   @photos[name] = photo
 }
 
+fn World.have(edit self, who: Size, id: Int) {
+  phones.have(edit @state, names[who], BitSet.of([id]))
+  @phones[who].held.add(id)
+}
+
+fn World.lack(edit self, who: Size, id: Int) {
+  phones.lack(edit @state, names[who], BitSet.of([id]))
+  @phones[who].held.swap_remove(id)
+  if @phones[who].attempt?.id != id { return }
+  attempts.cancel(edit @state, @caller(who))
+  @phones[who].attempt = none
+  @phones[who].spent -= cost
+}
+
+fn World.spare(edit self, who: Size, limit: Int) {
+  _ = phones.spare(edit @state, names[who], limit)
+  @phones[who].limit = limit
+}
+
 fn World.ask(edit self, who: Size) {
   if @phones[who].attempt is not none { return }
   aimed_at = @aimed_at()
@@ -104,10 +172,14 @@ fn World.ask(edit self, who: Size) {
   expect rest.all(later => @urgency(id) <= @urgency(later))
 }
 
-// A phone sends the pieces in its share in this order.
-fn World.urgency(self, id: Int) -> (Int, Int) {
-  rank = @named.find(@pieces[id].record) else @named.size
-  (rank, @names_where(phone => phone.held.has(id)).size)
+fn World.answer(edit self, who: Size, verdict: Verdict) {
+  attempt = @phones[who].attempt.take() else return
+  @send(who, @caller(who), attempt, verdict)
+}
+
+fn World.answer_late(edit self, who: Size, verdict: Verdict) {
+  (earlier, attempt) = @phones[who].replaced.pop() else return
+  @send(who, earlier, attempt, verdict)
 }
 
 fn World.send(edit self, who: Size, caller: Caller, attempt: Attempt, verdict: Verdict) {
@@ -121,6 +193,24 @@ fn World.send(edit self, who: Size, caller: Caller, attempt: Attempt, verdict: V
       @phones[who].damaged.add(attempt.id)
     }
   }
+}
+
+fn World.leave(edit self, who: Size) {
+  presence.sign_out(edit @state, @caller(who))
+  @phones[who].attempt = none
+  expect not @state.present.has(names[who])
+  @connect(who)
+}
+
+fn World.leave_late(edit self, who: Size) {
+  (earlier, _) = @phones[who].replaced.pop() else return
+  presence.sign_out(edit @state, earlier)
+}
+
+// Every phone runs out of time.
+fn World.stall(edit self) {
+  presence.withdraw_late(edit @state, presence.late_phones(@state, Set()))
+  for edit phone in @phones { phone.is_present = false }
 }
 
 // Loses the connections and the tables that aren't saved.
@@ -137,70 +227,21 @@ fn World.restart(edit self) {
   }
 }
 
-fn World.take_step(edit self, step: Step, who: Size, number: Size) {
-  (caller, id) = (@caller(who), number % @pieces.size)
-  if not @phones[who].has_token and step is not :stall | :restart | :change_tokens { return }
-  match step {
-    :describe => if @pieces.size < 6 { @describe(1 + number % 6) }
-    :have => {
-      phones.have(edit @state, caller.name, BitSet.of([id]))
-      @phones[who].held.add(id)
-    }
-    :lack => {
-      phones.lack(edit @state, caller.name, BitSet.of([id]))
-      @phones[who].held.swap_remove(id)
-      if @phones[who].attempt?.id != id { return }
-      attempts.cancel(edit @state, caller)
-      @phones[who].attempt = none
-      @phones[who].spent -= cost
-    }
-    :spare => {
-      _ = phones.spare(edit @state, caller.name, number)
-      @phones[who].limit = number
-    }
-    :next => @ask(who)
-    :deliver | :damage => {
-      attempt = @phones[who].attempt.take() else return
-      @send(who, caller, attempt, if step is :deliver { :intact } else { :damaged })
-    }
-    :deliver_late | :damage_late => {
-      (earlier, attempt) = @phones[who].replaced.pop() else return
-      @send(who, earlier, attempt, if step is :deliver_late { :intact } else { :damaged })
-    }
-    :leave_late => {
-      (earlier, _) = @phones[who].replaced.pop() else return
-      presence.sign_out(edit @state, earlier)
-    }
-    :leave => {
-      presence.sign_out(edit @state, caller)
-      @phones[who].attempt = none
-      expect not @state.present.has(caller.name)
-      @connect(who)
-    }
-    :reconnect => @connect(who)
-    :stall => {
-      presence.withdraw_late(edit @state, presence.late_phones(@state, Set()))
-      for edit phone in @phones { phone.is_present = false }
-    }
-    :restart => @restart()
-    :change_tokens => {
-      // Half the time everyone gets a token. Otherwise any of them may, or none.
-      for at, edit phone in @phones { phone.has_token = number >= 7 or ((number >> at) & 1) == 1 }
-      @restart()
-    }
-    :aim => {
-      // Any of the records may be named, from the first or from the last.
-      described = @photos.keys()
-      (@is_whole, @named) = (number < 10, [])
-      for at, name in described {
-        if @is_whole and ((number >> at) & 1) == 1 { @named.push(name) }
-      }
+// Every other phone has a token afterward.
+fn World.restart_without(edit self, lost: [Str]) {
+  for who, edit phone in @phones { phone.has_token = not lost.has(names[who]) }
+  @restart()
+}
 
-      if who == 0 { @named.reverse() }
-      aim: Aim = if @is_whole { :whole } else { :pieces }
-      aims.set(edit @state, aim, @named.map(name => pieces.RecordName(name)))
-    }
-  }
+fn World.aim(edit self, aim: Aim, named: [Text]) {
+  (@is_whole, @named) = (aim is :whole, named)
+  aims.set(edit @state, aim, named.map(name => pieces.RecordName(name)))
+}
+
+// A phone sends the pieces in its share in this order.
+fn World.urgency(self, id: Int) -> (Int, Int) {
+  rank = @named.find(@pieces[id].record) else @named.size
+  (rank, @names_where(phone => phone.held.has(id)).size)
 }
 
 // The pieces that are missing, and aren't on their way.
@@ -363,15 +404,11 @@ fn World.check_records(self) {
 
 test "after any steps, the charges, the plan, the report and the records are right" (seed: u64) {
   var rng = random.new(seed)
-  var world = World { state: State { piece_size: cost }, phones: List.filled(3, ModelPhone {}) }
-  world.restart()
-  while world.pieces.size < 4 { world.describe(1 + rng.below(6)) }
-
-  // The repeats make it likely that pieces overlap, and that several phones are busy.
-  repeats: List<Step> = [:have, :have, :have, :have, :have, :next, :next, :next, :spare]
-  steps = repeats + Step.all
+  var world = World(max_limit: 13)
+  while world.pieces.size < 4 { world.describe(rng.between(1, max_record_size)) }
+  weights = Step.all.map(step => step.weight)
   for _ in 0..200 {
-    world.take_step(steps[rng.below(steps.size)], rng.below(3), rng.below(14))
+    world.take_step(Step.all[rng.weighted(weights) else panic("no step has any weight")], edit rng)
     world.check_report()
     world.check_outlook()
     world.check_records()
@@ -387,20 +424,19 @@ test "after any steps, the charges, the plan, the report and the records are rig
 // The steps above seldom leave the phones competing for the pieces of several chosen records.
 test "urgent pieces follow the present phones, as those come and go and names change" (seed: u64) {
   var rng = random.new(seed)
-  var world = World { state: State { piece_size: cost }, phones: List.filled(3, ModelPhone {}) }
-  world.restart()
-  for _ in 0..3 { world.describe(1 + rng.below(6)) }
+  var world = World(max_limit: 8)
+  for _ in 0..3 { world.describe(rng.between(1, max_record_size)) }
   for who in 0..3 {
-    world.take_step(:spare, who, cost * (1 + rng.below(4)))
+    world.spare(who, cost * rng.between(1, 4))
     for id in 0..world.pieces.size {
-      if rng.below(4) > 0 { world.take_step(:have, who, id) }
+      if rng.below(4) > 0 { world.have(who, id) }
     }
   }
 
-  world.take_step(:aim, rng.below(3), 1 + rng.below(7))
-  steps: List<Step> = [:next, :next, :deliver, :leave, :aim, :spare]
+  world.aim(:whole, rng.sample(world.photos.keys(), rng.between(1, world.photos.size)))
+  steps: List<Step> = [:next, :next, :deliver, :leave, :aim_for_whole, :spare]
   for _ in 0..12 {
-    world.take_step(steps[rng.below(steps.size)], rng.below(3), rng.below(9))
+    world.take_step(steps[rng.below(steps.size)], edit rng)
     world.check_report()
   }
 }
