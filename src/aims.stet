@@ -1,9 +1,9 @@
 // What the office wants the plan to aim for.
+import ./lists
 import ./pieces { RecordName }
 import ./plan
 import ./rejection { Rejection }
 import ./state { Aim, State }
-import ./lists
 
 // Replaces the aim, and the names of the records that come first.
 pub fn set(edit state: State, aim: Aim, names: [RecordName]) {

@@ -2,10 +2,10 @@
 part proofs/choice
 
 import ./flow { Problem }
+import ./lists
 import ./matching
 import ./pieces { PieceId, RecordName }
 import ./state { State }
-import ./lists
 
 // The first piece's record is the second's, or comes before it in the order. The named records come
 // first. The rest go by how many pieces they need, and then by which was described first.

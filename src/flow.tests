@@ -1,5 +1,4 @@
 import random
-import ./lists
 
 fn present(room: Size) -> Phone { Phone { room, is_present: true } }
 fn away(room: Size) -> Phone { Phone { room, is_present: false } }

@@ -7,10 +7,10 @@ part best_plan, translation, proofs/plan, proofs/translation, proofs/named
 import bitset { BitSet }
 import ./choice
 import ./flow
+import ./lists
 import ./matching
 import ./pieces { PieceId }
 import ./state { Effort, Holdings, State }
-import ./lists
 
 pub spec fn kept(state: State) -> Plan { state.shares.contents() }
 

@@ -2,23 +2,20 @@
 // request that changes anything gets its reply only once that's on disk.
 import error
 import net
-import tasks
 import server/config
 import server/listener
 import ./aims
-import ./attempts { Attempt }
+import ./attempts
 import ./deliveries
 import ./inquiries
 import ./next
 import ./phones
 import ./pieces
-import ./plan
-import ./presence { Caller }
 import ./protocol
 import ./records
 import ./rejection { Rejection }
 import ./sessions { identify, Session }
-import ./state { database, State }
+import ./state { database }
 import ./storage
 
 const max_line_size = 256 << 10
@@ -83,12 +80,9 @@ fn converse(edit connection: listener.Connection, tokens: config.Tokens) {
   }
 }
 
-// The reply to one request, without the newline that ends it.
-type Reply =
-  | text(Text)
-  // It may be megabytes long and shared by many callers, so it isn't copied.
-  | report(Frozen<Text>)
-  | record(List<u8>)
+// The reply to one request, without the newline that ends it. A report may be megabytes long and
+// shared by many callers, so it isn't copied.
+type Reply = text(Text) | report(Frozen<Text>) | record(List<u8>)
 
 fn respond(
   edit session: Session,
