@@ -37,7 +37,7 @@
 ### Requests
 - Any caller who has signed in may describe a record. The first description of a name stands for good, even if it's wrong, and another photograph needs another name. So one faulty phone can use up all 100,000 pieces, after which nobody gets `DONE`.
 - Any caller who has signed in can see the records' names and sizes, and who holds a missing piece. `RECORD` also tells them whether a photograph that they have is the one with that name, and `PIECE` does the same for a missing piece.
-- `STATUS`, `MISSING` and `OUTLOOK` wait their turn, in the order that they came. A reply is never older than its request.
+- `STATUS`, `MISSING` and `OUTLOOK` are worked out one at a time, in the order that they came. Callers who wait for the same report share it, but a reply is never older than its request.
 - An `AIM` with several faults is rejected for the first of these: its form (`bad`), its caller (`denied`), a repeated name (`bad`) and an unknown one (`unknown`).
 
 ### A full disk, and a shutdown
