@@ -54,7 +54,7 @@ If a phone is lost, take its name out of `TOKENS` and restart. The plan and the 
 
 ### Choosing an aim
 
-An upload has the aim `pieces` until the office sets another. It brings in as many pieces as the allowances can pay for. That serves best when the phones can cover everything, or soon will.
+An upload has the aim `pieces` until the office sets another. That aim brings in as many pieces as the allowances can pay for, and serves best when the phones can cover everything, or soon will.
 
 The aim `whole` serves better when the allowances won't stretch, or the office needs certain receipts first. It only asks for pieces of records that can be finished, counting on phones that are away, even if that leaves allowance unspent. When 30 clerks could spare half the bytes of 600 photographs, `pieces` finished 268 and `whole` finished 397.
 
